@@ -10,10 +10,12 @@ import server/members
 import server/saved_state
 import ./accounts
 import ./benches
+import ./map_routes
 import ./state { database }
 
 fn add_routes(edit router: http.Router<Text>) {
   accounts.add_routes(edit router)
+  map_routes.add_routes(edit router)
   benches.add_routes(edit router)
   router.health("/healthz", () => true)
 }
