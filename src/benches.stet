@@ -1,9 +1,9 @@
 // The routes for test benches.
-import error
 import json { Json }
 import server/http { Created, Reply, Request, Response, SignedIn }
 import server/verbs { Verbs }
 import ./state { database, Bench, Name, Stamp }
+import ./wire
 
 pub fn add_routes(edit router: http.Router<Text>) { router.write("POST /benches", register) }
 
@@ -17,10 +17,7 @@ data NewBench is Json { name: Name }
 
 fn register(caller: SignedIn<Text>, request: Request, new: NewBench) -> Response {
   database.write(request, caller, (state, tx) => {
-    if state.benches.has(new.name) {
-      fail error.conflict("A bench already has that name.", code: "name_taken")
-    }
-
+    if state.benches.has(new.name) { fail wire.name_taken() }
     bench = Bench { registered: Stamp.of(tx) }
     state.benches.insert(new.name, bench)
     Created(bench_view(new.name, bench)).respond()

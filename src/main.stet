@@ -8,14 +8,17 @@ import server/config
 import server/http
 import server/members
 import server/saved_state
+import server/saved_state_disk
 import ./accounts
 import ./benches
 import ./map_routes
+import ./pieces
 import ./state { database }
 
 fn add_routes(edit router: http.Router<Text>) {
   accounts.add_routes(edit router)
   map_routes.add_routes(edit router)
+  pieces.add_routes(edit router)
   benches.add_routes(edit router)
   router.health("/healthz", () => true)
 }
@@ -33,7 +36,7 @@ fn main() {
 
   // Check the settings first, since opening the data may upgrade it, and that can't be undone.
   http_config.validate(host)
-  with saved_state.Store = database.open() {
+  with saved_state.Store = saved_state_disk.open(database) {
     cores.each(config.core_count(port), _ => {
       http.serve(
         host,

@@ -1,5 +1,6 @@
 // These tests run the real server on a simulated network, disk and clock.
-import server/scenarios { TestClient, anonymous, as_user, kill, start }
+import json
+import server/scenarios { Reply, TestClient, anonymous, as_user, kill, start }
 
 with scenarios
 
@@ -7,6 +8,18 @@ fn with_server(scenario: fn()) { scenarios.run(main, scenario) }
 
 fn sign_up(name: Str) -> TestClient {
   as_user(name).with_login(anonymous().post("/join", "name={name}&password={name}+password", :form))
+}
+
+// Uploads a piece. Each segment is an address and its bytes, written as text.
+fn upload(team: TestClient, name: Str, kind: Str, segments: [(Int, Str)]) -> Reply {
+  items = segments.map(((address, text)) => {
+    json.object().put("address", "0x{address.hex(1)}").put("data", copy text.bytes).finish()
+  })
+
+  team.post(
+    "/pieces",
+    "\{\"name\":\"{name}\",\"kind\":\"{kind}\",\"segments\":[{items.join(",")}]}",
+  )
 }
 
 test "a bench survives a crash, and its name can't be used again" {
@@ -28,5 +41,52 @@ test "the map lists each area and protected range" {
       == `{"kind":"tuning","address":"0x1e0000","size":131072,"sector_size":4096}`
     expect map.json_at("protected.1")
       == `{"name":"serial_and_keys","address":"0x1fff00","size":256}`
+  })
+}
+
+test "a piece survives a crash, shows its supplier to other teams, and can't be replaced" {
+  with_server(() => {
+    (abs, lab) = (sign_up("abs"), sign_up("lab"))
+    expect upload(abs, "boot", "startup", [(0x2000, "def"), (0x1000, "abc")]).status() == 201
+    kill()
+    start([])
+    expect upload(each(abs, lab), "boot", "startup", [(0x1000, "x")]).text_at("error")
+      == "name_taken"
+
+    piece = lab.get("/pieces/boot")
+    expect piece.text_at("supplier") == "abs" and piece.int_at("size") == 6
+    expect piece.json_at("segments")
+      == `[{"address":"0x001000","data":"YWJj"},{"address":"0x002000","data":"ZGVm"}]`
+    expect lab.get("/pieces/other").status() == 404
+  })
+}
+
+test "a piece that doesn't fit the map is refused, and isn't stored" {
+  with_server(() => {
+    abs = sign_up("abs")
+    outside = upload(abs, "p", "startup", [(0x1000, "a"), (0x1_FFFF, "ab")])
+    expect outside.status() == 422 and outside.text_at("error") == "outside_area"
+    expect outside.text_at("message")
+      == "The segment at 0x01ffff isn't within the startup area, 0x000000 to 0x01ffff."
+    expect upload(abs, "p", "startup", [(0xFFF, "a")]).text_at("error") == "protected_address"
+    expect upload(abs, "p", "startup", [(0x1000, "")]).text_at("error") == "empty_segment"
+    expect upload(abs, "p", "startup", [(0x1000, "aa"), (0x1001, "a")]).text_at("error")
+      == "overlapping_segments"
+    expect upload(abs, "p", "startup", []).status() == 400
+    expect upload(abs, "p", "startup", List.filled_by(1025, i => (0x1000 + i, "a"))).status() == 400
+    expect upload(abs, "p", "firmware", [(0x1000, "a")]).text_at("field") == "kind"
+    expect upload(abs, "P!", "startup", [(0x1000, "a")]).text_at("field") == "name"
+    expect abs.get("/pieces").int_at("pieces.size") == 0
+  })
+}
+
+test "pieces are listed by name, in pages" {
+  with_server(() => {
+    abs = sign_up("abs")
+    for name in ["c", "a", "b"] { _ = upload(abs, name, "startup", [(0x1000, "a")]) }
+    first = abs.get("/pieces?limit=2")
+    expect first.int_at("pieces.size") == 2 and first.text_at("pieces.0.name") == "a"
+    rest = abs.get("/pieces?from={first.text_at("next")}")
+    expect rest.text_at("pieces.0.name") == "c" and rest.json_at("next") == "null"
   })
 }

@@ -1,6 +1,8 @@
 // The stored data, and the rules that every change to it follows.
 import server/saved_state { Tx }
 import server/store
+import ./contents { Contents }
+import ./memory_map { Area }
 
 // What a piece, an image or a bench is called. It can go in a URL as it is.
 pub type Name = Text
@@ -21,10 +23,24 @@ pub fn Stamp.of(tx: Tx) -> Stamp {
   Stamp { team_id: tx.user_id, team: member.name, at: tx.now }
 }
 
+pub data Piece { kind: Area, size: Int, supplied: Stamp }
+
 pub data Bench { registered: Stamp }
 
-pub type State { pub benches: store.Table<Text, Bench> = store.Table() }
+// Each table's key is a name. A piece's bytes are kept apart from it, on disk, since they may
+// outgrow memory.
+pub type State {
+  pub pieces: store.Table<Text, Piece> = store.Table(),
+  pub contents: store.Table<Text, Contents, store.OnDisk> = store.Table(),
+  pub benches: store.Table<Text, Bench> = store.Table(),
+}
+
 pub State is store.Tables
+
+// The bytes of a piece that's known to be stored.
+pub fn State.contents_of(self, piece: Str) -> Contents {
+  @contents.get(piece) else panic("a piece is saved along with its contents")
+}
 
 pub const database = saved_state.Database<State>.new()
 
@@ -33,7 +49,19 @@ pub State is saved_state.Stored {
 
   // This runs after every change. If a rule is broken, nothing is saved.
   fn rules(before: State, after: State, edit tx: Tx) {
-    State { benches } = after  // A new table won't compile until it's listed here.
+    // A new table won't compile until it's listed here.
+    State { pieces, contents, benches } = after
+
+    pieces_are_fixed = pieces.all_old_rows(before.pieces, _ => false)
+      and contents.all_old_rows(before.contents, _ => false)
+    tx.guard_rule("a stored piece never changes", pieces_are_fixed)
+
+    true_supplier = pieces.all_new_values(
+      before.pieces,
+      piece => piece.supplied,
+      stamp => stamp.team_id == tx.user_id,
+    )
+    tx.guard_rule("a piece is credited to the team that uploaded it", true_supplier)
 
     true_registrant = benches.all_new_values(
       before.benches,

@@ -1,15 +1,42 @@
 // These tests break each rule in `State.rules` on purpose. The routes never do, so nothing else
 // would notice if a rule were weakened or removed.
+import ./contents { Segment }
 
 fn stamp(team: Str) -> Stamp { Stamp { team_id: team, team, at: Moment.epoch() } }
 
-// Returns whether the rules let `team` make this edit.
+fn piece_by(team: Str) -> Piece { Piece { kind: :startup, size: 1, supplied: stamp(team) } }
+
+fn one_byte(byte: u8) -> Contents {
+  Contents.check(:startup, [Segment { address: 0x1000, bytes: [byte] }]) catch _ {
+    panic("it fits")
+  }
+}
+
+// Returns whether the rules let `team` make this edit, to a State that has one row in each table.
 fn is_allowed(team: Str, make_edit: fn(edit State)) -> Bool {
-  before = State {}
+  var before = State {}
+  before.pieces.insert("boot", piece_by("abs"))
+  before.contents.insert("boot", one_byte(1))
+  before.benches.insert("rig", Bench { registered: stamp("lab") })
   var after = copy before, tx = saved_state.fake_tx(team, Moment.epoch())
   make_edit(edit after)
   saved_state.run_rules(before, after, edit tx)
   tx.broken_rule is none
+}
+
+test "a stored piece never changes" {
+  expect not is_allowed("abs", state => state.pieces.remove("boot"))
+  expect not is_allowed("abs", state => state.pieces.put("boot", Piece {
+    ..piece_by("abs"),
+    size: 2,
+  }))
+
+  expect not is_allowed("abs", state => state.contents.put("boot", one_byte(2)))
+}
+
+test "a piece is credited to the team that uploaded it" {
+  expect is_allowed("abs", state => state.pieces.insert("boot-2", piece_by("abs")))
+  expect not is_allowed("lab", state => state.pieces.insert("boot-2", piece_by("abs")))
 }
 
 test "a bench belongs to the team that registered it" {

@@ -1,4 +1,6 @@
 // What several routes' requests and responses have in common.
+import error
+import server/http
 
 // An address as people write it, such as "0x1e0000". It needn't be in the controller's flash.
 pub data HexAddress { value: u32 }
@@ -17,3 +19,10 @@ pub HexAddress is FromText {
     HexAddress { value: try u32.of(try digits.parse_digits(16)) }
   }
 }
+
+type PageSize = Int where 1 <= it <= 200
+
+// Which part of a list to send. `from` is the `next` of the page before.
+pub data Paging is http.Query { from: Text = "", limit: PageSize = 50 }
+
+pub fn name_taken() -> error.Error { error.conflict("That name is in use.", code: "name_taken") }
