@@ -11,6 +11,7 @@ import server/saved_state
 import server/saved_state_disk
 import ./accounts
 import ./benches
+import ./images
 import ./map_routes
 import ./pieces
 import ./state { database }
@@ -19,6 +20,7 @@ fn add_routes(edit router: http.Router<Text>) {
   accounts.add_routes(edit router)
   map_routes.add_routes(edit router)
   pieces.add_routes(edit router)
+  images.add_routes(edit router)
   benches.add_routes(edit router)
   router.health("/healthz", () => true)
 }

@@ -17,15 +17,9 @@ pub fn add_routes(edit router: http.Router<Text>) {
   router.with(http.Options { max_body: 4 << 20 }, group => group.write("POST /pieces", upload))
 }
 
-pub data PieceView is Json {
-  name: Text,
-  kind: Area,
-  size: Int,
-  supplier: Text,
-  uploaded_at: Moment,
-}
+data PieceView is Json { name: Text, kind: Area, size: Int, supplier: Text, uploaded_at: Moment }
 
-pub fn piece_view(name: Str, piece: Piece) -> PieceView {
+fn piece_view(name: Str, piece: Piece) -> PieceView {
   PieceView {
     name,
     kind: piece.kind,

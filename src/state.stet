@@ -25,6 +25,9 @@ pub fn Stamp.of(tx: Tx) -> Stamp {
 
 pub data Piece { kind: Area, size: Int, supplied: Stamp }
 
+// `sha256` is the hash of the whole memory, in hexadecimal.
+pub data Image { pieces: List<Text>, sha256: Text, composed: Stamp }
+
 pub data Bench { registered: Stamp }
 
 // Each table's key is a name. A piece's bytes are kept apart from it, on disk, since they may
@@ -32,6 +35,7 @@ pub data Bench { registered: Stamp }
 pub type State {
   pub pieces: store.Table<Text, Piece> = store.Table(),
   pub contents: store.Table<Text, Contents, store.OnDisk> = store.Table(),
+  pub images: store.Table<Text, Image> = store.Table(),
   pub benches: store.Table<Text, Bench> = store.Table(),
 }
 
@@ -50,7 +54,7 @@ pub State is saved_state.Stored {
   // This runs after every change. If a rule is broken, nothing is saved.
   fn rules(before: State, after: State, edit tx: Tx) {
     // A new table won't compile until it's listed here.
-    State { pieces, contents, benches } = after
+    State { pieces, contents, images, benches } = after
 
     pieces_are_fixed = pieces.all_old_rows(before.pieces, _ => false)
       and contents.all_old_rows(before.contents, _ => false)
@@ -62,6 +66,16 @@ pub State is saved_state.Stored {
       stamp => stamp.team_id == tx.user_id,
     )
     tx.guard_rule("a piece is credited to the team that uploaded it", true_supplier)
+
+    images_are_fixed = images.all_old_rows(before.images, _ => false)
+    tx.guard_rule("a stored image never changes", images_are_fixed)
+
+    pieces_exist = images.all_new_values(
+      before.images,
+      image => image.pieces,
+      names => names.all(name => pieces.has(name)),
+    )
+    tx.guard_rule("an image is made of stored pieces", pieces_exist)
 
     true_registrant = benches.all_new_values(
       before.benches,

@@ -12,11 +12,16 @@ fn one_byte(byte: u8) -> Contents {
   }
 }
 
+fn image_of(piece: Str) -> Image {
+  Image { pieces: [piece], sha256: "", composed: stamp("lab") }
+}
+
 // Returns whether the rules let `team` make this edit, to a State that has one row in each table.
 fn is_allowed(team: Str, make_edit: fn(edit State)) -> Bool {
   var before = State {}
   before.pieces.insert("boot", piece_by("abs"))
   before.contents.insert("boot", one_byte(1))
+  before.images.insert("v1", image_of("boot"))
   before.benches.insert("rig", Bench { registered: stamp("lab") })
   var after = copy before, tx = saved_state.fake_tx(team, Moment.epoch())
   make_edit(edit after)
@@ -37,6 +42,19 @@ test "a stored piece never changes" {
 test "a piece is credited to the team that uploaded it" {
   expect is_allowed("abs", state => state.pieces.insert("boot-2", piece_by("abs")))
   expect not is_allowed("lab", state => state.pieces.insert("boot-2", piece_by("abs")))
+}
+
+test "a stored image never changes" {
+  expect not is_allowed("lab", state => state.images.remove("v1"))
+  expect not is_allowed("lab", state => state.images.put("v1", Image {
+    ..image_of("boot"),
+    pieces: [],
+  }))
+}
+
+test "an image is made of stored pieces" {
+  expect is_allowed("lab", state => state.images.insert("v2", image_of("boot")))
+  expect not is_allowed("lab", state => state.images.insert("v2", image_of("other")))
 }
 
 test "a bench belongs to the team that registered it" {

@@ -1,0 +1,136 @@
+// The routes that combine pieces into images, and show them.
+import codec
+import error
+import format
+import json { Json }
+import sha256
+import server/http { Created, Reply, Request, Response, SignedIn }
+import server/verbs { Verbs }
+import ./contents { Contents }
+import ./memory { Memory }
+import ./report { Report, Source }
+import ./state { database, Image, Name, Stamp, State }
+import ./wire { Paging }
+
+pub fn add_routes(edit router: http.Router<Text>) {
+  router.read("GET /images", list)
+  router.read("GET /images/:name", show)
+  router.read("GET /images/:name/memory", download)
+  router.write("POST /images", compose)
+}
+
+// An image is stored as the names of its pieces, which never change, so its bytes are worked out
+// again whenever they're needed.
+pub fn memory_of(state: State, image: Image) -> Memory {
+  memory.combine(load(state, image.pieces)) else panic("a stored image's pieces agree")
+}
+
+fn load(state: State, names: [Text]) -> List<Contents> {
+  names.map(name => state.contents_of(name))
+}
+
+fn sources(state: State, names: [Text]) -> List<Source> {
+  names.map(name => {
+    piece = state.pieces.get(name) else panic("a piece is never removed")
+    Source { piece: name, supplier: piece.supplied.team }
+  })
+}
+
+data ImageView is Json {
+  name: Text,
+  pieces: List<Text>,
+  sha256: Text,
+  composed_by: Text,
+  composed_at: Moment,
+}
+
+fn image_view(name: Str, image: Image) -> ImageView {
+  ImageView {
+    name,
+    pieces: image.pieces,
+    sha256: image.sha256,
+    composed_by: image.composed.team,
+    composed_at: image.composed.at,
+  }
+}
+
+data ImagePage { images: List<ImageView>, next: Text? }
+ImagePage is Json { writes_null = true }
+
+fn list(_: SignedIn<Text>, request: Request, paging: Paging) -> ImagePage {
+  database.read(request, state => {
+    page = state.images.all()
+      .page(paging.from, paging.limit, (name, image) => some(image_view(name, image)))
+    ImagePage { images: page.items, next: page.next }
+  })
+}
+
+data WholeImage is Json { image: format.Flat<ImageView>, report: format.Flat<Report> }
+
+fn whole_image(name: Str, image: Image, take report: Report) -> WholeImage {
+  WholeImage { image: format.Flat(image_view(name, image)), report: format.Flat(report) }
+}
+
+fn show(_: SignedIn<Text>, request: Request, name: Str) -> WholeImage {
+  database.read(request, state => {
+    image = error.found(state.images.get(name))
+    whole_image(name, image, Report.of(load(state, image.pieces), sources(state, image.pieces)))
+  })
+}
+
+fn download(_: SignedIn<Text>, request: Request, name: Str) -> Response {
+  bytes =
+    database.read(request, state => memory_of(state, error.found(state.images.get(name))).bytes)
+  http.bytes(200, "application/octet-stream", bytes)
+}
+
+type PieceNames = List<Text> where 1 <= it.size <= 64, "must name 1 to 64 pieces"
+data NewImage is Json { name: Name, pieces: PieceNames }
+
+data ConflictRefusal is Json { error: Text, message: Text, report: format.Flat<Report> }
+
+// Pieces never change and are never removed, so they can be combined before the write, where the
+// work doesn't hold up other writers.
+fn compose(caller: SignedIn<Text>, request: Request, new: NewImage) -> Response {
+  (digest, report) = database.read(request, state => {
+    check_names(state, new.pieces)
+    pieces = load(state, new.pieces)
+    hash = memory.combine(pieces).map(combined => codec.hex(sha256.sha256(combined.bytes)))
+    (hash, Report.of(pieces, sources(state, new.pieces)))
+  })
+
+  hash = digest else return refuse(report)
+  database.write(request, caller, (state, tx) => {
+    if state.images.has(new.name) { fail wire.name_taken() }
+    image = Image { pieces: new.pieces, sha256: hash, composed: Stamp.of(tx) }
+    state.images.insert(new.name, image)
+    Created(whole_image(new.name, image, report)).respond()
+  })
+}
+
+fn check_names(state: State, names: [Text]) {
+  for i, name in names {
+    if not state.pieces.has(name) {
+      fail error.with_field(
+        error.new(422, "No piece has that name.", code: "unknown_piece"),
+        "pieces[{i}]",
+      )
+    }
+
+    if names[..i].has(name) {
+      fail error.with_field(
+        error.new(422, "That piece is named twice.", code: "repeated_piece"),
+        "pieces[{i}]",
+      )
+    }
+  }
+}
+
+fn refuse(take report: Report) -> Response {
+  message = "The pieces put different bytes at one address. See the overlaps that have a conflict."
+  http.json(409, json.encode(ConflictRefusal {
+    error: "conflicting_pieces",
+    message,
+    report: format.Flat(report),
+  }))
+}
