@@ -28,14 +28,18 @@ fn compose(team: TestClient, name: Str, pieces: List<Text>) -> Reply {
   team.post("/images", json.object().put("name", name).put("pieces", pieces).finish())
 }
 
+fn register(team: TestClient, name: Str, image: Str) -> Reply {
+  team.post("/benches", json.object().put("name", name).put("image", image).finish())
+}
+
 test "a bench survives a crash, and its name can't be used again" {
   with_server(() => {
     lab = sign_up("lab")
-    expect anonymous().post("/benches", `{"name":"rig"}`).status() == 401
-    expect lab.post("/benches", `{"name":"rig"}`).text_at("registered_by") == "lab"
+    expect anonymous().post("/benches", `{"name":"rig","image":null}`).status() == 401
+    expect lab.post("/benches", `{"name":"rig","image":null}`).text_at("registered_by") == "lab"
     kill()
     start([])
-    expect lab.post("/benches", `{"name":"rig"}`).text_at("error") == "name_taken"
+    expect lab.post("/benches", `{"name":"rig","image":null}`).text_at("error") == "name_taken"
   })
 }
 
@@ -151,5 +155,22 @@ test "an image names 1 to 64 stored pieces, once each" {
     expect compose(abs, "v1", ["boot", "boot"]).text_at("error") == "repeated_piece"
     expect compose(abs, "v1", []).status() == 400
     expect compose(abs, "v1", List.filled_by(65, i => "p{i}")).status() == 400
+  })
+}
+
+test "a bench is registered with the image that it holds, and only its team removes it" {
+  with_server(() => {
+    (abs, lab) = (sign_up("abs"), sign_up("lab"))
+    _ = upload(abs, "boot", "startup", [(0x1000, "go")])
+    _ = compose(abs, "v1", ["boot"])
+    expect lab.post("/benches", `{"name":"rig"}`).text_at("field") == "image"
+    expect register(lab, "rig", "v2").text_at("error") == "unknown_image"
+    expect register(lab, "rig", "v1").status() == 201
+    expect abs.get("/benches/rig").text_at("image") == "v1"
+    expect abs.get("/benches").text_at("benches.0.name") == "rig"
+
+    expect abs.delete("/benches/rig").status() == 403
+    expect lab.delete("/benches/rig").status() == 204
+    expect lab.get("/benches/rig").status() == 404 and lab.delete("/benches/rig").status() == 404
   })
 }

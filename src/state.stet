@@ -28,7 +28,10 @@ pub data Piece { kind: Area, size: Int, supplied: Stamp }
 // `sha256` is the hash of the whole memory, in hexadecimal.
 pub data Image { pieces: List<Text>, sha256: Text, composed: Stamp }
 
-pub data Bench { registered: Stamp }
+// `image` is what the bench is recorded to hold, and is none if it's blank. `revision` is new
+// whenever that's recorded. It isn't a count, which would start again if a bench's name were
+// reused.
+pub data Bench { image: Text?, revision: Text, registered: Stamp, recorded: Stamp }
 
 // Each table's key is a name. A piece's bytes are kept apart from it, on disk, since they may
 // outgrow memory.
@@ -77,12 +80,20 @@ pub State is saved_state.Stored {
     )
     tx.guard_rule("an image is made of stored pieces", pieces_exist)
 
-    true_registrant = benches.all_new_values(
+    image_exists = benches.all_new_values(
       before.benches,
-      bench => bench.registered,
-      stamp => stamp.team_id == tx.user_id,
+      bench => bench.image,
+      image => if image is some(name) { images.has(name) } else { true },
     )
+    tx.guard_rule("a bench's recorded image is stored", image_exists)
 
-    tx.guard_rule("a bench belongs to the team that registered it", true_registrant)
+    true_registrant = benches.all_changes(before.benches, (_, old_bench, new_bench) => {
+      match (old_bench?.registered, new_bench?.registered) {
+        (none, some(stamp)) | (some(stamp), none) => stamp.team_id == tx.user_id
+        (was, now) => was == now
+      }
+    })
+
+    tx.guard_rule("only its own team registers or removes a bench", true_registrant)
   }
 }

@@ -16,13 +16,17 @@ fn image_of(piece: Str) -> Image {
   Image { pieces: [piece], sha256: "", composed: stamp("lab") }
 }
 
+fn bench_of(team: Str, image: Text? = none) -> Bench {
+  Bench { image, revision: "r1", registered: stamp(team), recorded: stamp(team) }
+}
+
 // Returns whether the rules let `team` make this edit, to a State that has one row in each table.
 fn is_allowed(team: Str, make_edit: fn(edit State)) -> Bool {
   var before = State {}
   before.pieces.insert("boot", piece_by("abs"))
   before.contents.insert("boot", one_byte(1))
   before.images.insert("v1", image_of("boot"))
-  before.benches.insert("rig", Bench { registered: stamp("lab") })
+  before.benches.insert("rig", bench_of("lab"))
   var after = copy before, tx = saved_state.fake_tx(team, Moment.epoch())
   make_edit(edit after)
   saved_state.run_rules(before, after, edit tx)
@@ -58,9 +62,17 @@ test "an image is made of stored pieces" {
 }
 
 test "a bench belongs to the team that registered it" {
-  bench = Bench { registered: stamp("lab") }
+  bench = bench_of("lab")
   expect is_allowed("lab", state => state.benches.insert("rig-2", bench))
   expect not is_allowed("abs", state => state.benches.insert("rig-2", bench))
+  expect is_allowed("lab", state => state.benches.remove("rig"))
+  expect not is_allowed("abs", state => state.benches.remove("rig"))
+  expect not is_allowed("abs", state => state.benches.put("rig", bench_of("abs")))
+}
+
+test "a bench's recorded image is stored" {
+  expect is_allowed("lab", state => state.benches.insert("rig-2", bench_of("lab", "v1")))
+  expect not is_allowed("lab", state => state.benches.insert("rig-2", bench_of("lab", "v2")))
 }
 
 test "a name is short, and can go in a URL" {

@@ -24,7 +24,7 @@ fn main() {
   login = Login { name: "lab", password: "a long password" }
   token = api.post_json<Joined>("/join", json.encode(login)).token
   api.auth = web.bearer_from_secret(copy token, url)
-  bench = api.post_json<Bench>("/benches", `{"name":"rig"}`)
+  bench = api.post_json<Bench>("/benches", `{"name":"rig","image":null}`)
   if bench.registered_by != "lab" { panic("the bench has the wrong team") }
   if exec.stop(server, :term, 10s) is not :exited(0) { panic("the server didn't stop cleanly") }
 }
