@@ -13,7 +13,7 @@ pub fn add_routes(edit router: http.Router<Text>) {
   router.write("DELETE /benches/:name", remove)
 }
 
-data BenchView {
+pub data BenchView {
   name: Text,
   image: Text?,
   revision: Text,
@@ -22,9 +22,9 @@ data BenchView {
   recorded_at: Moment,
 }
 
-BenchView is Json { writes_null = true }
+pub BenchView is Json { writes_null = true }
 
-fn bench_view(name: Str, bench: Bench) -> BenchView {
+pub fn bench_view(name: Str, bench: Bench) -> BenchView {
   BenchView {
     name,
     image: bench.image,
@@ -80,6 +80,6 @@ fn remove(caller: SignedIn<Text>, request: Request, name: Str) -> Response {
   })
 }
 
-fn unknown_image() -> error.Error {
+pub fn unknown_image() -> error.Error {
   error.with_field(error.new(422, "No image has that name.", code: "unknown_image"), "image")
 }

@@ -21,7 +21,8 @@ pub fn add_routes(edit router: http.Router<Text>) {
 
 // An image is stored as the names of its pieces, which never change, so its bytes are worked out
 // again whenever they're needed.
-pub fn memory_of(state: State, image: Image) -> Memory {
+pub fn memory_of(state: State, name: Str) -> Memory {
+  image = error.found(state.images.get(name))
   memory.combine(load(state, image.pieces)) else panic("a stored image's pieces agree")
 }
 
@@ -79,8 +80,7 @@ fn show(_: SignedIn<Text>, request: Request, name: Str) -> WholeImage {
 }
 
 fn download(_: SignedIn<Text>, request: Request, name: Str) -> Response {
-  bytes =
-    database.read(request, state => memory_of(state, error.found(state.images.get(name))).bytes)
+  bytes = database.read(request, state => memory_of(state, name).bytes)
   http.bytes(200, "application/octet-stream", bytes)
 }
 

@@ -11,6 +11,7 @@ import server/saved_state
 import server/saved_state_disk
 import ./accounts
 import ./benches
+import ./changes
 import ./images
 import ./map_routes
 import ./pieces
@@ -22,6 +23,7 @@ fn add_routes(edit router: http.Router<Text>) {
   pieces.add_routes(edit router)
   images.add_routes(edit router)
   benches.add_routes(edit router)
+  changes.add_routes(edit router)
   router.health("/healthz", () => true)
 }
 

@@ -32,6 +32,43 @@ fn register(team: TestClient, name: Str, image: Str) -> Reply {
   team.post("/benches", json.object().put("name", name).put("image", image).finish())
 }
 
+fn confirm(team: TestClient, image: Str, revision: Str) -> Reply {
+  team.post(
+    "/benches/rig/confirm",
+    json.object().put("image", image).put("revision", revision).finish(),
+  )
+}
+
+// Stores three images that share a program, and returns the revision of the bench "rig", which
+// holds "summer". "winter" has another tuning value, and "rekeyed" has one in a protected sector.
+fn set_up_rig(team: TestClient) -> Text {
+  _ = upload(team, "brakes", "program", [(0x3_FFFF, "go")])
+  _ = upload(team, "curve", "tuning", [(0x1E_0800, "kept")])
+  for (name, address, value) in [
+    ("summer", 0x1E_0000, "s"),
+    ("winter", 0x1E_0000, "w"),
+    ("rekeyed", 0x1F_F000, "r"),
+  ] {
+    _ = upload(team, name, "tuning", [(address, value)])
+    expect compose(team, name, ["brakes", "curve", name]).status() == 201
+  }
+
+  register(team, "rig", "summer").text_at("revision")
+}
+
+// Does what a bench would with a served change.
+fn apply(take flash: List<u8>, change: Reply) -> List<u8> {
+  for i in 0..change.int_at("sectors.size") {
+    address =
+      change.text_at("sectors.{i}.address")[2..].parse_digits(16) else panic("not hexadecimal")
+    bytes = codec.from_base64(change.text_at("sectors.{i}.data")) else panic("not base64")
+    expect bytes.size == change.int_at("sectors.{i}.size")
+    flash[Int(address)..Int(address) + bytes.size].copy_from(bytes)
+  }
+
+  flash
+}
+
 test "a bench survives a crash, and its name can't be used again" {
   with_server(() => {
     lab = sign_up("lab")
@@ -172,5 +209,81 @@ test "a bench is registered with the image that it holds, and only its team remo
     expect abs.delete("/benches/rig").status() == 403
     expect lab.delete("/benches/rig").status() == 204
     expect lab.get("/benches/rig").status() == 404 and lab.delete("/benches/rig").status() == 404
+  })
+}
+
+test "a bench gets just the sector that changed, and its record moves once that's confirmed" {
+  with_server(() => {
+    (lab, tuners) = (sign_up("lab"), sign_up("tuners"))
+    revision = set_up_rig(lab)
+    change = tuners.get("/benches/rig/change?image=winter")
+    expect change.text_at("from") == "summer" and change.text_at("to") == "winter"
+    expect change.text_at("revision") == revision and change.int_at("sectors.size") == 1
+    expect change.text_at("sectors.0.address") == "0x1e0000"
+      and change.int_at("sectors.0.size") == 4096
+    expect apply(lab.get("/images/summer/memory").bytes(), change)
+      == lab.get("/images/winter/memory").bytes()
+    expect lab.get("/benches/rig").text_at("image") == "summer"
+
+    expect confirm(tuners, "winter", revision).status() == 200
+    kill()
+    start([])
+    bench = lab.get("/benches/rig")
+    expect bench.text_at("image") == "winter" and bench.text_at("revision") != revision
+    expect bench.text_at("recorded_by") == "tuners" and bench.text_at("registered_by") == "lab"
+    expect lab.get("/benches/rig/change?image=winter").int_at("sectors.size") == 0
+  })
+}
+
+test "a blank bench gets every sector that the image uses" {
+  with_server(() => {
+    lab = sign_up("lab")
+    _ = set_up_rig(lab)
+    _ = lab.post("/benches", `{"name":"new","image":null}`)
+    change = lab.get("/benches/new/change?image=summer")
+    expect change.json_at("from") == "null" and change.int_at("sectors.size") == 3
+    expect apply(List.filled(2 << 20, u8(0xFF)), change) == lab.get("/images/summer/memory").bytes()
+  })
+}
+
+test "a change that would erase a protected address is neither served nor recorded" {
+  with_server(() => {
+    lab = sign_up("lab")
+    revision = set_up_rig(lab)
+    for refused in [
+      lab.get("/benches/rig/change?image=rekeyed"),
+      confirm(lab, "rekeyed", revision),
+    ] {
+      expect refused.status() == 409 and refused.text_at("error") == "erases_protected"
+      expect refused.text_at("sector") == "0x1ff000"
+        and refused.text_at("protected") == "serial_and_keys"
+    }
+
+    expect lab.get("/benches/rig").text_at("revision") == revision
+  })
+}
+
+test "a change needs a stored bench and image" {
+  with_server(() => {
+    lab = sign_up("lab")
+    revision = set_up_rig(lab)
+    expect lab.get("/benches/other/change?image=winter").status() == 404
+    expect lab.get("/benches/rig/change?image=other").text_at("error") == "unknown_image"
+    expect lab.get("/benches/rig/change").status() == 400
+    expect confirm(lab, "other", revision).text_at("error") == "unknown_image"
+  })
+}
+
+test "an old revision is refused, even if the bench is back on its image or was registered again" {
+  with_server(() => {
+    lab = sign_up("lab")
+    first = set_up_rig(lab)
+    second = confirm(lab, "winter", first).text_at("revision")
+    expect confirm(lab, "summer", second).status() == 200
+    expect confirm(lab, "winter", first).text_at("error") == "stale_revision"
+
+    _ = lab.delete("/benches/rig")
+    expect register(lab, "rig", "summer").status() == 201
+    expect confirm(lab, "winter", first).text_at("error") == "stale_revision"
   })
 }

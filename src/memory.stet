@@ -2,9 +2,11 @@
 import ./contents { Contents, Segment }
 import ./memory_map { erased, flash_size }
 
-// A byte for every address. Only `combine` makes one.
+// A byte for every address. Only `blank` and `combine` make one.
 pub type Memory { pub readonly bytes: List<u8> }
   claim @bytes.size == flash_size
+
+pub fn blank() -> Memory { Memory { bytes: List.filled(flash_size, erased) } }
 
 pub spec fn covers(segment: Segment, address: Int) -> Bool {
   segment.address <= address < segment.address + segment.bytes.size
