@@ -2,6 +2,9 @@
 import codec
 import json
 import sha256
+import tasks
+import server/access_test { Customer }
+import server/request_search
 import server/scenarios { Reply, TestClient, anonymous, as_user, kill, start }
 
 with scenarios
@@ -286,4 +289,121 @@ test "an old revision is refused, even if the bench is back on its image or was 
     expect register(lab, "rig", "summer").status() == 201
     expect confirm(lab, "winter", first).text_at("error") == "stale_revision"
   })
+}
+
+test "when two teams confirm changes from one revision, only one is recorded" {
+  with_server(() => {
+    teams = [sign_up("lab"), sign_up("tuners")]
+    revision = set_up_rig(teams[0])
+    _ = compose(teams[0], "untuned", ["brakes"])
+    images = ["winter", "untuned"]
+    statuses = simulate(
+      only: [],
+      () => tasks.map_index(2, i => confirm(teams[i], images[i], revision).status()),
+    )
+    expect statuses.sorted() == [200, 409]
+    expect teams[0].get("/benches/rig").text_at("image")
+      == images[if statuses[0] == 200 { 0 } else { 1 }]
+  })
+}
+
+test "a change that's served during a confirmation starts from the revision that it names" {
+  with_server(() => {
+    lab = sign_up("lab")
+    revision = set_up_rig(lab)
+    replies = simulate(only: [], () => tasks.map_index(2, i => {
+      if i == 0 {
+        confirm(lab, "winter", revision)
+      } else {
+        lab.get("/benches/rig/change?image=winter")
+      }
+    }))
+
+    expect replies[1].int_at("sectors.size")
+      == if replies[1].text_at("revision") == revision { 1 } else { 0 }
+  })
+}
+
+test "when two teams upload under one name, the one that's credited supplied the bytes" {
+  with_server(() => {
+    names = ["abs", "lab"]
+    teams = names.map(name => sign_up(name))
+    statuses = simulate(
+      only: [],
+      () => tasks.map_index(
+        2,
+        i => upload(teams[i], "boot", "startup", [(0x1000, names[i])]).status(),
+      ),
+    )
+    expect statuses.sorted() == [201, 409]
+    piece = teams[0].get("/pieces/boot")
+    expect piece.text_at("supplier") == names[if statuses[0] == 201 { 0 } else { 1 }]
+    expect piece.text_at("segments.0.data") == codec.base64(piece.text_at("supplier"))
+  })
+}
+
+fn deliver(team: TestClient, revision: Str) -> List<Reply> {
+  [
+    upload(team.with_header("idempotency-key", "piece"), "wet", "tuning", [(0x1E_0000, "wet")]),
+    compose(team.with_header("idempotency-key", "image"), "wet", ["brakes", "wet"]),
+    confirm(team.with_header("idempotency-key", "confirm"), "wet", revision),
+  ]
+}
+
+// This runs many times, each with a different fault: a crash, a power loss, a full disk or a failed
+// sync, at each write and sync in turn.
+test "whatever fails, what was acknowledged is kept, and retries finish the delivery" {
+  set_time_limit(120s)
+  with_server(() => {
+    lab = sign_up("lab")
+    revision = set_up_rig(lab)
+    replies = simulate(() => deliver(lab, revision))
+    if replies[0].end is :status(201) {
+      expect lab.get("/pieces/wet").text_at("segments.0.data") == "d2V0"
+    }
+
+    if replies[1].end is :status(201) { expect lab.get("/images/wet").body == replies[1].body }
+    if replies[2].end is :status(200) { expect lab.get("/benches/rig").body == replies[2].body }
+
+    expect deliver(lab, revision).map(reply => reply.status()) == [201, 201, 200]
+    expect lab.get("/benches/rig").text_at("image") == "wet"
+    expect lab.get("/benches/rig/change?image=summer").int_at("sectors.size") == 1
+  })
+}
+
+test "nothing is shown or changed for someone who isn't signed in" {
+  with_server(() => {
+    revision = set_up_rig(sign_up("lab"))
+    guest = anonymous()
+    for path in [
+      "/map", "/pieces", "/pieces/brakes", "/images", "/images/summer", "/images/summer/memory",
+      "/benches", "/benches/rig", "/benches/rig/change?image=winter",
+    ] {
+      expect guest.get(path).status() == 401
+    }
+
+    expect upload(guest, "boot", "startup", [(0x1000, "go")]).status() == 401
+    expect compose(guest, "v1", ["brakes"]).status() == 401
+    expect confirm(guest, "winter", revision).status() == 401
+    expect guest.delete("/benches/rig").status() == 401
+  })
+}
+
+// Sends one request that works to each route that writes, for the search to vary.
+fn set_up_team(name: Str) -> Customer {
+  team = sign_up(name)
+  for value in ["a", "b"] {
+    _ = upload(team, "{name}-{value}", "tuning", [(0x1E_0000, value)])
+    _ = compose(team, "{name}-{value}", ["{name}-{value}"])
+  }
+
+  revision = register(team, name, "{name}-a").text_at("revision")
+  flashed = json.object().put("image", "{name}-b").put("revision", revision).finish()
+  expect team.post("/benches/{name}/confirm", flashed).status() == 200
+  Customer { people: [team] }
+}
+
+test "no sequence of requests breaks a rule, panics or gets a 500" (seed: request_search.Seed) {
+  set_time_limit(120s)
+  request_search.run(with_server, seed, set_up_team)
 }
