@@ -74,7 +74,9 @@ fn confirm(caller: SignedIn<Text>, request: Request, name: Str, flashed: Flashed
       )
     }
 
+    if not state.images.has(flashed.image) { fail benches.unknown_image() }
     if outcome is :refused(refusal) { return refuse(refusal) }
+
     changed = Bench { ..bench, image: flashed.image, revision: tx.new_id(), recorded: Stamp.of(tx) }
     state.benches.put(name, changed)
     http.json_of(200, benches.bench_view(name, changed))

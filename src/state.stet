@@ -61,17 +61,25 @@ pub State is saved_state.Stored {
 
     pieces_are_fixed = pieces.all_old_rows(before.pieces, _ => false)
       and contents.all_old_rows(before.contents, _ => false)
-    tx.guard_rule("a stored piece never changes", pieces_are_fixed)
+    kept_pieces_are_fixed = tx.keeps_rule("a stored piece never changes", pieces_are_fixed)
+    proved require kept_pieces_are_fixed
 
     true_supplier = pieces.all_new_values(
       before.pieces,
       piece => piece.supplied,
       stamp => stamp.team_id == tx.user_id,
     )
-    tx.guard_rule("a piece is credited to the team that uploaded it", true_supplier)
+    kept_true_supplier =
+      tx.keeps_rule("a piece is credited to the team that uploaded it", true_supplier)
+    proved require kept_true_supplier
+
+    contents_exist = pieces.all_changes(before.pieces, (name, _, _) => contents.has(name))
+    kept_contents_exist = tx.keeps_rule("a piece is saved along with its contents", contents_exist)
+    proved require kept_contents_exist
 
     images_are_fixed = images.all_old_rows(before.images, _ => false)
-    tx.guard_rule("a stored image never changes", images_are_fixed)
+    kept_images_are_fixed = tx.keeps_rule("a stored image never changes", images_are_fixed)
+    proved require kept_images_are_fixed
 
     pieces_exist = images.all_new_values(
       before.images,
@@ -85,7 +93,15 @@ pub State is saved_state.Stored {
       bench => bench.image,
       image => if image is some(name) { images.has(name) } else { true },
     )
-    tx.guard_rule("a bench's recorded image is stored", image_exists)
+    kept_image_exists = tx.keeps_rule("a bench's recorded image is stored", image_exists)
+    proved require kept_image_exists
+
+    new_revisions = benches.all_changes(before.benches, (_, old_bench, new_bench) => {
+      (some(was), some(now)) = (old_bench, new_bench) else return true
+      was.image == now.image or was.revision != now.revision
+    })
+
+    tx.guard_rule("a bench gets a new revision along with a new image", new_revisions)
 
     true_registrant = benches.all_changes(before.benches, (_, old_bench, new_bench) => {
       match (old_bench?.registered, new_bench?.registered) {
@@ -94,6 +110,8 @@ pub State is saved_state.Stored {
       }
     })
 
-    tx.guard_rule("only its own team registers or removes a bench", true_registrant)
+    kept_true_registrant =
+      tx.keeps_rule("only its own team registers or removes a bench", true_registrant)
+    proved require kept_true_registrant
   }
 }

@@ -12,6 +12,11 @@ fn one_byte(byte: u8) -> Contents {
   }
 }
 
+fn add_piece(edit state: State, name: Str, team: Str) {
+  state.pieces.insert(name, piece_by(team))
+  state.contents.insert(name, one_byte(1))
+}
+
 fn image_of(piece: Str) -> Image {
   Image { pieces: [piece], sha256: "", composed: stamp("lab") }
 }
@@ -23,8 +28,7 @@ fn bench_of(team: Str, image: Text? = none) -> Bench {
 // Returns whether the rules let `team` make this edit, to a State that has one row in each table.
 fn is_allowed(team: Str, make_edit: fn(edit State)) -> Bool {
   var before = State {}
-  before.pieces.insert("boot", piece_by("abs"))
-  before.contents.insert("boot", one_byte(1))
+  add_piece(edit before, "boot", "abs")
   before.images.insert("v1", image_of("boot"))
   before.benches.insert("rig", bench_of("lab"))
   var after = copy before, tx = saved_state.fake_tx(team, Moment.epoch())
@@ -44,8 +48,12 @@ test "a stored piece never changes" {
 }
 
 test "a piece is credited to the team that uploaded it" {
-  expect is_allowed("abs", state => state.pieces.insert("boot-2", piece_by("abs")))
-  expect not is_allowed("lab", state => state.pieces.insert("boot-2", piece_by("abs")))
+  expect is_allowed("abs", state => add_piece(edit state, "boot-2", "abs"))
+  expect not is_allowed("lab", state => add_piece(edit state, "boot-2", "abs"))
+}
+
+test "a piece is saved along with its contents" {
+  expect not is_allowed("abs", state => state.pieces.insert("boot-2", piece_by("abs")))
 }
 
 test "a stored image never changes" {
@@ -73,6 +81,12 @@ test "a bench belongs to the team that registered it" {
 test "a bench's recorded image is stored" {
   expect is_allowed("lab", state => state.benches.insert("rig-2", bench_of("lab", "v1")))
   expect not is_allowed("lab", state => state.benches.insert("rig-2", bench_of("lab", "v2")))
+}
+
+test "a bench gets a new revision along with a new image" {
+  changed = bench_of("lab", "v1")
+  expect is_allowed("abs", state => state.benches.put("rig", Bench { ..changed, revision: "r2" }))
+  expect not is_allowed("abs", state => state.benches.put("rig", changed))
 }
 
 test "a name is short, and can go in a URL" {
