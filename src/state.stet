@@ -23,7 +23,7 @@ pub fn Stamp.of(tx: Tx) -> Stamp {
   Stamp { team_id: tx.user_id, team: member.name, at: tx.now }
 }
 
-pub data Piece { kind: Area, size: Int, supplied: Stamp }
+pub data Piece { kind: Area, size: Size, supplied: Stamp }
 
 // `sha256` is the hash of the whole memory, in hexadecimal.
 pub data Image { pieces: List<Text>, sha256: Text, composed: Stamp }
@@ -33,13 +33,32 @@ pub data Image { pieces: List<Text>, sha256: Text, composed: Stamp }
 // reused.
 pub data Bench { image: Text?, revision: Text, registered: Stamp, recorded: Stamp }
 
+// These find what each team has stored, for its quotas.
+pub data PieceIndexes { team: store.Index<Text> }
+pub data ImageIndexes { team: store.Index<Text> }
+pub data BenchIndexes { team: store.Index<Text> }
+
+PieceIndexes is store.Indexes<Text, Piece> {
+  fn add_keys(edit self, _name: Text, piece: Piece) {
+    @team.add_amount(piece.supplied.team_id, piece.size)
+  }
+}
+
+ImageIndexes is store.Indexes<Text, Image> {
+  fn add_keys(edit self, _name: Text, image: Image) { @team.add(image.composed.team_id) }
+}
+
+BenchIndexes is store.Indexes<Text, Bench> {
+  fn add_keys(edit self, _name: Text, bench: Bench) { @team.add(bench.registered.team_id) }
+}
+
 // Each table's key is a name. A piece's bytes are kept apart from it, on disk, since they may
 // outgrow memory.
 pub type State {
-  pub pieces: store.Table<Text, Piece> = store.Table(),
+  pub pieces: store.Table<Text, Piece, store.InMemory, PieceIndexes> = store.Table(),
   pub contents: store.Table<Text, Contents, store.OnDisk> = store.Table(),
-  pub images: store.Table<Text, Image> = store.Table(),
-  pub benches: store.Table<Text, Bench> = store.Table(),
+  pub images: store.Table<Text, Image, store.InMemory, ImageIndexes> = store.Table(),
+  pub benches: store.Table<Text, Bench, store.InMemory, BenchIndexes> = store.Table(),
 }
 
 pub State is store.Tables
@@ -50,6 +69,16 @@ pub fn State.contents_of(self, piece: Str) -> Contents {
 }
 
 pub const database = saved_state.Database<State>.new()
+
+const max_rows_per_team = 100_000
+const max_bytes_per_team = 16 << 30
+
+fn State.is_within_quotas(self, team_id: Str) -> Bool {
+  @pieces.sum_by(it => it.team, team_id) <= max_bytes_per_team
+    and @pieces.count_by(it => it.team, team_id) <= max_rows_per_team
+    and @images.count_by(it => it.team, team_id) <= max_rows_per_team
+    and @benches.count_by(it => it.team, team_id) <= max_rows_per_team
+}
 
 pub State is saved_state.Stored {
   keeps_members = true
@@ -113,5 +142,12 @@ pub State is saved_state.Stored {
     kept_true_registrant =
       tx.keeps_rule("only its own team registers or removes a bench", true_registrant)
     proved require kept_true_registrant
+
+    // A request may break this rule. It has a message, so that gets 409 and not 500.
+    tx.guard_rule(
+      "a team keeps within its quotas",
+      after.is_within_quotas(tx.user_id),
+      message: "Your team has stored as much as it may.",
+    )
   }
 }

@@ -89,6 +89,33 @@ test "a bench gets a new revision along with a new image" {
   expect not is_allowed("abs", state => state.benches.put("rig", changed))
 }
 
+test "a team may store 16 GiB of pieces" {
+  for (size, fits) in [(16 << 30, true), ((16 << 30) + 1, false)] {
+    expect fits == is_allowed("lab", state => {
+      add_piece(edit state, "huge", "lab")
+      state.pieces.put("huge", Piece { ..piece_by("lab"), size })
+    })
+  }
+}
+
+type Row = piece | image | bench
+
+test "a team may store 100,000 pieces, images and benches" {
+  set_time_limit(120s)
+  row = each(Row.all)
+  var state = State {}
+  for count in 1..=100_001 {
+    expect state.is_within_quotas("lab")
+    match row {
+      :piece => state.pieces.insert("{count}", piece_by("lab"))
+      :image => state.images.insert("{count}", image_of("boot"))
+      :bench => state.benches.insert("{count}", bench_of("lab"))
+    }
+  }
+
+  expect not state.is_within_quotas("lab") and state.is_within_quotas("abs")
+}
+
 test "a name is short, and can go in a URL" {
   expect is_name(each("a", "7", "abs-2.1_rc", "a".repeat(64)))
   expect not is_name(each("", "..", "-a", "Abs", "a/b", "a b", "é", "a".repeat(65)))
