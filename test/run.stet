@@ -1,5 +1,6 @@
-// Tries the built server, with real sockets and files. It runs in an empty folder, with the
-// program's path in PROGRAM, a free port in PORT, and its address in URL.
+// Sends the largest requests that the limits allow to the built server, and kills it on the way.
+// It runs in an empty folder, with the program's path in PROGRAM, a free port in PORT, and its
+// address in URL.
 import exec
 import json { Json }
 import settings
@@ -7,7 +8,19 @@ import web
 
 data Login is Json { name: Text, password: Text }
 data Joined is Json { token: Text }
-data Bench is Json { registered_by: Text }
+data Segment is Json { address: Text, data: List<u8> }
+data NewPiece is Json { name: Text, kind: Text, segments: List<Segment> }
+data NewImage is Json { name: Text, pieces: List<Text> }
+data Range is Json { size: Int }
+data Report is Json { ranges: List<Range>, overlaps: List<Range> }
+data Change is Json { revision: Text, sectors: List<Segment> }
+data Flashed is Json { image: Text, revision: Text }
+data Bench is Json { image: Text }
+
+const program_start = 0x2_0000
+const program_size = 0x1C_0000
+const most_pieces = 64
+const most_segments = 1024
 
 // Starts the server, and waits until it says that it's ready.
 fn start() -> exec.Child {
@@ -18,13 +31,70 @@ fn start() -> exec.Child {
   server
 }
 
+// Uploads pieces that each fill the program area with the same bytes, and returns their names.
+fn upload_pieces(api: web.Client, version: Int) -> List<Text> {
+  size = program_size / most_segments
+  segments = List.filled_by(most_segments, i => Segment {
+    address: "0x{(program_start + i * size).hex(6)}",
+    data: List.filled_by(size, at => u8((at + i + version) % 251)),
+  })
+
+  names = List.filled_by(most_pieces, i => "{version}-{i}".pad_end(64, '_'))
+  for name in names {
+    _ = api.post("/pieces", :json(json.encode(NewPiece { name, kind: "program", segments })))
+  }
+
+  names
+}
+
+// Returns the response's body, which is the image's report.
+fn compose(api: web.Client, name: Str, pieces: [Text], status: Int) -> List<u8> {
+  body = json.encode(NewImage { name, pieces })
+  request = web.Request { method: "POST", body: :json(body), max_body: 64 << 20 }
+  :response(response) = api.send("/images", request) else panic("there was no response")
+  if response.status != status { panic("composing got {response.status}") }
+  report = json.decode<Report>(response.body)
+  if report.ranges.size != most_pieces * most_segments { panic("ranges are missing") }
+  if report.overlaps.size != (most_pieces - 1) * most_segments { panic("overlaps are missing") }
+  response.body
+}
+
 fn main() {
   url = settings.url("URL") else panic("URL isn't set")
   var api = web.Client { site: web.site(url) }, server = start()
-  login = Login { name: "lab", password: "a long password" }
+  login = Login { name: "t".repeat(64), password: "a long password" }
   token = api.post_json<Joined>("/join", json.encode(login)).token
   api.auth = web.bearer_from_secret(copy token, url)
-  bench = api.post_json<Bench>("/benches", `{"name":"rig","image":null}`)
-  if bench.registered_by != "lab" { panic("the bench has the wrong team") }
+
+  (first, second) = (upload_pieces(api, 1), upload_pieces(api, 2))
+  report = compose(api, "v1", first, 201)
+  _ = compose(api, "v2", second, 201)
+  _ = compose(api, "mixed", first[..32] + second[..32], 409)
+  _ = api.post_json<Bench>("/benches", `{"name":"rig","image":"v1"}`)
+
+  _ = exec.stop(server, :kill, 0s)
+  server = start()
+  if api.request("/images/v1", web.Request { max_body: 64 << 20 }).body != report {
+    panic("the image is lost")
+  }
+
+  if api.get_json<NewPiece>("/pieces/{first[0]}").segments.size != most_segments {
+    panic("the piece is lost")
+  }
+
+  change = api.get_json<Change>("/benches/rig/change?image=v2")
+  if change.sectors.size != 14 { panic("the change isn't the program's sectors") }
+  var flash = api.get("/images/v1/memory").body
+  for sector in change.sectors {
+    address = Int(sector.address[2..].parse_digits(16) else panic("an address isn't hexadecimal"))
+    flash[address..address + sector.data.size].copy_from(sector.data)
+  }
+
+  if flash != api.get("/images/v2/memory").body { panic("the sectors don't give the new image") }
+  flashed = Flashed { image: "v2", revision: change.revision }
+  if api.post_json<Bench>("/benches/rig/confirm", json.encode(flashed)).image != "v2" {
+    panic("the change wasn't recorded")
+  }
+
   if exec.stop(server, :term, 10s) is not :exited(0) { panic("the server didn't stop cleanly") }
 }
