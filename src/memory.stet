@@ -6,7 +6,11 @@ import ./memory_map { erased, flash_size }
 pub type Memory { pub readonly bytes: List<u8> }
   claim @bytes.size == flash_size
 
-pub fn blank() -> Memory { Memory { bytes: List.filled(flash_size, erased) } }
+pub fn blank() -> Memory {
+  claim every byte in result.bytes { byte == erased }
+
+  Memory { bytes: List.filled(flash_size, erased) }
+}
 
 pub spec fn covers(segment: Segment, address: Int) -> Bool {
   segment.address <= address < segment.address + segment.bytes.size
