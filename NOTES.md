@@ -13,3 +13,15 @@
 5. No piece is accepted that doesn't fit the memory map.
 6. A stored piece or image never changes, and a piece is credited to the team that uploaded it.
 7. A change is never recorded for a bench whose record has moved on since the sectors were served.
+
+## Other rules
+- A name is 1 to 64 of a-z, 0-9, `.`, `_` and `-`, and starts with a letter or a digit. All teams share one set of names for pieces, one for images and one for benches.
+- A piece has 1 to 1,024 segments, in any order. An image has 1 to 64 pieces, of any kinds, and their order doesn't affect its bytes.
+- A team may store 16 GiB of pieces, and 100,000 each of pieces, images and benches. Past that, a write gets 409. Pieces, images and accounts can't be removed.
+- A 0xFF that a piece supplies is a byte like any other, so it conflicts with a different one.
+- A report has one range for each segment, by address. Where three or more pieces share an address, each is named in some overlap there, but not every pair is listed.
+- A sector that the new image leaves empty is served too, as all 0xFF, if the recorded image has anything in it.
+- Serving a change leaves the bench's record alone. The service takes a team's word for what a bench holds, both when it's registered and when a change is confirmed.
+- Any team may fetch and confirm a change for any bench, but only the team that registered a bench may remove it.
+- A bench that was programmed some other way, as at the factory, is removed and registered again. Its old revisions stay stale.
+- A retry of `POST /images` under the same idempotency key gets 409 `already_done` if the report was too large to keep. The image is stored.
