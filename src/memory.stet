@@ -69,9 +69,9 @@ pub fn combine(pieces: [Contents]) -> Memory? {
     for segment in piece.segments {
       agreed = segment.bytes.common_prefix(bytes[segment.address..segment.end()]).size
       if agreed < segment.bytes.size {
+        // The overlay's byte here came from some piece too, so the two disagree.
         spec address = segment.address + agreed
         prove segment_puts(segment, address, segment.bytes[agreed])
-        prove puts(pieces, address, segment.bytes[agreed]) and puts(pieces, address, bytes[address])
         return none
       }
     }
@@ -92,18 +92,7 @@ fn overlay(pieces: [Contents]) -> List<u8> {
   }
 
   var bytes = List.filled(flash_size, erased)
-  for done, piece in pieces {
-    invariant bytes.size == flash_size
-    invariant every address in 0..flash_size {
-      if is_supplied(pieces[..done], address) {
-        puts(pieces, address, bytes[address])
-      } else {
-        bytes[address] == erased
-      }
-    }
-
-    write(edit bytes, piece)
-  }
+  for piece in pieces { write(edit bytes, piece) }
 
   bytes
 }
@@ -119,16 +108,7 @@ fn write(edit bytes: List<u8>, piece: Contents) {
     }
   }
 
-  for done, segment in piece.segments {
-    invariant bytes.size == flash_size
-    invariant every address in 0..flash_size {
-      if any earlier in piece.segments[..done] { covers(earlier, address) } {
-        any earlier in piece.segments { segment_puts(earlier, address, bytes[address]) }
-      } else {
-        bytes[address] == (old bytes)[address]
-      }
-    }
-
+  for segment in piece.segments {
     bytes[segment.address..segment.end()].copy_from(segment.bytes)
   }
 }

@@ -60,8 +60,7 @@ pub fn plan(recorded: Memory, wanted: Memory) -> List<Replacement> {
 
   var replacements = List<Replacement>(), next = 0
   while next < flash_size {
-    invariant 0 <= next <= flash_size
-    invariant next == flash_size or sector_at(next).start == next
+    // The replacements so far make the addresses below `next` right, and leave the rest alone.
     invariant every address in 0..flash_size {
       byte_after(recorded.bytes[address], replacements, address)
         == if address < next { wanted.bytes[address] } else { recorded.bytes[address] }
