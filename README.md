@@ -99,6 +99,7 @@ does, and a team keeps within its quotas.
 
 Only tested:
 - That the routes give those proved functions the right pieces and images, and send what they return.
+- That the supplier's name on a piece is that of the account that's credited with it.
 - The report of ranges, suppliers and overlaps, whose ranges and overlaps are compared with a model
   that looks at one address at a time.
 - That a stale revision is refused, even in a race, and that acknowledged writes survive crashes and
