@@ -41,7 +41,11 @@ fn upload_pieces(api: web.Client, version: Int) -> List<Text> {
 
   names = List.filled_by(most_pieces, i => "{version}-{i}".pad_end(64, '_'))
   for name in names {
-    _ = api.post("/pieces", :json(json.encode(NewPiece { name, kind: "program", segments })))
+    _ = api.post("/pieces", :json(json.encode(NewPiece {
+      name,
+      kind: "program",
+      segments: copy segments,
+    })))
   }
 
   names
