@@ -83,8 +83,8 @@ To retry a write safely, send it with an `Idempotency-Key` header.
 ## What's proved, and what isn't
 
 Proved, for every input:
-- A piece that's accepted lies in its area, has no protected byte, doesn't overlap itself, and keeps
-  the segments that it was given. That every such piece is accepted is only tested.
+- A piece passes the check against the map if and only if its segments lie in its area, and none is
+  empty, has a protected byte or overlaps another. It keeps the segments that it was given.
 - Pieces are combined if and only if no two put different bytes at one address. The result holds
   every byte of every piece, and 0xFF everywhere else.
 - Erasing and writing the planned sectors turns the recorded memory into exactly the new one. Each

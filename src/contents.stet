@@ -25,6 +25,17 @@ fn Segment.misfit(self, kind: Area) -> Reason? {
   :protected(try protected_in(@address, @end()))
 }
 
+spec fn are_apart(one: Segment, other: Segment) -> Bool {
+  one.end() <= other.address or other.end() <= one.address
+}
+
+// Whether no two of the segments share an address.
+pub spec fn all_apart(segments: [Segment]) -> Bool {
+  every j in 0..segments.size {
+    every i in 0..j { are_apart(segments[i], segments[j]) }
+  }
+}
+
 // Segments that have passed the check, in the order of their addresses.
 pub type Contents { pub readonly kind: Area, pub readonly segments: List<Segment> }
   claim every segment in @segments { segment.misfit(@kind) is none }
@@ -33,12 +44,9 @@ pub type Contents { pub readonly kind: Area, pub readonly segments: List<Segment
 pub Contents is store.Row
 
 pub fn Contents.check(kind: Area, segments: [Segment]) -> Contents {
+  claim succeeds == (all_apart(segments) and every segment in segments { fits(segment, kind) })
   claim if succeeds {
     result.kind == kind and is_permutation(result.segments, segments)
-  }
-
-  claim if succeeds {
-    every segment in segments { fits(segment, kind) }
   }
 
   sorted = segments.sorted_by(segment => segment.address)
