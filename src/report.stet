@@ -1,6 +1,6 @@
 // The report on a set of pieces, as it's sent: who supplied each range, and where they overlap.
 import json { Json }
-import ./contents { Contents }
+import ./contents { Contents, Segment }
 import ./layout
 import ./wire { hex, HexAddress }
 
@@ -22,8 +22,33 @@ pub OverlapView is Json { writes_null = true }
 
 pub data Report is Json { ranges: List<RangeView>, overlaps: List<OverlapView> }
 
+spec fn RangeView.shows(self, source: Source, segment: Segment) -> Bool {
+  @piece == source.piece
+    and @supplier == source.supplier
+    and @address.value == segment.address
+    and @size == segment.bytes.size
+}
+
+// Whether the ranges are the pieces' segments, by address, each under its own piece's source.
+pub spec fn Report.has_true_ranges(self, pieces: [Contents], sources: [Source]) -> Bool {
+  sources.size == pieces.size
+    and every range in @ranges {
+      any i, piece in pieces {
+        any segment in piece.segments { range.shows(sources[i], segment) }
+      }
+    }
+    and every i, piece in pieces {
+      every segment in piece.segments {
+        any range in @ranges { range.shows(sources[i], segment) }
+      }
+    }
+    and @ranges.size == pieces.sum(piece => piece.segments.size)
+    and every i in 1..@ranges.size { @ranges[i - 1].address.value <= @ranges[i].address.value }
+}
+
 pub fn Report.of(pieces: [Contents], sources: [Source]) -> Report {
   require sources.size == pieces.size
+  claim result.has_true_ranges(pieces, sources)
 
   ranges = layout.ranges(pieces).map(range => {
     Source { piece, supplier } = sources[range.piece]
