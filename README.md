@@ -88,6 +88,9 @@ Proved, for every input:
 - Pieces are combined if and only if no two put different bytes at one address. The result holds
   every byte of every piece, and 0xFF everywhere else.
 - A report's ranges are exactly its pieces' segments, by address, each under its own piece's source.
+- Each overlap in a report is real, and its `conflict` is its first difference. Every piece that
+  shares an address is named in an overlap there. Some overlap has a conflict if and only if the
+  pieces can't be combined.
 - Erasing and writing the planned sectors turns the recorded memory into exactly the new one. Each
   is a whole sector that differs, and none comes twice.
 - No planned sector has a protected address, and a plan is refused only if such a sector differs.
@@ -101,7 +104,6 @@ does, and a team keeps within its quotas.
 Only tested:
 - That the routes give those proved functions the right pieces and images, and send what they return.
 - That the supplier's name on a piece is that of the account that's credited with it.
-- A report's overlaps, which are compared with a model that looks at one address at a time.
 - That a stale revision is refused, even in a race, and that acknowledged writes survive crashes and
   disk faults.
 - The largest image, of 64 overlapping pieces that each fill the program area. Its report is 36 MB,

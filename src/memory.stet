@@ -20,17 +20,21 @@ pub spec fn segment_puts(segment: Segment, address: Int, byte: u8) -> Bool {
   covers(segment, address) and segment.bytes[address - segment.address] == byte
 }
 
+pub spec fn supplies(piece: Contents, address: Int) -> Bool {
+  any segment in piece.segments { covers(segment, address) }
+}
+
+pub spec fn piece_puts(piece: Contents, address: Int, byte: u8) -> Bool {
+  any segment in piece.segments { segment_puts(segment, address, byte) }
+}
+
 // Whether one of the pieces puts `byte` at `address`.
 pub spec fn puts(pieces: [Contents], address: Int, byte: u8) -> Bool {
-  any piece in pieces {
-    any segment in piece.segments { segment_puts(segment, address, byte) }
-  }
+  any piece in pieces { piece_puts(piece, address, byte) }
 }
 
 pub spec fn is_supplied(pieces: [Contents], address: Int) -> Bool {
-  any piece in pieces {
-    any segment in piece.segments { covers(segment, address) }
-  }
+  any piece in pieces { supplies(piece, address) }
 }
 
 pub spec fn disagree(pieces: [Contents]) -> Bool {
@@ -101,8 +105,8 @@ fn write(edit bytes: List<u8>, piece: Contents) {
   require bytes.size == flash_size
   claim bytes.size == flash_size
   claim every address in 0..flash_size {
-    if any segment in piece.segments { covers(segment, address) } {
-      any segment in piece.segments { segment_puts(segment, address, bytes[address]) }
+    if supplies(piece, address) {
+      piece_puts(piece, address, bytes[address])
     } else {
       bytes[address] == (old bytes)[address]
     }

@@ -1,7 +1,8 @@
 // The report on a set of pieces, as it's sent: who supplied each range, and where they overlap.
 import json { Json }
 import ./contents { Contents, Segment }
-import ./layout
+import ./layout { Overlap, shares }
+import ./memory { disagree }
 import ./wire { hex, HexAddress }
 
 pub data Source is Json { piece: Text, supplier: Text }
@@ -46,9 +47,43 @@ pub spec fn Report.has_true_ranges(self, pieces: [Contents], sources: [Source]) 
     and every i in 1..@ranges.size { @ranges[i - 1].address.value <= @ranges[i].address.value }
 }
 
+spec fn OverlapView.shows(self, overlap: Overlap, sources: [Source]) -> Bool {
+  @address.value == overlap.start
+    and @size == overlap.end - overlap.start
+    and sources.get(overlap.pieces.0) == @sources.0
+    and sources.get(overlap.pieces.1) == @sources.1
+    and match (@conflict, overlap.conflict) {
+      (some(shown), some(found)) =>
+        shown.address.value == found.address and shown.bytes == found.bytes
+      (shown, found) => shown is none and found is none
+    }
+}
+
+spec fn OverlapView.names(self, source: Source, address: Int) -> Bool {
+  @address.value <= address < @address.value + @size
+    and (@sources.0 == source or @sources.1 == source)
+}
+
+// Whether each overlap is real, no piece that shares an address is left out there, and there's a
+// conflict just if the pieces can't be combined.
+pub spec fn Report.has_true_overlaps(self, pieces: [Contents], sources: [Source]) -> Bool {
+  every view in @overlaps {
+    any overlap: Overlap { view.shows(overlap, sources) and overlap.is_true_of(pieces) }
+  }
+    and every piece, source in sources {
+      every address: Int {
+        if shares(pieces, piece, address) {
+          any view in @overlaps { view.names(source, address) }
+        }
+      }
+    }
+    and disagree(pieces) == any view in @overlaps { view.conflict is not none }
+}
+
 pub fn Report.of(pieces: [Contents], sources: [Source]) -> Report {
   require sources.size == pieces.size
   claim result.has_true_ranges(pieces, sources)
+  claim result.has_true_overlaps(pieces, sources)
 
   ranges = layout.ranges(pieces).map(range => {
     Source { piece, supplier } = sources[range.piece]
