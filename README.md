@@ -103,6 +103,7 @@ does, and a team keeps within its quotas.
 
 Only tested:
 - That the routes give those proved functions the right pieces and images, and send what they return.
+  Changes at the edges of every area, and generated histories of a bench, are compared with a model.
 - That the supplier's name on a piece is that of the account that's credited with it.
 - That a stale revision is refused, even in a race, and that acknowledged writes survive crashes and
   disk faults.

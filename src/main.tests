@@ -6,6 +6,7 @@ import tasks
 import server/access_test { Customer }
 import server/request_search
 import server/scenarios { Reply, TestClient, anonymous, as_user, kill, start }
+import ./flash_model { Dot, Spot, changed_sectors, have_conflict, sector_bytes }
 
 with scenarios
 
@@ -15,10 +16,10 @@ fn sign_up(name: Str) -> TestClient {
   as_user(name).with_login(anonymous().post("/join", "name={name}&password={name}+password", :form))
 }
 
-// Uploads a piece. Each segment is an address and its bytes, written as text.
-fn upload(team: TestClient, name: Str, kind: Str, segments: [(Int, Str)]) -> Reply {
-  items = segments.map(((address, text)) => {
-    json.object().put("address", "0x{address.hex(1)}").put("data", copy text.bytes).finish()
+// Uploads a piece. Each segment is an address and its bytes.
+fn upload(team: TestClient, name: Str, kind: Str, segments: [(Int, [u8])]) -> Reply {
+  items = segments.map(((address, bytes)) => {
+    json.object().put("address", "0x{address.hex(1)}").put("data", copy bytes).finish()
   })
 
   team.post(
@@ -288,6 +289,124 @@ test "an old revision is refused, even if the bench is back on its image or was 
     _ = lab.delete("/benches/rig")
     expect register(lab, "rig", "summer").status() == 201
     expect confirm(lab, "winter", first).text_at("error") == "stale_revision"
+  })
+}
+
+// Uploads each dot as a piece of its own, and combines those.
+fn compose_dots(team: TestClient, name: Str, dots: [Dot]) -> Reply {
+  pieces = List.filled_by(dots.size, i => "{name}-{i}")
+  for i, dot in dots {
+    uploaded = upload(team, pieces[i], dot.spot.kind, [(dot.spot.address, [dot.value.byte])])
+    expect uploaded.status() == 201
+  }
+
+  compose(team, name, pieces)
+}
+
+// Expects the model's sectors or the model's refusal, and returns whether the change was served.
+fn expect_change(change: Reply, from: [Dot], to: [Dot]) -> Bool {
+  sectors = changed_sectors(from, to)
+  if sectors.first_where(spot => spot.beside != "") is some(spot) {
+    expect change.status() == 409 and change.text_at("error") == "erases_protected"
+    expect change.text_at("protected") == spot.beside
+    return false
+  }
+
+  expect change.int_at("sectors.size") == sectors.size
+  for i, spot in sectors {
+    expect change.text_at("sectors.{i}.address") == "0x{spot.sector.hex(6)}"
+    expect change.int_at("sectors.{i}.size") == spot.sector_size
+    expect change.text_at("sectors.{i}.data") == codec.base64(sector_bytes(to, spot))
+  }
+
+  true
+}
+
+test "a byte at any edge is added, changed or dropped in its own sector, unless that's protected" {
+  set_time_limit(120s)
+  spot = each(Spot.all)
+  with_server(() => {
+    lab = sign_up("lab")
+
+    // The factory has put bytes beside both protected ranges. They mustn't block other changes.
+    kept = [Spot.after_loader, :second_sector_end, :program_end, :before_keys]
+      .filter(other => other != spot)
+      .map(other => Dot { spot: other, value: :a })
+    images = [kept, kept + [Dot { spot, value: :a }], kept + [Dot { spot, value: :b }]]
+    for i, dots in images { expect compose_dots(lab, "v{i}", dots).status() == 201 }
+
+    for (from, to) in [(0, 1), (1, 2), (2, 0)] {
+      revision = register(lab, "rig", "v{from}").text_at("revision")
+      is_served =
+        expect_change(lab.get("/benches/rig/change?image=v{to}"), images[from], images[to])
+      expect is_served == (spot.beside == "")
+      expect confirm(lab, "v{to}", revision).status() == if is_served { 200 } else { 409 }
+      expect lab.get("/benches/rig").text_at("image") == "v{if is_served { to } else { from }}"
+      expect lab.delete("/benches/rig").status() == 204
+    }
+  })
+}
+
+type Version = Int where 0 <= it < 3
+type Dots = List<Dot> where 1 <= it.size <= 3
+
+// `age` says how many records ago the change was served.
+type Step = flash(image: Version, age: Version) | register_again(Version?) | crash
+type Steps = List<Step> where it.size <= 12
+
+test "the server agrees with a plain model of a bench" (images: [Dots; 3], steps: Steps) {
+  set_time_limit(120s)
+  with_server(() => {
+    (lab, tuners) = (sign_up("lab"), sign_up("tuners"))
+    for i, dots in images {
+      expect compose_dots(tuners, "v{i}", dots).status()
+        == if have_conflict(dots) { 409 } else { 201 }
+    }
+
+    blank = `{"name":"rig","image":null}`
+    var held: Version? = none
+    var revisions: List<Text> = [lab.post("/benches", blank).text_at("revision")]
+    for step in steps {
+      match step {
+        :flash(image, age) => {
+          change = tuners.get("/benches/rig/change?image=v{image}")
+          is_stale = 0 < age < revisions.size
+          revision = revisions[revisions.size - 1 - if is_stale { age } else { 0 }]
+          confirmed = confirm(tuners, "v{image}", revision)
+          from = if held is some(i) { images[i][..] } else { [] }
+          if have_conflict(images[image]) {
+            expect change.status() == 422 and confirmed.status() == 422
+          } else if expect_change(change, from, images[image]) and not is_stale {
+            expect change.text_at("revision") == revision and confirmed.status() == 200
+            held = image
+            revisions.push(confirmed.text_at("revision"))
+          } else {
+            expect confirmed.text_at("error")
+              == if is_stale { "stale_revision" } else { "erases_protected" }
+          }
+        }
+        :register_again(image) => {
+          held = if image is some(i) and not have_conflict(images[i]) { i } else { none }
+          expect lab.delete("/benches/rig").status() == 204
+          bench = if held is some(i) {
+            register(lab, "rig", "v{i}")
+          } else {
+            lab.post("/benches", blank)
+          }
+
+          revisions.push(bench.text_at("revision"))
+        }
+        :crash => {
+          kill()
+          start([])
+        }
+      }
+
+      bench = lab.get("/benches/rig")
+      expect bench.json_at("image") == if held is some(i) { "\"v{i}\"" } else { "null" }
+      expect bench.text_at("revision") == revisions.last()
+      expect Set.of(revisions).size == revisions.size
+    }
   })
 }
 
