@@ -4,7 +4,7 @@ import json { Json }
 import server/http { Request, Response, SignedIn }
 import server/verbs { Verbs }
 import ./benches
-import ./images
+import ./composition
 import ./memory
 import ./reflash { ErasesProtected, Replacement }
 import ./state { database, Bench, Name, Stamp, State }
@@ -19,8 +19,13 @@ type Outcome = allowed(List<Replacement>) | refused(ErasesProtected)
 
 fn plan_change(state: State, bench: Bench, image: Str) -> Outcome {
   if not state.images.has(image) { fail benches.unknown_image() }
-  recorded = if bench.image is some(held) { images.memory_of(state, held) } else { memory.blank() }
-  wanted = images.memory_of(state, image)
+  recorded = if bench.image is some(held) {
+    composition.memory_of(state, held)
+  } else {
+    memory.blank()
+  }
+
+  wanted = composition.memory_of(state, image)
   :allowed(reflash.plan(recorded, wanted) catch refusal { return :refused(refusal) })
 }
 

@@ -1,14 +1,11 @@
 // The routes that combine pieces into images, and show them.
-import codec
 import error
 import format
 import json { Json }
-import sha256
 import server/http { Created, Reply, Request, Response, SignedIn }
 import server/verbs { Verbs }
-import ./contents { Contents }
-import ./memory { Memory }
-import ./report { Report, Source }
+import ./composition
+import ./report { Report }
 import ./state { database, Image, Name, Stamp, State }
 import ./wire { Paging }
 
@@ -17,24 +14,6 @@ pub fn add_routes(edit router: http.Router<Text>) {
   router.read("GET /images/:name", show)
   router.read("GET /images/:name/memory", download)
   router.write("POST /images", compose)
-}
-
-// An image is stored as the names of its pieces, which never change, so its bytes are worked out
-// again whenever they're needed.
-pub fn memory_of(state: State, name: Str) -> Memory {
-  image = error.found(state.images.get(name))
-  memory.combine(load(state, image.pieces)) else panic("a stored image's pieces agree")
-}
-
-fn load(state: State, names: [Text]) -> List<Contents> {
-  names.map(name => state.contents_of(name))
-}
-
-fn sources(state: State, names: [Text]) -> List<Source> {
-  names.map(name => {
-    piece = state.pieces.get(name) else panic("a piece is never removed")
-    Source { piece: name, supplier: piece.supplied.team }
-  })
 }
 
 data ImageView is Json {
@@ -75,12 +54,12 @@ fn whole_image(name: Str, image: Image, take report: Report) -> WholeImage {
 fn show(_: SignedIn<Text>, request: Request, name: Str) -> WholeImage {
   database.read(request, state => {
     image = error.found(state.images.get(name))
-    whole_image(name, image, Report.of(load(state, image.pieces), sources(state, image.pieces)))
+    whole_image(name, image, composition.report_on(state, image.pieces))
   })
 }
 
 fn download(_: SignedIn<Text>, request: Request, name: Str) -> Response {
-  bytes = database.read(request, state => memory_of(state, name).bytes)
+  bytes = database.read(request, state => composition.memory_of(state, name).bytes)
   http.bytes(200, "application/octet-stream", bytes)
 }
 
@@ -92,18 +71,18 @@ data ConflictRefusal is Json { error: Text, message: Text, report: format.Flat<R
 // Pieces never change and are never removed, so they can be combined before the write, where the
 // work doesn't hold up other writers.
 fn compose(caller: SignedIn<Text>, request: Request, new: NewImage) -> Response {
-  (digest, report) = database.read(request, state => {
+  claim before composition.combine(_, names) { names == new.pieces }
+  claim before State.add_image(_, name, _, _) { name == new.name }
+
+  (combined, report) = database.read(request, state => {
     check_names(state, new.pieces)
-    pieces = load(state, new.pieces)
-    hash = memory.combine(pieces).map(combined => codec.hex(sha256.sha256(combined.bytes)))
-    (hash, Report.of(pieces, sources(state, new.pieces)))
+    composition.combine(state, new.pieces)
   })
 
-  hash = digest else return refuse(report)
+  made = combined else return refuse(report)
   database.write(request, caller, (state, tx) => {
     if state.images.has(new.name) { fail wire.name_taken() }
-    image = Image { pieces: new.pieces, sha256: hash, composed: Stamp.of(tx) }
-    state.images.insert(new.name, image)
+    image = state.add_image(new.name, made, Stamp.of(tx))
     Created(whole_image(new.name, image, report)).respond()
   })
 }

@@ -47,9 +47,25 @@ pub spec fn disagree(pieces: [Contents]) -> Bool {
   }
 }
 
+// What an image of pieces that agree holds at `address`.
+pub spec fn byte_of(pieces: [Contents], address: Int) -> u8 {
+  opaque
+
+  claim if is_supplied(pieces, address) { puts(pieces, address, result) } else { result == erased }
+
+  piece = pieces.first_where(piece => supplies(piece, address)) else return erased
+  segment = piece.segments.first_where(segment => covers(segment, address)) else return erased
+  segment.bytes[address - segment.address]
+}
+
+pub spec fn Memory.is_image_of(self, pieces: [Contents]) -> Bool {
+  every address in 0..flash_size { @bytes[address] == byte_of(pieces, address) }
+}
+
 // Returns none if the pieces put different bytes at one address.
 pub fn combine(pieces: [Contents]) -> Memory? {
   claim (result is none) == disagree(pieces)
+  claim if result is some(memory) { memory.is_image_of(pieces) }
 
   // No byte of any piece is lost or moved, and the rest of the memory is erased.
   claim if result is some(memory) {

@@ -1,7 +1,9 @@
 // The stored data, and the rules that every change to it follows.
 import server/saved_state { Tx }
 import server/store
+import ./composition { Composition }
 import ./contents { Contents }
+import ./memory { disagree }
 import ./memory_map { Area }
 
 // What a piece, an image or a bench is called. It can go in a URL as it is.
@@ -57,7 +59,7 @@ BenchIndexes is store.Indexes<Text, Bench> {
 pub type State {
   pub pieces: store.Table<Text, Piece, store.InMemory, PieceIndexes> = store.Table(),
   pub contents: store.Table<Text, Contents, store.OnDisk> = store.Table(),
-  pub images: store.Table<Text, Image, store.InMemory, ImageIndexes> = store.Table(),
+  pub readonly images: store.Table<Text, Image, store.InMemory, ImageIndexes> = store.Table(),
   pub benches: store.Table<Text, Bench, store.InMemory, BenchIndexes> = store.Table(),
 }
 
@@ -65,7 +67,46 @@ pub State is store.Tables
 
 // The bytes of a piece that's known to be stored.
 pub fn State.contents_of(self, piece: Str) -> Contents {
+  claim @contents.row(piece) == result
+
   @contents.get(piece) else panic("a piece is saved along with its contents")
+}
+
+pub spec fn State.has_contents(self, names: [Text]) -> Bool {
+  every name in names { @contents.row(name) is not none }
+}
+
+pub spec fn State.contents_named(self, names: [Text]) -> [Contents] {
+  names.filter_map(name => @contents.row(name))
+}
+
+pub spec fn State.can_combine(self, names: [Text]) -> Bool {
+  @has_contents(names) and not disagree(@contents_named(names))
+}
+
+// Whether every piece's bytes and every image of `earlier` are still here, as they were. The rules
+// prove that of each change, so it's true of any two States that the store hands out in turn.
+pub spec fn State.keeps_all_of(self, earlier: State) -> Bool {
+  every name: Text {
+    (earlier.contents.row(name) is none or @contents.row(name) == earlier.contents.row(name))
+      and (earlier.images.row(name) is none or @images.row(name) == earlier.images.row(name))
+  }
+}
+
+// Pieces that agree go on agreeing, and make the same image.
+pub proof fn agreement_lasts(earlier: State, later: State, names: [Text]) {
+  require later.keeps_all_of(earlier), earlier.can_combine(names)
+  claim later.can_combine(names) and later.contents_named(names) == earlier.contents_named(names)
+}
+
+// This is the only way to store an image.
+pub fn State.add_image(edit self, name: Str, made: Composition, composed: Stamp) -> Image {
+  claim @images.row(name) == result and result.pieces == made.pieces
+  claim if (old self).keeps_all_of(made.source) { @can_combine(result.pieces) }
+
+  image = Image { pieces: made.pieces, sha256: made.sha256, composed }
+  @images.insert(name, image)
+  image
 }
 
 pub const database = saved_state.Database<State>.new()
@@ -149,5 +190,9 @@ pub State is saved_state.Stored {
       after.is_within_quotas(tx.user_id),
       message: "Your team has stored as much as it may.",
     )
+
+    if not tx.skips_proof {
+      proved require after.keeps_all_of(before)
+    }
   }
 }
