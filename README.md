@@ -94,6 +94,8 @@ Proved, for every input:
 - Erasing and writing the planned sectors turns the recorded memory into exactly the new one. Each
   is a whole sector that differs, and none comes twice.
 - No planned sector has a protected address, and a plan is refused only if such a sector differs.
+- Those sectors are planned from the image that the named bench is recorded to hold, to the one
+  that was asked for, and the reply has them all, with that record's revision.
 - An image is only stored if its pieces agree, and they agree ever after. Its memory and its report
   are made from its own stored pieces, and the suppliers that are recorded for them.
 - No route changes or removes a stored piece or image, credits a piece to another account than the

@@ -4,29 +4,14 @@ import json { Json }
 import server/http { Request, Response, SignedIn }
 import server/verbs { Verbs }
 import ./benches
-import ./composition
-import ./memory
+import ./planning { Change }
 import ./reflash { ErasesProtected, Replacement }
-import ./state { database, Bench, Name, Stamp, State }
+import ./state { database, Bench, Name, Stamp }
 import ./wire { hex, HexAddress }
 
 pub fn add_routes(edit router: http.Router<Text>) {
   router.read("GET /benches/:name/change", serve)
   router.write("POST /benches/:name/confirm", confirm)
-}
-
-type Outcome = allowed(List<Replacement>) | refused(ErasesProtected)
-
-fn plan_change(state: State, bench: Bench, image: Str) -> Outcome {
-  if not state.images.has(image) { fail benches.unknown_image() }
-  recorded = if bench.image is some(held) {
-    composition.memory_of(state, held)
-  } else {
-    memory.blank()
-  }
-
-  wanted = composition.memory_of(state, image)
-  :allowed(reflash.plan(recorded, wanted) catch refusal { return :refused(refusal) })
 }
 
 data Wanted is http.Query { image: Name }
@@ -37,14 +22,26 @@ ChangeView is Json { writes_null = true }
 
 // This leaves the record alone, since the bench may never get the sectors, or fail to write them.
 fn serve(_: SignedIn<Text>, request: Request, name: Str, wanted: Wanted) -> Response {
-  (bench, outcome) = read_change(request, name, wanted.image)
-  match outcome {
+  claim before planning.plan(_, bench, image) { bench == name and image == wanted.image }
+
+  reply_with(database.read(request, state => planning.plan(state, name, wanted.image)))
+}
+
+fn reply_with(change: Change) -> Response {
+  claim result.status == if change.outcome is :allowed(_) { 200 } else { 409 }
+  claim if change.outcome is :allowed(_) {
+    any http.json_of<ChangeView>(_, view) returned sent {
+      view.shows(change) and identical(sent, result)
+    }
+  }
+
+  match change.outcome {
     :refused(refusal) => refuse(refusal)
     :allowed(replacements) => http.json_of(200, ChangeView {
-      bench: name,
-      revision: bench.revision,
-      from: bench.image,
-      to: wanted.image,
+      bench: change.bench,
+      revision: change.record.revision,
+      from: change.record.image,
+      to: change.to,
       sectors: replacements.map(each => SectorView {
         address: hex(each.address),
         size: each.bytes.size,
@@ -54,13 +51,20 @@ fn serve(_: SignedIn<Text>, request: Request, name: Str, wanted: Wanted) -> Resp
   }
 }
 
-// Returns the bench's record, and the change from that very record to `image`.
-fn read_change(request: Request, name: Str, image: Str) -> (Bench, Outcome) {
-  database.read(request, state => {
-    bench = error.found(state.benches.get(name))
-    outcome = plan_change(state, bench, image)
-    (bench, outcome)
-  })
+// Whether this has the change's sectors, and the revision of the record that they were planned
+// from.
+spec fn ChangeView.shows(self, change: Change) -> Bool {
+  :allowed(replacements) = change.outcome else return false
+  @bench == change.bench
+    and @revision == change.record.revision
+    and @from == change.record.image
+    and @to == change.to
+    and @sectors.size == replacements.size
+    and every i, each in replacements {
+      @sectors[i].address.value == each.address
+        and @sectors[i].size == each.bytes.size
+        and @sectors[i].data == each.bytes
+    }
 }
 
 // `revision` is the one that the sectors were served with.
@@ -69,10 +73,10 @@ data Flashed is Json { image: Name, revision: Text }
 // The change is planned before the write, so as not to hold up other writers. It's only refused
 // inside the write, so that a retry with the same idempotency key gets its first response.
 fn confirm(caller: SignedIn<Text>, request: Request, name: Str, flashed: Flashed) -> Response {
-  (planned_from, outcome) = read_change(request, name, flashed.image)
+  change = database.read(request, state => planning.plan(state, name, flashed.image))
   database.write(request, caller, (state, tx) => {
     bench = error.found(state.benches.get(name))
-    if bench.revision != flashed.revision or bench.revision != planned_from.revision {
+    if bench.revision != flashed.revision or bench.revision != change.record.revision {
       fail error.conflict(
         "The bench's record has changed since that revision.",
         code: "stale_revision",
@@ -80,7 +84,7 @@ fn confirm(caller: SignedIn<Text>, request: Request, name: Str, flashed: Flashed
     }
 
     if not state.images.has(flashed.image) { fail benches.unknown_image() }
-    if outcome is :refused(refusal) { return refuse(refusal) }
+    if change.outcome is :refused(refusal) { return refuse(refusal) }
 
     changed = Bench { ..bench, image: flashed.image, revision: tx.new_id(), recorded: Stamp.of(tx) }
     state.benches.put(name, changed)

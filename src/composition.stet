@@ -50,8 +50,8 @@ spec fn credits(state: State, names: [Text]) -> [Source] {
 // again whenever they're needed.
 pub fn memory_of(state: State, name: Str) -> Memory {
   claim succeeds == (state.images.row(name) is not none)
-  claim if succeeds and state.images.row(name) is some(image) {
-    state.can_combine(image.pieces) and result.is_image_of(state.contents_named(image.pieces))
+  claim if succeeds {
+    state.has_image(name) and result.is_image_of(state.pieces_of(name))
   }
 
   image = error.found(state.images.get(name))

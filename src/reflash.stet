@@ -1,5 +1,6 @@
 // Works out which sectors turn one memory into another.
-import ./memory { Memory }
+import ./contents { Contents }
+import ./memory { Memory, byte_of }
 import ./memory_map {
   Address, Protected, Sector, erased, flash_size, is_protected, protected_in, sector_at,
 }
@@ -80,4 +81,29 @@ pub fn plan(recorded: Memory, wanted: Memory) -> List<Replacement> {
   }
 
   replacements
+}
+
+// The same rules follow, in terms of the pieces that the two images are made of.
+
+pub spec fn changes_sector(from: [Contents], to: [Contents], sector: Sector) -> Bool {
+  any address in sector.start..sector.end { byte_of(from, address) != byte_of(to, address) }
+}
+
+pub spec fn must_erase_protected(from: [Contents], to: [Contents]) -> Bool {
+  any address in 0..flash_size {
+    is_protected(address) and changes_sector(from, to, sector_at(address))
+  }
+}
+
+pub spec fn is_plan_for(replacements: [Replacement], from: [Contents], to: [Contents]) -> Bool {
+  every address in 0..flash_size {
+    byte_after(byte_of(from, address), replacements, address) == byte_of(to, address)
+  }
+    and every each in replacements {
+      sector_at(each.address).start == each.address
+        and sector_at(each.address).end == each.address + each.bytes.size
+        and changes_sector(from, to, sector_at(each.address))
+        and every address in 0..flash_size { not (erases(each, address) and is_protected(address)) }
+    }
+    and every i in 1..replacements.size { replacements[i - 1].address < replacements[i].address }
 }

@@ -84,6 +84,20 @@ pub spec fn State.can_combine(self, names: [Text]) -> Bool {
   @has_contents(names) and not disagree(@contents_named(names))
 }
 
+// `image` is none for a blank bench, which is like an image with no pieces.
+pub spec fn State.has_image(self, image: Text?) -> Bool {
+  name = image else return true
+  @images.row(name) is some(stored) and @can_combine(stored.pieces)
+}
+
+pub spec fn State.pieces_of(self, image: Text?) -> [Contents] {
+  if image is some(name) and @images.row(name) is some(stored) {
+    @contents_named(stored.pieces)
+  } else {
+    []
+  }
+}
+
 // Whether every piece's bytes and every image of `earlier` are still here, as they were. The rules
 // prove that of each change, so it's true of any two States that the store hands out in turn.
 pub spec fn State.keeps_all_of(self, earlier: State) -> Bool {
