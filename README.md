@@ -96,6 +96,8 @@ Proved, for every input:
 - No planned sector has a protected address, and a plan is refused only if such a sector differs.
 - Those sectors are planned from the image that the named bench is recorded to hold, to the one
   that was asked for, and the reply has them all, with that record's revision.
+- A change is recorded if and only if the bench's record has the revision that was sent, is the one
+  that was planned from, and can be changed without erasing a protected address.
 - An image is only stored if its pieces agree, and they agree ever after. Its memory and its report
   are made from its own stored pieces, and the suppliers that are recorded for them.
 - No route changes or removes a stored piece or image, credits a piece to another account than the
@@ -109,8 +111,8 @@ Only tested:
 - That the routes give those proved functions the right pieces and images, and send what they return.
   Changes at the edges of every area, and generated histories of a bench, are compared with a model.
 - That the supplier's name on a piece is that of the account that's credited with it.
-- That a stale revision is refused, even in a race, and that acknowledged writes survive crashes and
-  disk faults.
+- That a revision is never used twice, what happens in a race, and that acknowledged writes survive
+  crashes and disk faults.
 - The largest image, of 64 overlapping pieces that each fill the program area. Its report is 36 MB,
   and a request for it takes about 0.2 s and 150 MB. If many such requests at once would pass the
   server's memory limit, some get 503 or 507.

@@ -3,7 +3,7 @@ import error
 import json { Json }
 import server/http { Created, Reply, Request, Response, SignedIn }
 import server/verbs { Verbs }
-import ./state { database, Bench, Name, Stamp }
+import ./state { database, Bench, Name, Stamp, State }
 import ./wire { Paging }
 
 pub fn add_routes(edit router: http.Router<Text>) {
@@ -54,6 +54,10 @@ fn show(_: SignedIn<Text>, request: Request, name: Str) -> BenchView {
 data NewBench is Json { name: Name, image: Name?? }
 
 fn register(caller: SignedIn<Text>, request: Request, new: NewBench) -> Response {
+  claim before State.add_bench(_, name, bench) {
+    name == new.name and new.image == some(bench.image)
+  }
+
   image = error.check_field("image", new.image, "is needed, and is null for a blank bench")
   database.write(request, caller, (state, tx) => {
     if state.benches.has(new.name) { fail wire.name_taken() }
@@ -61,7 +65,7 @@ fn register(caller: SignedIn<Text>, request: Request, new: NewBench) -> Response
 
     stamp = Stamp.of(tx)
     bench = Bench { image, revision: tx.new_id(), registered: stamp, recorded: stamp }
-    state.benches.insert(new.name, bench)
+    state.add_bench(new.name, bench)
     Created(bench_view(new.name, bench)).respond()
   })
 }
@@ -75,7 +79,7 @@ fn remove(caller: SignedIn<Text>, request: Request, name: Str) -> Response {
       )
     }
 
-    state.benches.remove(name)
+    state.remove_bench(name)
     http.empty(204)
   })
 }

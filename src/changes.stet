@@ -6,7 +6,7 @@ import server/verbs { Verbs }
 import ./benches
 import ./planning { Change }
 import ./reflash { ErasesProtected, Replacement }
-import ./state { database, Bench, Name, Stamp }
+import ./state { database, Name, State }
 import ./wire { hex, HexAddress }
 
 pub fn add_routes(edit router: http.Router<Text>) {
@@ -73,21 +73,22 @@ data Flashed is Json { image: Name, revision: Text }
 // The change is planned before the write, so as not to hold up other writers. It's only refused
 // inside the write, so that a retry with the same idempotency key gets its first response.
 fn confirm(caller: SignedIn<Text>, request: Request, name: Str, flashed: Flashed) -> Response {
+  claim before planning.plan(_, bench, image) { bench == name and image == flashed.image }
+  claim before State.record_change(_, _, revision, _) { revision == flashed.revision }
+
   change = database.read(request, state => planning.plan(state, name, flashed.image))
   database.write(request, caller, (state, tx) => {
-    bench = error.found(state.benches.get(name))
-    if bench.revision != flashed.revision or bench.revision != change.record.revision {
-      fail error.conflict(
-        "The bench's record has changed since that revision.",
-        code: "stale_revision",
-      )
+    changed = state.record_change(change, flashed.revision, edit tx) catch reason {
+      match reason {
+        :no_bench => fail error.not_found()
+        :stale => fail error.conflict(
+          "The bench's record has changed since that revision.",
+          code: "stale_revision",
+        )
+        :protected(refusal) => return refuse(refusal)
+      }
     }
 
-    if not state.images.has(flashed.image) { fail benches.unknown_image() }
-    if change.outcome is :refused(refusal) { return refuse(refusal) }
-
-    changed = Bench { ..bench, image: flashed.image, revision: tx.new_id(), recorded: Stamp.of(tx) }
-    state.benches.put(name, changed)
     http.json_of(200, benches.bench_view(name, changed))
   })
 }

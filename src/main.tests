@@ -426,6 +426,26 @@ test "when two teams confirm changes from one revision, only one is recorded" {
   })
 }
 
+test "a confirmation that races with registering the bench again never lands on the new record" {
+  with_server(() => {
+    lab = sign_up("lab")
+    for value in ["a", "b"] {
+      _ = upload(lab, value, "tuning", [(0x1E_0000, value)])
+      _ = compose(lab, value, [value])
+    }
+
+    revision = register(lab, "rig", "a").text_at("revision")
+    replies = simulate(only: [], () => tasks.map_index(2, i => {
+      if i == 0 { return confirm(lab, "b", revision) }
+      expect lab.delete("/benches/rig").status() == 204
+      register(lab, "rig", "a")
+    }))
+
+    expect replies[0].status() is 200 | 404 or replies[0].text_at("error") == "stale_revision"
+    expect lab.get("/benches/rig").body == replies[1].body
+  })
+}
+
 test "a change that's served during a confirmation starts from the revision that it names" {
   with_server(() => {
     lab = sign_up("lab")

@@ -5,6 +5,8 @@ import ./composition { Composition }
 import ./contents { Contents }
 import ./memory { disagree }
 import ./memory_map { Area }
+import ./planning { Change }
+import ./reflash { ErasesProtected, must_erase_protected }
 
 // What a piece, an image or a bench is called. It can go in a URL as it is.
 pub type Name = Text
@@ -60,7 +62,7 @@ pub type State {
   pub pieces: store.Table<Text, Piece, store.InMemory, PieceIndexes> = store.Table(),
   pub contents: store.Table<Text, Contents, store.OnDisk> = store.Table(),
   pub readonly images: store.Table<Text, Image, store.InMemory, ImageIndexes> = store.Table(),
-  pub benches: store.Table<Text, Bench, store.InMemory, BenchIndexes> = store.Table(),
+  pub readonly benches: store.Table<Text, Bench, store.InMemory, BenchIndexes> = store.Table(),
 }
 
 pub State is store.Tables
@@ -121,6 +123,50 @@ pub fn State.add_image(edit self, name: Str, made: Composition, composed: Stamp)
   image = Image { pieces: made.pieces, sha256: made.sha256, composed }
   @images.insert(name, image)
   image
+}
+
+pub fn State.add_bench(edit self, name: Str, take bench: Bench) {
+  claim (old @benches).row(name) is none and @benches.row(name) == bench
+
+  @benches.insert(name, bench)
+}
+
+pub fn State.remove_bench(edit self, name: Str) { @benches.remove(name) }
+
+pub type Unrecorded = no_bench | stale | protected(ErasesProtected)
+
+// This is the only way to edit a bench's record. `revision` is the one that the sectors were served
+// with.
+pub fn State.record_change(edit self, change: Change, revision: Str, edit tx: Tx) -> Bench {
+  spec before = (old @benches).row(change.bench)
+
+  // It's recorded just if the record is still the one that was served and planned from, and the
+  // change is allowed.
+  claim succeeds
+    == (before is some(was)
+      and was.revision == revision
+      and was == change.record
+      and change.outcome is :allowed(_))
+  claim if succeeds {
+    @benches.row(change.bench) == result and result.image == change.to
+  }
+
+  claim if fails { identical(self, old self) }
+  claim @benches.differs_only_at(old @benches, change.bench)
+
+  // Whatever was planned, going from the old record to the new one erases nothing protected.
+  claim if succeeds and (old self).keeps_all_of(change.source) and before is some(was) {
+    not must_erase_protected(@pieces_of(was.image), @pieces_of(result.image))
+  }
+
+  bench = @benches.get(change.bench) else fail Unrecorded.no_bench
+  if bench.revision != revision or bench != change.record { fail Unrecorded.stale }
+  if change.outcome is :refused(refusal) { fail Unrecorded.protected(refusal) }
+  if not @images.has(change.to) { panic("an image is never removed") }
+
+  changed = Bench { ..bench, image: change.to, revision: tx.new_id(), recorded: Stamp.of(tx) }
+  @benches.put(change.bench, changed)
+  changed
 }
 
 pub const database = saved_state.Database<State>.new()
