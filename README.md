@@ -100,8 +100,8 @@ Proved, for every input:
   that was planned from, and can be changed without erasing a protected address.
 - An image is only stored if its pieces agree, and they agree ever after. Its memory and its report
   are made from its own stored pieces, and the suppliers that are recorded for them.
-- No route changes or removes a stored piece or image, credits a piece to another account than the
-  caller's, removes another team's bench, or records an image that isn't stored. These proofs trust
+- No route changes or removes a stored piece or image, credits a piece to another account or name
+  than the caller's, removes another team's bench, or records an image that isn't stored. These proofs trust
   the store's library.
 
 Checked on every write: an image's pieces are stored, a bench's revision changes whenever its image
@@ -110,7 +110,6 @@ does, and a team keeps within its quotas.
 Only tested:
 - That the routes give those proved functions the right pieces and images, and send what they return.
   Changes at the edges of every area, and generated histories of a bench, are compared with a model.
-- That the supplier's name on a piece is that of the account that's credited with it.
 - That a revision is never used twice, what happens in a race, and that acknowledged writes survive
   crashes and disk faults.
 - The largest image, of 64 overlapping pieces that each fill the program area. Its report is 36 MB,

@@ -8,3 +8,5 @@ limits src/main.stet
   may edit ($DATA or data) including $MORE_DATA
   // The proofs in `State.rules` would leave out a route that called this.
   nobody may use saved_state.Tx.skip_proof
+  // The name on a piece has to go on meaning the same team.
+  nobody may use members.set_name, members.change_name, members.remove_account, members.delete_account

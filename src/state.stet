@@ -197,7 +197,7 @@ pub State is saved_state.Stored {
     true_supplier = pieces.all_new_values(
       before.pieces,
       piece => piece.supplied,
-      stamp => stamp.team_id == tx.user_id,
+      stamp => stamp.team_id == tx.user_id and tx.members.get(tx.user_id)?.name == stamp.team,
     )
     kept_true_supplier =
       tx.keeps_rule("a piece is credited to the team that uploaded it", true_supplier)

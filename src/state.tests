@@ -1,10 +1,13 @@
 // These tests break each rule in `State.rules` on purpose. The routes never do, so nothing else
 // would notice if a rule were weakened or removed.
+import server/members
 import ./contents { Segment }
 
 fn stamp(team: Str) -> Stamp { Stamp { team_id: team, team, at: Moment.epoch() } }
 
-fn piece_by(team: Str) -> Piece { Piece { kind: :startup, size: 1, supplied: stamp(team) } }
+fn piece_from(supplied: Stamp, size: Size = 1) -> Piece { Piece { kind: :startup, size, supplied } }
+
+fn piece_by(team: Str) -> Piece { piece_from(stamp(team)) }
 
 fn one_byte(byte: u8) -> Contents {
   Contents.check(:startup, [Segment { address: 0x1000, bytes: [byte] }]) catch _ {
@@ -27,11 +30,28 @@ fn bench_of(team: Str, image: Text? = none) -> Bench {
 
 // Returns whether the rules let `team` make this edit, to a State that has one row in each table.
 fn is_allowed(team: Str, make_edit: fn(edit State)) -> Bool {
+  var tx = saved_state.fake_tx(team, Moment.epoch())
+  passes_rules(edit tx, make_edit)
+}
+
+// The same for adding a piece, which takes an account. `make_piece` is given the account's stamp.
+fn may_add_piece(make_piece: fn(Stamp) -> Piece, with_contents: Bool = true) -> Bool {
+  var tx = saved_state.fake_tx("", Moment.epoch())
+  id = members.add_account(edit tx, "tuners", members.no_password(), database).id
+  saved_state.act_as(edit tx, id)
+  piece = make_piece(Stamp { team_id: id, team: "tuners", at: Moment.epoch() })
+  passes_rules(edit tx, state => {
+    state.pieces.insert("new", piece)
+    if with_contents { state.contents.insert("new", one_byte(1)) }
+  })
+}
+
+fn passes_rules(edit tx: Tx, make_edit: fn(edit State)) -> Bool {
   var before = State {}
   add_piece(edit before, "boot", "abs")
   before.images.insert("v1", image_of("boot"))
   before.benches.insert("rig", bench_of("lab"))
-  var after = copy before, tx = saved_state.fake_tx(team, Moment.epoch())
+  var after = copy before
   make_edit(edit after)
   saved_state.run_rules(before, after, edit tx)
   tx.broken_rule is none
@@ -48,12 +68,13 @@ test "a stored piece never changes" {
 }
 
 test "a piece is credited to the team that uploaded it" {
-  expect is_allowed("abs", state => add_piece(edit state, "boot-2", "abs"))
-  expect not is_allowed("lab", state => add_piece(edit state, "boot-2", "abs"))
+  expect may_add_piece(own => piece_from(own))
+  expect not may_add_piece(own => piece_from(Stamp { ..own, team_id: "abs" }))
+  expect not may_add_piece(own => piece_from(Stamp { ..own, team: "abs" }))
 }
 
 test "a piece is saved along with its contents" {
-  expect not is_allowed("abs", state => state.pieces.insert("boot-2", piece_by("abs")))
+  expect not may_add_piece(own => piece_from(own), with_contents: false)
 }
 
 test "a stored image never changes" {
@@ -90,12 +111,8 @@ test "a bench gets a new revision along with a new image" {
 }
 
 test "a team may store 16 GiB of pieces" {
-  for (size, fits) in [(16 << 30, true), ((16 << 30) + 1, false)] {
-    expect fits == is_allowed("lab", state => {
-      add_piece(edit state, "huge", "lab")
-      state.pieces.put("huge", Piece { ..piece_by("lab"), size })
-    })
-  }
+  expect may_add_piece(own => piece_from(own, size: 16 << 30))
+  expect not may_add_piece(own => piece_from(own, size: (16 << 30) + 1))
 }
 
 type Row = piece | image | bench
