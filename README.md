@@ -104,8 +104,8 @@ Proved, for every input:
   than the caller's, removes another team's bench, or records an image that isn't stored. These proofs trust
   the store's library.
 
-Checked on every write: an image's pieces are stored, a bench's revision changes whenever its image
-does, and a team keeps within its quotas.
+Checked on every write: an image's pieces are stored, each edit gives a bench a later revision,
+ and a team keeps within its quotas.
 
 Only tested:
 - That the routes give those proved functions the right pieces and images, and send what they return.

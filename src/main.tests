@@ -5,7 +5,9 @@ import sha256
 import tasks
 import server/access_test { Customer }
 import server/request_search
-import server/scenarios { Reply, TestClient, anonymous, as_user, kill, start }
+import server/scenarios {
+  Reply, TestClient, anonymous, as_user, kill, move_clock, power_loss, start,
+}
 import ./flash_model { Dot, Spot, changed_sectors, have_conflict, sector_bytes }
 
 with scenarios
@@ -289,6 +291,23 @@ test "an old revision is refused, even if the bench is back on its image or was 
     _ = lab.delete("/benches/rig")
     expect register(lab, "rig", "summer").status() == 201
     expect confirm(lab, "winter", first).text_at("error") == "stale_revision"
+  })
+}
+
+test "a change is still recorded after the clock is set back" {
+  with_server(() => {
+    lab = sign_up("lab")
+    move_clock(48h)
+    revision = set_up_rig(lab)
+    if each(false, true) {
+      power_loss()
+      move_clock(-24h)
+      start([])
+    } else {
+      move_clock(-24h)
+    }
+
+    expect confirm(lab, "winter", revision).status() == 200
   })
 }
 

@@ -226,12 +226,13 @@ pub State is saved_state.Stored {
     kept_image_exists = tx.keeps_rule("a bench's recorded image is stored", image_exists)
     proved require kept_image_exists
 
+    // So a revision that a bench has left never comes back. `tx.new_id()` only goes up.
     new_revisions = benches.all_changes(before.benches, (_, old_bench, new_bench) => {
       (some(was), some(now)) = (old_bench, new_bench) else return true
-      was.image == now.image or was.revision != now.revision
+      was.revision < now.revision
     })
 
-    tx.guard_rule("a bench gets a new revision along with a new image", new_revisions)
+    tx.guard_rule("each edit gives a bench a later revision", new_revisions)
 
     true_registrant = benches.all_changes(before.benches, (_, old_bench, new_bench) => {
       match (old_bench?.registered, new_bench?.registered) {

@@ -96,7 +96,8 @@ test "a bench belongs to the team that registered it" {
   expect not is_allowed("abs", state => state.benches.insert("rig-2", bench))
   expect is_allowed("lab", state => state.benches.remove("rig"))
   expect not is_allowed("abs", state => state.benches.remove("rig"))
-  expect not is_allowed("abs", state => state.benches.put("rig", bench_of("abs")))
+  taken = Bench { ..bench_of("abs"), revision: "r2" }
+  expect not is_allowed("abs", state => state.benches.put("rig", taken))
 }
 
 test "a bench's recorded image is stored" {
@@ -104,10 +105,17 @@ test "a bench's recorded image is stored" {
   expect not is_allowed("lab", state => state.benches.insert("rig-2", bench_of("lab", "v2")))
 }
 
-test "a bench gets a new revision along with a new image" {
+test "each edit gives a bench a later revision" {
   changed = bench_of("lab", "v1")
   expect is_allowed("abs", state => state.benches.put("rig", Bench { ..changed, revision: "r2" }))
   expect not is_allowed("abs", state => state.benches.put("rig", changed))
+  expect not is_allowed("abs", state => state.benches.put("rig", Bench {
+    ..changed,
+    revision: "r0",
+  }))
+
+  same_image = Bench { ..bench_of("lab"), recorded: stamp("abs") }
+  expect not is_allowed("abs", state => state.benches.put("rig", same_image))
 }
 
 test "a team may store 16 GiB of pieces" {
