@@ -52,6 +52,8 @@ fn whole_image(name: Str, image: Image, take report: Report) -> WholeImage {
 }
 
 fn show(_: SignedIn<Text>, request: Request, name: Str) -> WholeImage {
+  claim before composition.report_on(state, names) { state.images.row(name)?.pieces == names }
+
   database.read(request, state => {
     image = error.found(state.images.get(name))
     whole_image(name, image, composition.report_on(state, image.pieces))
@@ -59,6 +61,8 @@ fn show(_: SignedIn<Text>, request: Request, name: Str) -> WholeImage {
 }
 
 fn download(_: SignedIn<Text>, request: Request, name: Str) -> Response {
+  claim before composition.memory_of(_, image) { image == name }
+
   bytes = database.read(request, state => composition.memory_of(state, name).bytes)
   http.bytes(200, "application/octet-stream", bytes)
 }

@@ -4,9 +4,9 @@ import format
 import json { Json }
 import server/http { Created, Reply, Request, Response, SignedIn }
 import server/verbs { Verbs }
-import ./contents { Contents, Misfit, Segment }
+import ./contents { Contents, Misfit, Segment, all_apart, fits }
 import ./memory_map { Area }
-import ./state { database, Name, Piece, Stamp }
+import ./state { database, Name, Piece, Stamp, State }
 import ./wire { hex, HexAddress, Paging }
 
 pub fn add_routes(edit router: http.Router<Text>) {
@@ -57,14 +57,26 @@ fn show(_: SignedIn<Text>, request: Request, name: Str) -> WholePiece {
 type Segments = List<SegmentJson> where 1 <= it.size <= 1024, "must have 1 to 1024 segments"
 data NewPiece is Json { name: Name, kind: Area, segments: Segments }
 
+spec fn NewPiece.as_sent(self) -> [Segment] {
+  @segments.map(sent => Segment { address: sent.address.value, bytes: sent.data })
+}
+
 fn upload(caller: SignedIn<Text>, request: Request, new: NewPiece) -> Response {
+  // What's stored is what was sent.
+  claim before State.add_piece(_, name, stored, _) {
+    name == new.name and stored.kind == new.kind and is_permutation(stored.segments, new.as_sent())
+  }
+
+  // It's never refused for not fitting, if it does.
+  claim if all_apart(new.as_sent()) and every segment in new.as_sent() { fits(segment, new.kind) } {
+    refuse never called
+  }
+
   segments = new.segments.map(sent => Segment { address: sent.address.value, bytes: sent.data })
   checked = Contents.check(new.kind, segments) catch misfit { return refuse(misfit, new.kind) }
   database.write(request, caller, (state, tx) => {
     if state.pieces.has(new.name) { fail wire.name_taken() }
-    piece = Piece { kind: checked.kind, size: checked.size(), supplied: Stamp.of(tx) }
-    state.pieces.insert(new.name, piece)
-    state.contents.insert(new.name, checked)
+    piece = state.add_piece(new.name, checked, Stamp.of(tx))
     Created(piece_view(new.name, piece)).respond()
   })
 }

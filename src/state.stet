@@ -59,8 +59,8 @@ BenchIndexes is store.Indexes<Text, Bench> {
 // Each table's key is a name. A piece's bytes are kept apart from it, on disk, since they may
 // outgrow memory.
 pub type State {
-  pub pieces: store.Table<Text, Piece, store.InMemory, PieceIndexes> = store.Table(),
-  pub contents: store.Table<Text, Contents, store.OnDisk> = store.Table(),
+  pub readonly pieces: store.Table<Text, Piece, store.InMemory, PieceIndexes> = store.Table(),
+  pub readonly contents: store.Table<Text, Contents, store.OnDisk> = store.Table(),
   pub readonly images: store.Table<Text, Image, store.InMemory, ImageIndexes> = store.Table(),
   pub readonly benches: store.Table<Text, Bench, store.InMemory, BenchIndexes> = store.Table(),
 }
@@ -113,6 +113,17 @@ pub spec fn State.keeps_all_of(self, earlier: State) -> Bool {
 pub proof fn agreement_lasts(earlier: State, later: State, names: [Text]) {
   require later.keeps_all_of(earlier), earlier.can_combine(names)
   claim later.can_combine(names) and later.contents_named(names) == earlier.contents_named(names)
+}
+
+pub fn State.add_piece(edit self, name: Str, take contents: Contents, supplied: Stamp) -> Piece {
+  claim @contents.row(name) == old contents and @pieces.row(name) == result
+  claim result.kind == (old contents).kind
+    and result.size == (old contents).segments.sum(segment => segment.bytes.size)
+
+  piece = Piece { kind: contents.kind, size: contents.size(), supplied }
+  @pieces.insert(name, piece)
+  @contents.insert(name, contents)
+  piece
 }
 
 // This is the only way to store an image.
