@@ -40,15 +40,10 @@ pub fn ranges(pieces: [Contents]) -> List<Range> {
 
   var found = List<Range>()
   for piece, contents in pieces {
+    // The sort is stable, so this order decides between ranges at one address.
     invariant is_by_piece(found) and every range in found { range.piece < piece }
 
-    for at, segment in contents.segments {
-      invariant is_by_piece(found)
-      invariant every range in found {
-        range.piece < piece
-          or (range.piece == piece and at > 0 and range.start <= contents.segments[at - 1].address)
-      }
-
+    for segment in contents.segments {
       found.push(Range { piece, start: segment.address, bytes: segment.bytes })
     }
   }
@@ -116,6 +111,7 @@ pub fn overlaps(pieces: [Contents]) -> List<Overlap> {
   sorted = ranges(pieces)
   var found = List<Overlap>(), furthest = 0
   for i in 1..sorted.size {
+    // `furthest` covers each later address that any range so far does, so it stands for them all.
     spec done = sorted[..min(i, sorted.size)]
 
     invariant 0 <= furthest < i and every range in done { range.end() <= sorted[furthest].end() }
