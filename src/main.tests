@@ -294,6 +294,21 @@ test "an old revision is refused, even if the bench is back on its image or was 
   })
 }
 
+test "a retried confirmation gets its first response, until the bench is removed" {
+  with_server(() => {
+    lab = sign_up("lab")
+    revision = set_up_rig(lab)
+    retrying = lab.with_header("idempotency-key", "once")
+    first = confirm(retrying, "winter", revision)
+    expect confirm(lab, "summer", first.text_at("revision")).status() == 200
+    expect confirm(retrying, "winter", revision).body == first.body
+    expect lab.get("/benches/rig").text_at("image") == "summer"
+
+    expect lab.delete("/benches/rig").status() == 204
+    expect confirm(retrying, "winter", revision).status() == 404
+  })
+}
+
 test "a change is still recorded after the clock is set back" {
   with_server(() => {
     lab = sign_up("lab")
