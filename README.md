@@ -82,36 +82,63 @@ To retry a write safely, send it with an `Idempotency-Key` header.
 
 ## What's proved, and what isn't
 
-Proved, for every input:
+### Proved, for every input
+
+Pieces:
 - A piece passes the check against the map if and only if its segments lie in its area, and none is
-  empty, has a protected byte or overlaps another. It keeps the segments that it was given.
+  empty, has a protected byte or overlaps another. What's stored is the segments that were sent.
+
+Images:
 - Pieces are combined if and only if no two put different bytes at one address. The result holds
   every byte of every piece, and 0xFF everywhere else.
-- A report's ranges are exactly its pieces' segments, by address, each under its own piece's source.
+- An image is only stored if its pieces agree, and they go on agreeing. (\*)
+- A report's ranges are exactly the stored pieces' segments, by address, each with its own piece's
+  name and recorded supplier.
 - Each overlap in a report is real, and its `conflict` is its first difference. Every piece that
   shares an address is named in an overlap there. Some overlap has a conflict if and only if the
   pieces can't be combined.
-- Erasing and writing the planned sectors turns the recorded memory into exactly the new one. Each
-  is a whole sector that differs, and none comes twice.
-- No planned sector has a protected address, and a plan is refused only if such a sector differs.
-- Those sectors are planned from the image that the named bench is recorded to hold, to the one
-  that was asked for, and the reply has them all, with that record's revision.
-- A change is recorded if and only if the bench's record has the revision that was sent, is the one
-  that was planned from, and can be changed without erasing a protected address.
-- An image is only stored if its pieces agree, and they agree ever after. Its memory and its report
-  are made from its own stored pieces, and the suppliers that are recorded for them.
-- No route changes or removes a stored piece or image, credits a piece to another account or name
-  than the caller's, removes another team's bench, or records an image that isn't stored. These proofs trust
-  the store's library.
 
-Checked on every write: an image's pieces are stored, each edit gives a bench a later revision,
- and a team keeps within its quotas.
+Changes:
+- The sectors are planned from the image that the named bench is recorded to hold, to the one that
+  was asked for. The reply has them all, and that record's revision.
+- Erasing and writing them turns the recorded image into exactly the new one. Each is a whole sector
+  that differs, and none comes twice.
+- No served sector has a protected address. Given a stored bench and image, a change is refused only
+  if such a sector differs.
+- A confirmation edits the record if and only if that has the revision that was sent, is still the
+  one that was planned from, and the plan wasn't refused. It records the image that was planned for.
+- A recorded change never needs a protected address erased. (\*)
 
-Only tested:
-- That the routes give those proved functions the right pieces and images, and send what they return.
-  Changes at the edges of every area, and generated histories of a bench, are compared with a model.
-- That a revision is never used twice, what happens in a race, and that acknowledged writes survive
-  crashes and disk faults.
+Every route, including any that's added later:
+- None changes or removes a stored piece or image, credits a piece to another account or name than
+  the caller's, removes another team's bench, or records an image that isn't stored.
+
+### Where the proofs stop
+
+- They trust the store's and the server's libraries, and say nothing of a request that panics.
+- (\*) Combining and planning are done in a read before the write, so as not to hold up other writers.
+  These two proofs suppose that the write still sees the pieces and images that the read saw. It's
+  proved that no change alters those, but not that the store runs the write on later data.
+- The claims on storing an image and on recording a change are on `State.add_image` and
+  `State.record_change`. Only src/state.stet can edit the tables, so no route can go round those, but
+  a new method in that file would need claims of its own.
+- A proof can't see through `database.read` or `database.write`. It covers what a handler asks for
+  and what that call returns, but not that the handler then passes on that very result.
+- The memory map's own numbers are taken as given.
+
+### Checked as it runs
+
+- On every write: an image's pieces are stored, each edit gives a bench a later revision, and a team
+  keeps within its quotas.
+- Whenever an image's memory is worked out: its pieces agree.
+
+### Only tested
+
+- That the routes pass on what the proved functions return, and its JSON. Bytes at the edges of every
+  area, and generated histories of a bench, are sent through them and compared with a plain model.
+- An image's `sha256`, the details in a refusal, the lists, and the limits on names and sizes.
+- That a bench which is registered again never gets one of its old revisions.
+- Races, and that acknowledged writes survive crashes and disk faults.
 - The largest image, of 64 overlapping pieces that each fill the program area. Its report is 36 MB,
   and a request for it takes about 0.2 s and 150 MB. If many such requests at once would pass the
   server's memory limit, some get 503 or 507.

@@ -83,7 +83,7 @@ pub fn plan(recorded: Memory, wanted: Memory) -> List<Replacement> {
   replacements
 }
 
-// The same rules follow, in terms of the pieces that the two images are made of.
+// These say what `plan` claims, in terms of the pieces that the two images are made of.
 
 pub spec fn changes_sector(from: [Contents], to: [Contents], sector: Sector) -> Bool {
   any address in sector.start..sector.end { byte_of(from, address) != byte_of(to, address) }
