@@ -107,6 +107,7 @@ Changes:
   if such a sector differs.
 - A confirmation edits the record if and only if that has the revision that was sent, is still the
   one that was planned from, and the plan wasn't refused. It records the image that was planned for.
+  The store may still refuse to save that, as when the disk is full.
 - A recorded change never needs a protected address erased. (\*)
 
 Every route, including any that's added later:
