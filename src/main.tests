@@ -18,6 +18,10 @@ fn sign_up(name: Str) -> TestClient {
   as_user(name).with_login(anonymous().post("/join", "name={name}&password={name}+password", :form))
 }
 
+fn try_join(name: Str) -> Reply {
+  anonymous().post("/join", json.object().put("name", name).put("password", "a password!").finish())
+}
+
 // Uploads a piece. Each segment is an address and its bytes.
 fn upload(team: TestClient, name: Str, kind: Str, segments: [(Int, [u8])]) -> Reply {
   items = segments.map(((address, bytes)) => {
@@ -73,6 +77,17 @@ fn apply(take flash: List<u8>, change: Reply) -> List<u8> {
   }
 
   flash
+}
+
+test "a team can't join under a name that looks just like another's" {
+  with_server(() => {
+    expect try_join("abs-lab").status() == 200
+
+    // These have a Cyrillic a, a Unicode hyphen, and a capital i.
+    for name in ["\u{430}bs-lab", "abs\u{2010}lab", "abs-Iab"] {
+      expect try_join(name).status() == 400
+    }
+  })
 }
 
 test "a bench survives a crash, and its name can't be used again" {
