@@ -90,6 +90,18 @@ test "a team can't join under a name that looks just like another's" {
   })
 }
 
+type Place = Int where 0 <= it < 3
+
+test "a team's name is accepted just if it's made of the plain characters" (char: Char, at: Place) {
+  set_time_limit(120s)
+  name = ["{char}ab", "a{char}b", "ab{char}"][at]
+  is_plain = "abcdefghijklmnopqrstuvwxyz0123456789".contains("{char}")
+    or (at > 0 and "._-".contains("{char}"))
+  with_server(() => {
+    expect try_join(name).status() == if is_plain { 200 } else { 400 }
+  })
+}
+
 test "a bench survives a crash, and its name can't be used again" {
   with_server(() => {
     lab = sign_up("lab")

@@ -8,12 +8,12 @@ import ./memory_map { Area }
 import ./planning { Change }
 import ./reflash { ErasesProtected, must_erase_protected }
 
-// What a piece, an image or a bench is called. It can go in a URL as it is.
+// What a team, a piece, an image or a bench is called. It can go in a URL as it is.
 pub type Name = Text
   where is_name(it),
     "must be 1 to 64 of a-z, 0-9, '.', '_' and '-', and start with a letter or digit"
 
-fn is_name(text: Str) -> Bool {
+pub fn is_name(text: Str) -> Bool {
   text.size <= 64
     and text.bytes.first() is some('a'..='z' | '0'..='9')
     and text.bytes.all(byte => byte is 'a'..='z' | '0'..='9' | '.' | '_' | '-')
