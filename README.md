@@ -110,6 +110,10 @@ Changes:
   The store may still refuse to save that, as when the disk is full.
 - A recorded change never needs a protected address erased. (\*)
 
+Teams:
+- `POST /join` makes an account only under a name of a-z, 0-9, `.`, `_` and `-`, so no letter from
+  another alphabet can pass for one in a supplier's name.
+
 Every route, including any that's added later:
 - None changes or removes a stored piece or image, credits a piece to another account or name than
   the caller's, removes another team's bench, or records an image that isn't stored.

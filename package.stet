@@ -10,5 +10,6 @@ limits src/main.stet
   nobody may use saved_state.Tx.skip_proof
   // The name on a piece has to go on meaning the same team.
   nobody may use members.set_name, members.change_name, members.remove_account, members.delete_account
-  // These would make an account without the claim on its name in src/main.stet.
+  // An account is made only by `join`, which has a claim on its name.
+  only src/accounts may use members.sign_up_and_log_in
   nobody may use members.sign_up, members.sign_up_by_name, members.sign_up_with_identity, members.add_account

@@ -15,11 +15,7 @@ import ./changes
 import ./images
 import ./map_routes
 import ./pieces
-import ./state { database, is_name }
-
-// Reports name a supplier, so no team may spell its name with letters that pass for others.
-// package.stet rules out the other ways to make an account.
-claim before members.sign_up_and_log_in(_, login, _, _) { is_name(login.name) }
+import ./state { database }
 
 fn add_routes(edit router: http.Router<Text>) {
   accounts.add_routes(edit router)
