@@ -321,7 +321,7 @@ test "an old revision is refused, even if the bench is back on its image or was 
   })
 }
 
-test "a retried confirmation gets its first response, until the bench is removed" {
+test "a retried confirmation gets its first response, even once the bench is removed" {
   with_server(() => {
     lab = sign_up("lab")
     revision = set_up_rig(lab)
@@ -332,7 +332,8 @@ test "a retried confirmation gets its first response, until the bench is removed
     expect lab.get("/benches/rig").text_at("image") == "summer"
 
     expect lab.delete("/benches/rig").status() == 204
-    expect confirm(retrying, "winter", revision).status() == 404
+    expect confirm(retrying, "winter", revision).body == first.body
+    expect confirm(lab, "winter", revision).status() == 404
   })
 }
 
