@@ -337,6 +337,45 @@ test "a retried confirmation gets its first response, even once the bench is rem
   })
 }
 
+type Season = summer | winter
+type Write = upload | compose | register | confirm(Season) | remove
+type Writes = List<Write> where it.size <= 8
+
+// Each `number` has its own idempotency key, and names its own piece or image.
+fn send_write(lab: TestClient, number: Int, write: Write, revision: Str) -> Reply {
+  team = lab.with_header("idempotency-key", "key-{number}")
+  match write {
+    :upload => upload(team, "new-{number}", "tuning", [(0x1E_0000, "n")])
+    :compose => compose(team, "new-{number}", ["brakes"])
+    :register => register(team, "rig", "summer")
+    :confirm(season) => confirm(team, season.name, revision)
+    :remove => team.delete("/benches/rig")
+  }
+}
+
+data Saved { number: Int, write: Write, revision: Text, reply: Reply }
+
+test "a retry gets its first response and changes nothing, whatever came between" (writes: Writes) {
+  set_time_limit(120s)
+  with_server(() => {
+    lab = sign_up("lab")
+    var revision = set_up_rig(lab), saved = List<Saved>()
+    for number, write in writes {
+      reply = send_write(lab, number, write, revision)
+      if reply.status() < 300 { saved.push(Saved { number, write, revision, reply }) }
+      bench = lab.get("/benches/rig")
+      if bench.status() == 200 { revision = bench.text_at("revision") }
+
+      for first in saved {
+        again = send_write(lab, first.number, first.write, first.revision)
+        expect (again.status(), again.body) == (first.reply.status(), first.reply.body)
+      }
+
+      expect lab.get("/benches/rig").body == bench.body
+    }
+  })
+}
+
 test "a change is still recorded after the clock is set back" {
   with_server(() => {
     lab = sign_up("lab")
