@@ -25,4 +25,4 @@
 - Any team may fetch and confirm a change for any bench, but only the team that registered a bench may remove it.
 - A bench that was programmed some other way, as at the factory, is removed and registered again. Its old revisions stay stale.
 - A retry of `POST /images` under the same idempotency key gets 409 `already_done` if the report was too large to keep. The image is stored.
-- A retry of a confirmation under the same idempotency key gets its first response, unless the bench has since been removed. Then it gets 404.
+- For a day, a retry under the same idempotency key gets its first response, whatever has happened to the bench since.

@@ -76,8 +76,12 @@ fn confirm(caller: SignedIn<Text>, request: Request, name: Str, flashed: Flashed
   claim before planning.plan(_, bench, image) { bench == name and image == flashed.image }
   claim before State.record_change(_, _, revision, _) { revision == flashed.revision }
 
-  change = database.read(request, state => planning.plan(state, name, flashed.image))
+  planned = database.read(request, state => {
+    if state.benches.has(name) { some(planning.plan(state, name, flashed.image)) } else { none }
+  })
+
   database.write(request, caller, (state, tx) => {
+    change = planned else fail error.not_found()
     changed = state.record_change(change, flashed.revision, edit tx) catch reason {
       match reason {
         :no_bench => fail error.not_found()
