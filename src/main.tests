@@ -337,6 +337,24 @@ test "a retried confirmation gets its first response, even once the bench is rem
   })
 }
 
+test "a retried composition gets its report, even if that's over a megabyte" {
+  set_time_limit(120s)
+  with_server(() => {
+    lab = sign_up("lab")
+    pieces = List.filled_by(4, i => "{i}".pad_end(64, '_'))
+    for name in pieces {
+      _ = upload(lab, name, "tuning", List.filled_by(1024, i => (0x1E_0000 + 2 * i, "a")))
+    }
+
+    retrying = lab.with_header("idempotency-key", "once")
+    first = compose(retrying, "v1", pieces)
+    expect first.status() == 201 and first.body.size > 1 << 20
+    again = compose(retrying, "v1", pieces)
+    expect again.status() == 201
+    expect again.body == first.body
+  })
+}
+
 type Season = summer | winter
 type Write = upload | compose | register | confirm(Season) | remove
 type Writes = List<Write> where it.size <= 8
