@@ -54,7 +54,8 @@ fn upload_pieces(api: web.Client, version: Int) -> List<Text> {
 // Returns the response's body, which is the image's report.
 fn compose(api: web.Client, name: Str, pieces: [Text], status: Int) -> List<u8> {
   body = json.encode(NewImage { name, pieces })
-  request = web.Request { method: "POST", body: :json(body), max_body: 64 << 20 }
+  headers = [("idempotency-key", name)]
+  request = web.Request { method: "POST", headers, body: :json(body), max_body: 64 << 20 }
   :response(response) = api.send("/images", request) else panic("there was no response")
   if response.status != status { panic("composing got {response.status}") }
   report = json.decode<Report>(response.body)
@@ -82,6 +83,7 @@ fn main() {
     panic("the image is lost")
   }
 
+  if compose(api, "v1", first, 201) != report { panic("a retry got another response") }
   if api.get_json<NewPiece>("/pieces/{first[0]}").segments.size != most_segments {
     panic("the piece is lost")
   }
