@@ -24,5 +24,4 @@
 - Serving a change leaves the bench's record alone. The service takes a team's word for what a bench holds, both when it's registered and when a change is confirmed.
 - Any team may fetch and confirm a change for any bench, but only the team that registered a bench may remove it.
 - A bench that was programmed some other way, as at the factory, is removed and registered again. Its old revisions stay stale.
-- A retry of `POST /images` under the same idempotency key gets 409 `already_done` if the report was too large to keep. The image is stored.
 - For a day, a retry under the same idempotency key gets its first response, whatever has happened to the bench since.

@@ -84,11 +84,17 @@ fn compose(caller: SignedIn<Text>, request: Request, new: NewImage) -> Response 
   })
 
   made = combined else return refuse(report)
-  database.write(request, caller, (state, tx) => {
+  saved = database.write(request, caller, (state, tx) => {
     if state.images.has(new.name) { fail wire.name_taken() }
-    image = state.add_image(new.name, made, Stamp.of(tx))
-    Created(whole_image(new.name, image, report)).respond()
+    _ = state.add_image(new.name, made, Stamp.of(tx))
+    http.empty(204)
   })
+
+  // A report can be too large for the store to keep for a retry. An image never changes, so its
+  // response is the same each time that it's built here.
+  image = database.state().images.get(new.name) else panic("an image is never removed")
+  response = Created(whole_image(new.name, image, report)).respond()
+  if saved.is_repeat { response.as_repeat() } else { response }
 }
 
 fn check_names(state: State, names: [Text]) {

@@ -355,6 +355,27 @@ test "a retried composition gets its report, even if that's over a megabyte" {
   })
 }
 
+test "an idempotency key can't be used for another composition, even under the same name" {
+  with_server(() => {
+    lab = sign_up("lab")
+    _ = set_up_rig(lab)
+    retrying = lab.with_header("idempotency-key", "once")
+    expect compose(retrying, "v1", ["brakes"]).status() == 201
+    expect compose(retrying, each("v1", "v2"), ["curve"]).text_at("error") == "key_reused"
+  })
+}
+
+test "a composition that races with its own retry gets the same response" {
+  with_server(() => {
+    retrying = sign_up("lab").with_header("idempotency-key", "once")
+    _ = upload(sign_up("abs"), "boot", "startup", [(0x1000, "go")])
+    replies = simulate(only: [], () => tasks.map_index(2, _ => compose(retrying, "v1", ["boot"])))
+    for reply in replies {
+      expect reply.status() == 201 and reply.body == retrying.get("/images/v1").body
+    }
+  })
+}
+
 type Season = summer | winter
 type Write = upload | compose | register | confirm(Season) | remove
 type Writes = List<Write> where it.size <= 8
@@ -387,6 +408,7 @@ test "a retry gets its first response and changes nothing, whatever came between
       for first in saved {
         again = send_write(lab, first.number, first.write, first.revision)
         expect (again.status(), again.body) == (first.reply.status(), first.reply.body)
+        expect again.header("x-already-done") == "1"
       }
 
       expect lab.get("/benches/rig").body == bench.body
