@@ -160,6 +160,17 @@ test "a piece that doesn't fit the map is refused, and isn't stored" {
   })
 }
 
+// PHP and Swift write JSON like this, and 0xFF is all slashes in base64.
+test "a program that's padded with 0xFF is accepted when its slashes are escaped" {
+  set_time_limit(120s)
+  with_server(() => {
+    data = codec.base64(List.filled(0x1C_0000, u8(0xFF))).replace("/", `\/`)
+    body = `{"name":"p","kind":"program","segments":[{"address":"0x20000","data":"` + data + `"}]}`
+    stored = sign_up("abs").post("/pieces", body)
+    expect stored.status() == 201 and stored.int_at("size") == 0x1C_0000
+  })
+}
+
 test "pieces are listed by name, in pages" {
   with_server(() => {
     abs = sign_up("abs")
