@@ -51,6 +51,24 @@ fn upload_pieces(api: web.Client, version: Int) -> List<Text> {
   names
 }
 
+// Uploads the piece with the longest body that a usual JSON writer gives. It's indented, and its
+// bytes are 0xFF, which is all slashes in base64, and each of those is escaped.
+fn upload_longest_body(api: web.Client) {
+  size = program_size / most_segments
+  piece = NewPiece {
+    name: "padded".pad_end(64, '_'),
+    kind: "program",
+    segments: List.filled_by(most_segments, i => Segment {
+      address: "0x{(program_start + i * size).hex(6)}",
+      data: List.filled(size, u8(0xFF)),
+    }),
+  }
+
+  body = json.pretty(json.encode(piece)).replace("/", `\/`).replace("=", `\u003d`)
+  _ = api.post("/pieces", :json(body))
+  if api.get_json<NewPiece>("/pieces/{piece.name}") != piece { panic("the piece has changed") }
+}
+
 // Returns the response's body, which is the image's report.
 fn compose(api: web.Client, name: Str, pieces: [Text], status: Int) -> List<u8> {
   body = json.encode(NewImage { name, pieces })
@@ -71,6 +89,7 @@ fn main() {
   token = api.post_json<Joined>("/join", json.encode(login)).token
   api.auth = web.bearer_from_secret(copy token, url)
 
+  upload_longest_body(api)
   (first, second) = (upload_pieces(api, 1), upload_pieces(api, 2))
   report = compose(api, "v1", first, 201)
   _ = compose(api, "v2", second, 201)
