@@ -16,7 +16,7 @@
 
 ## Other rules
 - A name is 1 to 64 of a-z, 0-9, `.`, `_` and `-`, and starts with a letter or a digit. That goes for a new team's too, though an account that already has another kind of name still works. All teams share one set of names for pieces, one for images and one for benches.
-- A piece has 1 to 1,024 segments, in any order. An image has 1 to 64 pieces, of any kinds, and their order doesn't affect its bytes.
+- A piece has 1 to 1,024 segments, in any order, and its JSON may take 6 MiB. An image has 1 to 64 pieces, of any kinds, and their order doesn't affect its bytes.
 - A team may store 16 GiB of pieces, and 100,000 each of pieces, images and benches. Past that, a write gets 409. Pieces, images and accounts can't be removed.
 - A 0xFF that a piece supplies is a byte like any other, so it conflicts with a different one.
 - A report has one range for each segment, by address. Where three or more pieces share an address, each is named in some overlap there, but not every pair is listed.

@@ -13,8 +13,9 @@ pub fn add_routes(edit router: http.Router<Text>) {
   router.read("GET /pieces", list)
   router.read("GET /pieces/:name", show)
 
-  // The largest area takes 2.4 MB in base64.
-  router.with(http.Options { max_body: 4 << 20 }, group => group.write("POST /pieces", upload))
+  // The largest area takes 2.4 MB in base64, and up to twice that from a client that escapes
+  // slashes.
+  router.with(http.Options { max_body: 6 << 20 }, group => group.write("POST /pieces", upload))
 }
 
 data PieceView is Json { name: Text, kind: Area, size: Int, supplier: Text, uploaded_at: Moment }
