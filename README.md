@@ -9,6 +9,8 @@ serves just the whole sectors that take a test **bench** from its recorded image
 
 It listens on 127.0.0.1 unless `HOST` says otherwise, and keeps its data in the folder `DATA`.
 Anyone who can reach it can make an account and read everything, so keep it on a private network.
+If you limit its memory with `STET_MEMORY`, give it at least 512M, and 0.4 to 6 KB more for each
+stored image, depending on how many pieces that names.
 
 ## The memory map
 
@@ -130,6 +132,8 @@ Every route, including any that's added later:
 - A proof can't see through `database.read` or `database.write`. It covers what a handler asks for
   and what that call returns, but not that the handler then passes on that very result.
 - The memory map's own numbers are taken as given.
+- They're about a bench's record, and not the bench. Sectors that are written to a bench which
+  doesn't hold its recorded image may not give the new one.
 
 ### Checked as it runs
 
@@ -143,7 +147,8 @@ Every route, including any that's added later:
   area, and generated histories of a bench, are sent through them and compared with a plain model.
 - An image's `sha256`, the details in a refusal, the lists, and the limits on names and sizes.
 - That a bench which is registered again never gets one of its old revisions.
+- That a retried write gets its first response, and isn't done twice.
 - Races, and that acknowledged writes survive crashes and disk faults.
 - The largest image, of 64 overlapping pieces that each fill the program area. Its report is 36 MB,
-  and a request for it takes about 0.2 s and 150 MB. If many such requests at once would pass the
-  server's memory limit, some get 503 or 507.
+  and a request for it takes about 0.2 s and 200 MB. If such requests at once would pass the
+  server's memory limit, some get 500, 503 or 507, and can be retried.
