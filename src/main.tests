@@ -66,6 +66,17 @@ fn set_up_rig(team: TestClient) -> Text {
   register(team, "rig", "summer").text_at("revision")
 }
 
+// Stores three tuning images, which have a byte in each of two sectors, and returns the revision of
+// the bench "rig", which holds "base".
+fn set_up_base(team: TestClient) -> Text {
+  for (name, first, second) in [("base", u8(1), u8(1)), ("wet", 2, 1), ("ice", 1, 3)] {
+    _ = upload(team, name, "tuning", [(0x1E_0000, [first]), (0x1E_1000, [second])])
+    expect compose(team, name, [name]).status() == 201
+  }
+
+  register(team, "rig", "base").text_at("revision")
+}
+
 // Does what a bench would with a served change.
 fn apply(take flash: List<u8>, change: Reply) -> List<u8> {
   for i in 0..change.int_at("sectors.size") {
@@ -315,6 +326,15 @@ test "a change needs a stored bench and image" {
     expect lab.get("/benches/rig/change?image=other").text_at("error") == "unknown_image"
     expect lab.get("/benches/rig/change").status() == 400
     expect confirm(lab, "other", revision).text_at("error") == "unknown_image"
+  })
+}
+
+test "a change that was never served can't be confirmed" {
+  with_server(() => {
+    abs = sign_up("abs")
+    revision = set_up_base(abs)
+    expect confirm(abs, "wet", revision).status() == 409
+    expect abs.get("/benches/rig").text_at("image") == "base"
   })
 }
 
