@@ -582,6 +582,47 @@ test "the server agrees with a plain model of a bench" (images: [Dots; 3], steps
   })
 }
 
+type Team = abs | esc
+type Tuning = base | wet | ice
+type Act = fetch(Team, Tuning) | confirm(Team, Tuning) | crash
+type Acts = List<Act> where it.size <= 16
+
+// Each confirmation has the bench's latest revision, which any team can look up.
+test "a bench's record only moves to what was last served, when that team confirms it" (
+  acts: Acts,
+) {
+  set_time_limit(120s)
+  with_server(() => {
+    teams = Team.all.map(team => sign_up(team.name))
+    _ = set_up_base(teams[0])
+    var recorded = Tuning.base, served: (Team, Tuning)? = none
+    for act in acts {
+      match act {
+        :fetch(team, image) => {
+          expect teams[Int(team)].get("/benches/rig/change?image={image.name}").status() == 200
+          served = (team, image)
+        }
+        :confirm(team, image) => {
+          revision = teams[0].get("/benches/rig").text_at("revision")
+          is_theirs = served == (team, image)
+          expect confirm(teams[Int(team)], image.name, revision).status()
+            == if is_theirs { 200 } else { 409 }
+          if is_theirs {
+            recorded = image
+            served = none
+          }
+        }
+        :crash => {
+          kill()
+          start([])
+        }
+      }
+
+      expect teams[0].get("/benches/rig").text_at("image") == recorded.name
+    }
+  })
+}
+
 test "when two teams confirm changes from one revision, only one is recorded" {
   with_server(() => {
     teams = [sign_up("lab"), sign_up("tuners")]
