@@ -14,6 +14,7 @@
 5. No piece is accepted that doesn't fit the memory map.
 6. A stored piece or image never changes, and a piece is credited to the team that uploaded it.
 7. A change is never recorded for a bench whose record has moved on since the sectors were served.
+8. A registered bench's recorded image changes only to that of its open flash, when that flash's team confirms it.
 
 ## Other rules
 - A name is 1 to 64 of a-z, 0-9, `.`, `_` and `-`, and starts with a letter or a digit. That goes for a new team's too, though an account that already has another kind of name still works. All teams share one set of names for pieces, one for images and one for benches.

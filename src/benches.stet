@@ -13,6 +13,8 @@ pub fn add_routes(edit router: http.Router<Text>) {
   router.write("DELETE /benches/:name", remove)
 }
 
+pub data FlashView { team: Text, image: Text, started_at: Moment }
+
 pub data BenchView {
   name: Text,
   image: Text?,
@@ -20,6 +22,7 @@ pub data BenchView {
   registered_by: Text,
   recorded_by: Text,
   recorded_at: Moment,
+  flashing: FlashView?,
 }
 
 pub BenchView is Json { writes_null = true }
@@ -32,6 +35,11 @@ pub fn bench_view(name: Str, bench: Bench) -> BenchView {
     registered_by: bench.registered.team,
     recorded_by: bench.recorded.team,
     recorded_at: bench.recorded.at,
+    flashing: bench.flashing.map(flash => FlashView {
+      team: flash.started.team,
+      image: flash.image,
+      started_at: flash.started.at,
+    }),
   }
 }
 

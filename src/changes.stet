@@ -4,13 +4,16 @@ import json { Json }
 import server/http { Request, Response, SignedIn }
 import server/verbs { Verbs }
 import ./benches
+import ./composition
+import ./memory_map { Address }
 import ./planning { Change }
 import ./reflash { ErasesProtected, Replacement }
-import ./state { database, Name, State }
+import ./state { database, Name, Refusal, State }
 import ./wire { hex, HexAddress }
 
 pub fn add_routes(edit router: http.Router<Text>) {
   router.read("GET /benches/:name/change", serve)
+  router.write("POST /benches/:name/flash", flash)
   router.write("POST /benches/:name/confirm", confirm)
 }
 
@@ -36,7 +39,7 @@ fn reply_with(change: Change) -> Response {
   }
 
   match change.outcome {
-    :refused(refusal) => refuse(refusal)
+    :refused(refusal) => refuse_protected(refusal)
     :allowed(replacements) => http.json_of(200, ChangeView {
       bench: change.bench,
       revision: change.record.revision,
@@ -67,40 +70,104 @@ spec fn ChangeView.shows(self, change: Change) -> Bool {
     }
 }
 
+data NewFlash is Json { image: Name }
+
+// What the store keeps of a flash's response, for a retry. The sectors' bytes can be too large for
+// that, and can be cut from the image again, since it never changes.
+data Receipt { bench: Text, revision: Text, from: Text?, to: Text, sectors: List<Address> }
+Receipt is Json { is_saved = true }
+
+fn flash(caller: SignedIn<Text>, request: Request, name: Str, new: NewFlash) -> Response {
+  planned = plan_ahead(request, name, new.image)
+  saved = database.write(request, caller, (state, tx) => {
+    change = planned else fail error.not_found()
+    bench = state.start_flash(change, edit tx) catch Refusal(reason) { return refuse(reason) }
+    opened = bench.flashing else panic("a flash was just opened")
+    http.json_of(200, Receipt {
+      bench: name,
+      revision: bench.revision,
+      from: bench.image,
+      to: opened.image,
+      sectors: opened.sectors,
+    })
+  })
+
+  if saved.status != 200 { return saved }
+  receipt = json.decode_saved<Receipt>(
+    saved.bytes() else panic("a receipt has no secrets")
+  ) catch _ {
+    panic("a receipt reads back")
+  }
+
+  response = http.json_of(200, database.read(request, state => served_for(state, receipt)))
+  if saved.is_repeat { response.as_repeat() } else { response }
+}
+
+fn served_for(state: State, receipt: Receipt) -> ChangeView {
+  replacements = reflash.replacements_for(composition.memory_of(state, receipt.to), receipt.sectors)
+  ChangeView {
+    bench: receipt.bench,
+    revision: receipt.revision,
+    from: receipt.from,
+    to: receipt.to,
+    sectors: replacements.map(each => SectorView {
+      address: hex(each.address),
+      size: each.bytes.size,
+      data: each.bytes,
+    }),
+  }
+}
+
 // `revision` is the one that the sectors were served with.
 data Flashed is Json { image: Name, revision: Text }
 
-// The change is planned before the write, so as not to hold up other writers. It's only refused
-// inside the write, so that a retry with the same idempotency key gets its first response.
 fn confirm(caller: SignedIn<Text>, request: Request, name: Str, flashed: Flashed) -> Response {
   claim before planning.plan(_, bench, image) { bench == name and image == flashed.image }
   claim before State.record_change(_, _, revision, _) { revision == flashed.revision }
 
-  planned = database.read(request, state => {
-    if state.benches.has(name) { some(planning.plan(state, name, flashed.image)) } else { none }
-  })
-
+  planned = plan_ahead(request, name, flashed.image)
   database.write(request, caller, (state, tx) => {
     change = planned else fail error.not_found()
     changed = state.record_change(change, flashed.revision, edit tx) catch reason {
-      match reason {
-        :no_bench => fail error.not_found()
-        :stale => fail error.conflict(
-          "The bench's record has changed since that revision.",
-          code: "stale_revision",
-        )
-        :protected(refusal) => return refuse(refusal)
-      }
+      return refuse(reason)
     }
 
     http.json_of(200, benches.bench_view(name, changed))
   })
 }
 
-data RefusalView is Json { error: Text, message: Text, sector: HexAddress, protected: Text }
+// A change is planned before its write, so as not to hold up other writers. It's only refused
+// inside the write, even for a missing bench, so that a retry gets its first response.
+fn plan_ahead(request: Request, name: Str, image: Str) -> Change? {
+  database.read(request, state => {
+    if state.benches.has(name) { some(planning.plan(state, name, image)) } else { none }
+  })
+}
 
-fn refuse(refusal: ErasesProtected) -> Response {
+fn refuse(reason: Refusal) -> Response {
+  match reason {
+    :no_bench => fail error.not_found()
+    :stale => fail error.conflict(
+      "The bench's record has changed since that revision.",
+      code: "stale_revision",
+    )
+    :protected(refusal) => refuse_protected(refusal)
+    :not_served => fail error.conflict(
+      "Your team has no open flash of that image on this bench.",
+      code: "not_served",
+    )
+  }
+}
+
+data ProtectedView is Json { error: Text, message: Text, sector: HexAddress, protected: Text }
+
+fn refuse_protected(refusal: ErasesProtected) -> Response {
   (sector, protected) = (hex(refusal.sector.start), refusal.range.name)
   message = "Erasing the sector at {sector} would destroy {protected}, which is protected."
-  http.json(409, json.encode(RefusalView { error: "erases_protected", message, sector, protected }))
+  http.json(409, json.encode(ProtectedView {
+    error: "erases_protected",
+    message,
+    sector,
+    protected,
+  }))
 }

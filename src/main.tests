@@ -6,7 +6,7 @@ import tasks
 import server/access_test { Customer }
 import server/request_search
 import server/scenarios {
-  Reply, TestClient, anonymous, as_user, kill, move_clock, power_loss, start,
+  Reply, TestClient, anonymous, as_user, kill, move_clock, power_loss, start, wait,
 }
 import ./flash_model { Dot, Spot, changed_sectors, have_conflict, sector_bytes }
 
@@ -41,6 +41,13 @@ fn compose(team: TestClient, name: Str, pieces: List<Text>) -> Reply {
 fn register(team: TestClient, name: Str, image: Str) -> Reply {
   team.post("/benches", json.object().put("name", name).put("image", image).finish())
 }
+
+fn flash(team: TestClient, image: Str) -> Reply {
+  team.post("/benches/rig/flash", json.object().put("image", image).finish())
+}
+
+// Returns the revision that confirms the flash.
+fn open_flash(team: TestClient, image: Str) -> Text { flash(team, image).text_at("revision") }
 
 fn confirm(team: TestClient, image: Str, revision: Str) -> Reply {
   team.post(
@@ -78,16 +85,16 @@ fn set_up_base(team: TestClient) -> Text {
 }
 
 // Does what a bench would with a served change.
-fn apply(take flash: List<u8>, change: Reply) -> List<u8> {
+fn apply(take held: List<u8>, change: Reply) -> List<u8> {
   for i in 0..change.int_at("sectors.size") {
     address =
       change.text_at("sectors.{i}.address")[2..].parse_digits(16) else panic("not hexadecimal")
     bytes = codec.from_base64(change.text_at("sectors.{i}.data")) else panic("not base64")
     expect bytes.size == change.int_at("sectors.{i}.size")
-    flash[Int(address)..Int(address) + bytes.size].copy_from(bytes)
+    held[Int(address)..Int(address) + bytes.size].copy_from(bytes)
   }
 
-  flash
+  held
 }
 
 test "a team can't join under a name that looks just like another's" {
@@ -270,8 +277,9 @@ test "a bench is registered with the image that it holds, and only its team remo
 test "a bench gets just the sector that changed, and its record moves once that's confirmed" {
   with_server(() => {
     (lab, tuners) = (sign_up("lab"), sign_up("tuners"))
-    revision = set_up_rig(lab)
-    change = tuners.get("/benches/rig/change?image=winter")
+    _ = set_up_rig(lab)
+    change = flash(tuners, "winter")
+    revision = lab.get("/benches/rig").text_at("revision")
     expect change.text_at("from") == "summer" and change.text_at("to") == "winter"
     expect change.text_at("revision") == revision and change.int_at("sectors.size") == 1
     expect change.text_at("sectors.0.address") == "0x1e0000"
@@ -295,7 +303,7 @@ test "a blank bench gets every sector that the image uses" {
     lab = sign_up("lab")
     _ = set_up_rig(lab)
     _ = lab.post("/benches", `{"name":"new","image":null}`)
-    change = lab.get("/benches/new/change?image=summer")
+    change = lab.post("/benches/new/flash", `{"image":"summer"}`)
     expect change.json_at("from") == "null" and change.int_at("sectors.size") == 3
     expect apply(List.filled(2 << 20, u8(0xFF)), change) == lab.get("/images/summer/memory").bytes()
   })
@@ -307,6 +315,7 @@ test "a change that would erase a protected address is neither served nor record
     revision = set_up_rig(lab)
     for refused in [
       lab.get("/benches/rig/change?image=rekeyed"),
+      flash(lab, "rekeyed"),
       confirm(lab, "rekeyed", revision),
     ] {
       expect refused.status() == 409 and refused.text_at("error") == "erases_protected"
@@ -325,25 +334,58 @@ test "a change needs a stored bench and image" {
     expect lab.get("/benches/other/change?image=winter").status() == 404
     expect lab.get("/benches/rig/change?image=other").text_at("error") == "unknown_image"
     expect lab.get("/benches/rig/change").status() == 400
+    expect lab.post("/benches/other/flash", `{"image":"other"}`).status() == 404
+    expect flash(lab, "other").text_at("error") == "unknown_image"
+    expect lab.post("/benches/rig/flash", `{}`).status() == 400
     expect confirm(lab, "other", revision).text_at("error") == "unknown_image"
   })
 }
 
 test "a change that was never served can't be confirmed" {
   with_server(() => {
-    abs = sign_up("abs")
-    revision = set_up_base(abs)
-    expect confirm(abs, "wet", revision).status() == 409
+    (abs, esc) = (sign_up("abs"), sign_up("esc"))
+    unserved = confirm(abs, "wet", set_up_base(abs))
+    expect unserved.status() == 409 and unserved.text_at("error") == "not_served"
+
+    revision = open_flash(abs, "wet")
+    expect confirm(esc, "wet", revision).text_at("error") == "not_served"
+    expect confirm(abs, "ice", revision).text_at("error") == "not_served"
     expect abs.get("/benches/rig").text_at("image") == "base"
+    expect confirm(abs, "wet", revision).status() == 200
+  })
+}
+
+test "a flash opens under a new revision, even with no sectors, and leaves the record as it was" {
+  with_server(() => {
+    (abs, esc) = (sign_up("abs"), sign_up("esc"))
+    _ = set_up_base(abs)
+    before = abs.get("/benches/rig")
+    expect before.json_at("flashing") == "null"
+
+    wait(1h)
+    revision = open_flash(esc, "base")
+    expect revision != before.text_at("revision")
+    wait(480h)
+    bench = abs.get("/benches/rig")
+    expect bench.text_at("revision") == revision
+    expect bench.text_at("flashing.team") == "esc" and bench.text_at("flashing.image") == "base"
+    expect bench.text_at("flashing.started_at").starts_with("2027-03-01T10:00")
+    for field in ["image", "recorded_by", "recorded_at"] {
+      expect bench.text_at(field) == before.text_at(field)
+    }
+
+    expect abs.get("/benches").json_at("benches.0") == bench.body
+    expect confirm(esc, "base", revision).json_at("flashing") == "null"
   })
 }
 
 test "an old revision is refused, even if the bench is back on its image or was registered again" {
   with_server(() => {
     lab = sign_up("lab")
-    first = set_up_rig(lab)
-    second = confirm(lab, "winter", first).text_at("revision")
-    expect confirm(lab, "summer", second).status() == 200
+    _ = set_up_rig(lab)
+    first = open_flash(lab, "winter")
+    expect confirm(lab, "winter", first).status() == 200
+    expect confirm(lab, "summer", open_flash(lab, "summer")).status() == 200
     expect confirm(lab, "winter", first).text_at("error") == "stale_revision"
 
     _ = lab.delete("/benches/rig")
@@ -355,16 +397,38 @@ test "an old revision is refused, even if the bench is back on its image or was 
 test "a retried confirmation gets its first response, even once the bench is removed" {
   with_server(() => {
     lab = sign_up("lab")
-    revision = set_up_rig(lab)
+    _ = set_up_rig(lab)
+    revision = open_flash(lab, "winter")
     retrying = lab.with_header("idempotency-key", "once")
     first = confirm(retrying, "winter", revision)
-    expect confirm(lab, "summer", first.text_at("revision")).status() == 200
+    expect confirm(lab, "summer", open_flash(lab, "summer")).status() == 200
     expect confirm(retrying, "winter", revision).body == first.body
     expect lab.get("/benches/rig").text_at("image") == "summer"
 
     expect lab.delete("/benches/rig").status() == 204
     expect confirm(retrying, "winter", revision).body == first.body
     expect confirm(lab, "winter", revision).status() == 404
+  })
+}
+
+test "a retried flash gets the same sectors and revision, even if they're over a megabyte" {
+  set_time_limit(120s)
+  with_server(() => {
+    abs = sign_up("abs")
+    _ = set_up_base(abs)
+    _ = upload(abs, "zeros", "program", [(0x2_0000, List.filled(0x1C_0000, u8(0)))])
+    _ = compose(abs, "full", ["base", "zeros"])
+    retrying = abs.with_header("idempotency-key", "once")
+    first = flash(retrying, "full")
+    expect first.int_at("sectors.size") == 14
+    expect apply(abs.get("/images/base/memory").bytes(), first)
+      == abs.get("/images/full/memory").bytes()
+
+    kill()
+    start([])
+    expect flash(retrying, "full").body == first.body
+    expect abs.get("/benches/rig").text_at("revision") == first.text_at("revision")
+    expect flash(retrying, "wet").text_at("error") == "key_reused"
   })
 }
 
@@ -408,7 +472,7 @@ test "a composition that races with its own retry gets the same response" {
 }
 
 type Season = summer | winter
-type Write = upload | compose | register | confirm(Season) | remove
+type Write = upload | compose | register | flash(Season) | confirm(Season) | remove
 type Writes = List<Write> where it.size <= 8
 
 // Each `number` has its own idempotency key, and names its own piece or image.
@@ -418,6 +482,7 @@ fn send_write(lab: TestClient, number: Int, write: Write, revision: Str) -> Repl
     :upload => upload(team, "new-{number}", "tuning", [(0x1E_0000, "n")])
     :compose => compose(team, "new-{number}", ["brakes"])
     :register => register(team, "rig", "summer")
+    :flash(season) => flash(team, season.name)
     :confirm(season) => confirm(team, season.name, revision)
     :remove => team.delete("/benches/rig")
   }
@@ -429,7 +494,8 @@ test "a retry gets its first response and changes nothing, whatever came between
   set_time_limit(120s)
   with_server(() => {
     lab = sign_up("lab")
-    var revision = set_up_rig(lab), saved = List<Saved>()
+    _ = set_up_rig(lab)
+    var revision = open_flash(lab, "winter"), saved = List<Saved>()
     for number, write in writes {
       reply = send_write(lab, number, write, revision)
       if reply.status() < 300 { saved.push(Saved { number, write, revision, reply }) }
@@ -451,7 +517,8 @@ test "a change is still recorded after the clock is set back" {
   with_server(() => {
     lab = sign_up("lab")
     move_clock(48h)
-    revision = set_up_rig(lab)
+    _ = set_up_rig(lab)
+    revision = open_flash(lab, "winter")
     if each(false, true) {
       power_loss()
       move_clock(-24h)
@@ -461,6 +528,7 @@ test "a change is still recorded after the clock is set back" {
     }
 
     expect confirm(lab, "winter", revision).status() == 200
+    expect flash(lab, "summer").status() == 200
   })
 }
 
@@ -508,9 +576,9 @@ test "a byte at any edge is added, changed or dropped in its own sector, unless 
     for i, dots in images { expect compose_dots(lab, "v{i}", dots).status() == 201 }
 
     for (from, to) in [(0, 1), (1, 2), (2, 0)] {
-      revision = register(lab, "rig", "v{from}").text_at("revision")
-      is_served =
-        expect_change(lab.get("/benches/rig/change?image=v{to}"), images[from], images[to])
+      expect register(lab, "rig", "v{from}").status() == 201
+      is_served = expect_change(flash(lab, "v{to}"), images[from], images[to])
+      revision = lab.get("/benches/rig").text_at("revision")
       expect is_served == (spot.beside == "")
       expect confirm(lab, "v{to}", revision).status() == if is_served { 200 } else { 409 }
       expect lab.get("/benches/rig").text_at("image") == "v{if is_served { to } else { from }}"
@@ -541,7 +609,8 @@ test "the server agrees with a plain model of a bench" (images: [Dots; 3], steps
     for step in steps {
       match step {
         :flash(image, age) => {
-          change = tuners.get("/benches/rig/change?image=v{image}")
+          change = flash(tuners, "v{image}")
+          if change.status() == 200 { revisions.push(change.text_at("revision")) }
           is_stale = 0 < age < revisions.size
           revision = revisions[revisions.size - 1 - if is_stale { age } else { 0 }]
           confirmed = confirm(tuners, "v{image}", revision)
@@ -599,7 +668,7 @@ test "a bench's record only moves to what was last served, when that team confir
     for act in acts {
       match act {
         :fetch(team, image) => {
-          expect teams[Int(team)].get("/benches/rig/change?image={image.name}").status() == 200
+          expect flash(teams[Int(team)], image.name).status() == 200
           served = (team, image)
         }
         :confirm(team, image) => {
@@ -626,16 +695,17 @@ test "a bench's record only moves to what was last served, when that team confir
 test "when two teams confirm changes from one revision, only one is recorded" {
   with_server(() => {
     teams = [sign_up("lab"), sign_up("tuners")]
-    revision = set_up_rig(teams[0])
+    _ = set_up_rig(teams[0])
     _ = compose(teams[0], "untuned", ["brakes"])
     images = ["winter", "untuned"]
+    holder = each(0, 1)
+    revision = open_flash(teams[holder], images[holder])
     statuses = simulate(
       only: [],
       () => tasks.map_index(2, i => confirm(teams[i], images[i], revision).status()),
     )
-    expect statuses.sorted() == [200, 409]
-    expect teams[0].get("/benches/rig").text_at("image")
-      == images[if statuses[0] == 200 { 0 } else { 1 }]
+    expect statuses[holder] == 200 and statuses[1 - holder] == 409
+    expect teams[0].get("/benches/rig").text_at("image") == images[holder]
   })
 }
 
@@ -647,7 +717,8 @@ test "a confirmation that races with registering the bench again never lands on 
       _ = compose(lab, value, [value])
     }
 
-    revision = register(lab, "rig", "a").text_at("revision")
+    _ = register(lab, "rig", "a")
+    revision = open_flash(lab, "b")
     replies = simulate(only: [], () => tasks.map_index(2, i => {
       if i == 0 { return confirm(lab, "b", revision) }
       expect lab.delete("/benches/rig").status() == 204
@@ -662,7 +733,8 @@ test "a confirmation that races with registering the bench again never lands on 
 test "a change that's served during a confirmation starts from the revision that it names" {
   with_server(() => {
     lab = sign_up("lab")
-    revision = set_up_rig(lab)
+    _ = set_up_rig(lab)
+    revision = open_flash(lab, "winter")
     replies = simulate(only: [], () => tasks.map_index(2, i => {
       if i == 0 {
         confirm(lab, "winter", revision)
@@ -694,12 +766,17 @@ test "when two teams upload under one name, the one that's credited supplied the
   })
 }
 
-fn deliver(team: TestClient, revision: Str) -> List<Reply> {
-  [
+// Stops before confirming if it wasn't sent the sectors.
+fn deliver(team: TestClient) -> List<Reply> {
+  replies: List<Reply> = [
     upload(team.with_header("idempotency-key", "piece"), "wet", "tuning", [(0x1E_0000, "wet")]),
     compose(team.with_header("idempotency-key", "image"), "wet", ["brakes", "wet"]),
-    confirm(team.with_header("idempotency-key", "confirm"), "wet", revision),
+    flash(team.with_header("idempotency-key", "flash"), "wet"),
   ]
+
+  if replies[2].end is not :status(200) { return replies }
+  revision = replies[2].text_at("revision")
+  replies + [confirm(team.with_header("idempotency-key", "confirm"), "wet", revision)]
 }
 
 // This runs many times, each with a different fault: a crash, a power loss, a full disk or a failed
@@ -708,16 +785,21 @@ test "whatever fails, what was acknowledged is kept, and retries finish the deli
   set_time_limit(120s)
   with_server(() => {
     lab = sign_up("lab")
-    revision = set_up_rig(lab)
-    replies = simulate(() => deliver(lab, revision))
+    _ = set_up_rig(lab)
+    replies = simulate(() => deliver(lab))
     if replies[0].end is :status(201) {
       expect lab.get("/pieces/wet").text_at("segments.0.data") == "d2V0"
     }
 
     if replies[1].end is :status(201) { expect lab.get("/images/wet").body == replies[1].body }
-    if replies[2].end is :status(200) { expect lab.get("/benches/rig").body == replies[2].body }
+    if replies[2].end is :status(200) {
+      bench = lab.get("/benches/rig")
+      expect bench.text_at("revision") == replies[2].text_at("revision")
+        or bench.text_at("image") == "wet"
+      if replies[3].end is :status(200) { expect bench.body == replies[3].body }
+    }
 
-    expect deliver(lab, revision).map(reply => reply.status()) == [201, 201, 200]
+    expect deliver(lab).map(reply => reply.status()) == [201, 201, 200, 200]
     expect lab.get("/benches/rig").text_at("image") == "wet"
     expect lab.get("/benches/rig/change?image=summer").int_at("sectors.size") == 1
   })
@@ -736,6 +818,7 @@ test "nothing is shown or changed for someone who isn't signed in" {
 
     expect upload(guest, "boot", "startup", [(0x1000, "go")]).status() == 401
     expect compose(guest, "v1", ["brakes"]).status() == 401
+    expect flash(guest, "winter").status() == 401
     expect confirm(guest, "winter", revision).status() == 401
     expect guest.delete("/benches/rig").status() == 401
   })
@@ -749,7 +832,9 @@ fn set_up_team(name: Str) -> Customer {
     _ = compose(team, "{name}-{value}", ["{name}-{value}"])
   }
 
-  revision = register(team, name, "{name}-a").text_at("revision")
+  _ = register(team, name, "{name}-a")
+  wanted = json.object().put("image", "{name}-b").finish()
+  revision = team.post("/benches/{name}/flash", wanted).text_at("revision")
   flashed = json.object().put("image", "{name}-b").put("revision", revision).finish()
   expect team.post("/benches/{name}/confirm", flashed).status() == 200
   Customer { people: [team] }

@@ -83,6 +83,13 @@ pub fn plan(recorded: Memory, wanted: Memory) -> List<Replacement> {
   replacements
 }
 
+pub fn replacements_for(wanted: Memory, sectors: [Address]) -> List<Replacement> {
+  sectors.map(address => Replacement {
+    address,
+    bytes: wanted.bytes[address..sector_at(address).end],
+  })
+}
+
 // These say what `plan` claims, in terms of the pieces that the two images are made of.
 
 pub spec fn changes_sector(from: [Contents], to: [Contents], sector: Sector) -> Bool {

@@ -4,7 +4,7 @@ import server/store
 import ./composition { Composition }
 import ./contents { Contents }
 import ./memory { disagree }
-import ./memory_map { Area }
+import ./memory_map { Address, Area }
 import ./planning { Change }
 import ./reflash { ErasesProtected, must_erase_protected }
 
@@ -32,10 +32,23 @@ pub data Piece { kind: Area, size: Size, supplied: Stamp }
 // `sha256` is the hash of the whole memory, in hexadecimal.
 pub data Image { pieces: List<Text>, sha256: Text, composed: Stamp }
 
+// A change to `image` whose `sectors` have been served, and that hasn't been confirmed.
+pub data Flash { image: Text, sectors: List<Address>, started: Stamp }
+
 // `image` is what the bench is recorded to hold, and is none if it's blank. `revision` is new
-// whenever that's recorded. It isn't a count, which would start again if a bench's name were
-// reused.
-pub data Bench { image: Text?, revision: Text, registered: Stamp, recorded: Stamp }
+// whenever that's recorded or a flash is started. It isn't a count, which would start again if a
+// bench's name were reused.
+pub data Bench {
+  image: Text?,
+  revision: Text,
+  registered: Stamp,
+  recorded: Stamp,
+  flashing: Flash? = none,
+}
+
+fn Bench.was_served(self, team_id: Str, image: Str) -> Bool {
+  @flashing is some(flash) and flash.started.team_id == team_id and flash.image == image
+}
 
 // These find what each team has stored, for its quotas.
 pub data PieceIndexes { team: store.Index<Text> }
@@ -144,22 +157,47 @@ pub fn State.add_bench(edit self, name: Str, take bench: Bench) {
 
 pub fn State.remove_bench(edit self, name: Str) { @benches.remove(name) }
 
-pub type Unrecorded = no_bench | stale | protected(ErasesProtected)
+// Why a flash wasn't started or confirmed.
+pub type Refusal = no_bench | stale | protected(ErasesProtected) | not_served
 
-// This is the only way to edit a bench's record. `revision` is the one that the sectors were served
-// with.
+// This is the only way to open a flash.
+pub fn State.start_flash(edit self, planned: Change, edit tx: Tx) -> Bench {
+  bench = @benches.get(planned.bench) else fail Refusal.no_bench
+
+  // Another request may have edited the record since it was planned from.
+  change = if bench == planned.record {
+    planned
+  } else {
+    planning.plan(self, planned.bench, planned.to)
+  }
+
+  sectors = match change.outcome {
+    :allowed(replacements) => replacements.map(each => each.address)
+    :refused(refusal) => fail Refusal.protected(refusal)
+  }
+
+  flash = Flash { image: change.to, sectors, started: Stamp.of(tx) }
+  started = Bench { ..bench, revision: tx.new_id(), flashing: flash }
+  @benches.put(change.bench, started)
+  started
+}
+
+// This is the only way to change a bench's recorded image. `revision` is the one that the sectors
+// were served with.
 pub fn State.record_change(edit self, change: Change, revision: Str, edit tx: Tx) -> Bench {
   spec before = (old @benches).row(change.bench)
 
-  // It's recorded just if the record is still the one that was served and planned from, and the
-  // change is allowed.
+  // It's recorded just if the record is still the one that was served and planned from, the
+  // change is allowed, and it's the caller's open flash.
   claim succeeds
     == (before is some(was)
       and was.revision == revision
       and was == change.record
-      and change.outcome is :allowed(_))
+      and change.outcome is :allowed(_)
+      and was.flashing?.started.team_id == (old tx).user_id
+      and was.flashing?.image == change.to)
   claim if succeeds {
-    @benches.row(change.bench) == result and result.image == change.to
+    @benches.row(change.bench) == result and result.image == change.to and result.flashing is none
   }
 
   claim if fails { identical(self, old self) }
@@ -170,12 +208,20 @@ pub fn State.record_change(edit self, change: Change, revision: Str, edit tx: Tx
     not must_erase_protected(@pieces_of(was.image), @pieces_of(result.image))
   }
 
-  bench = @benches.get(change.bench) else fail Unrecorded.no_bench
-  if bench.revision != revision or bench != change.record { fail Unrecorded.stale }
-  if change.outcome is :refused(refusal) { fail Unrecorded.protected(refusal) }
+  bench = @benches.get(change.bench) else fail Refusal.no_bench
+  if bench.revision != revision or bench != change.record { fail Refusal.stale }
+  if change.outcome is :refused(refusal) { fail Refusal.protected(refusal) }
+  if not bench.was_served(tx.user_id, change.to) { fail Refusal.not_served }
   if not @images.has(change.to) { panic("an image is never removed") }
 
-  changed = Bench { ..bench, image: change.to, revision: tx.new_id(), recorded: Stamp.of(tx) }
+  changed = Bench {
+    ..bench,
+    image: change.to,
+    revision: tx.new_id(),
+    recorded: Stamp.of(tx),
+    flashing: none,
+  }
+
   @benches.put(change.bench, changed)
   changed
 }
@@ -190,6 +236,12 @@ fn State.is_within_quotas(self, team_id: Str) -> Bool {
     and @pieces.count_by(it => it.team, team_id) <= max_rows_per_team
     and @images.count_by(it => it.team, team_id) <= max_rows_per_team
     and @benches.count_by(it => it.team, team_id) <= max_rows_per_team
+}
+
+// Whether this edit records the open flash's image and closes it, and is made by that flash's team.
+fn is_confirmation(was: Bench, now: Bench, team_id: Str) -> Bool {
+  flash = was.flashing else return false
+  flash.started.team_id == team_id and now.image == flash.image and now.flashing is none
 }
 
 pub State is saved_state.Stored {
@@ -236,6 +288,15 @@ pub State is saved_state.Stored {
     )
     kept_image_exists = tx.keeps_rule("a bench's recorded image is stored", image_exists)
     proved require kept_image_exists
+
+    confirmed_only = benches.all_changes(before.benches, (_, old_bench, new_bench) => {
+      (some(was), some(now)) = (old_bench, new_bench) else return true
+      now.image == was.image or is_confirmation(was, now, tx.user_id)
+    })
+
+    kept_confirmed_only =
+      tx.keeps_rule("a bench's image only changes when its flash is confirmed", confirmed_only)
+    proved require kept_confirmed_only
 
     // So a revision that a bench has left never comes back. `tx.new_id()` only goes up.
     new_revisions = benches.all_changes(before.benches, (_, old_bench, new_bench) => {

@@ -28,7 +28,16 @@ fn bench_of(team: Str, image: Text? = none) -> Bench {
   Bench { image, revision: "r1", registered: stamp(team), recorded: stamp(team) }
 }
 
-// Returns whether the rules let `team` make this edit, to a State that has one row in each table.
+// A blank bench of lab's, on which abs has started to flash "v1".
+fn busy_bench() -> Bench {
+  Bench {
+    ..bench_of("lab"),
+    flashing: Flash { image: "v1", sectors: [0x4000], started: stamp("abs") },
+  }
+}
+
+// Returns whether the rules let `team` make this edit, to a State that has a piece, an image, and
+// two benches.
 fn is_allowed(team: Str, make_edit: fn(edit State)) -> Bool {
   var tx = saved_state.fake_tx(team, Moment.epoch())
   passes_rules(edit tx, make_edit)
@@ -51,6 +60,7 @@ fn passes_rules(edit tx: Tx, make_edit: fn(edit State)) -> Bool {
   add_piece(edit before, "boot", "abs")
   before.images.insert("v1", image_of("boot"))
   before.benches.insert("rig", bench_of("lab"))
+  before.benches.insert("busy", busy_bench())
   var after = copy before
   make_edit(edit after)
   saved_state.run_rules(before, after, edit tx)
@@ -105,11 +115,22 @@ test "a bench's recorded image is stored" {
   expect not is_allowed("lab", state => state.benches.insert("rig-2", bench_of("lab", "v2")))
 }
 
+test "a bench's image only changes when its flash is confirmed" {
+  confirmed = Bench { ..bench_of("lab", "v1"), revision: "r2" }
+  expect is_allowed("abs", state => state.benches.put("busy", confirmed))
+  expect not is_allowed("lab", state => state.benches.put("busy", confirmed))
+  expect not is_allowed("abs", state => state.benches.put("rig", confirmed))
+  expect not is_allowed("abs", state => {
+    state.images.insert("v2", image_of("boot"))
+    state.benches.put("busy", Bench { ..confirmed, image: "v2" })
+  })
+}
+
 test "each edit gives a bench a later revision" {
   changed = bench_of("lab", "v1")
-  expect is_allowed("abs", state => state.benches.put("rig", Bench { ..changed, revision: "r2" }))
-  expect not is_allowed("abs", state => state.benches.put("rig", changed))
-  expect not is_allowed("abs", state => state.benches.put("rig", Bench {
+  expect is_allowed("abs", state => state.benches.put("busy", Bench { ..changed, revision: "r2" }))
+  expect not is_allowed("abs", state => state.benches.put("busy", changed))
+  expect not is_allowed("abs", state => state.benches.put("busy", Bench {
     ..changed,
     revision: "r0",
   }))

@@ -107,7 +107,7 @@ fn main() {
     panic("the piece is lost")
   }
 
-  change = api.get_json<Change>("/benches/rig/change?image=v2")
+  change = api.post_json<Change>("/benches/rig/flash", `{"image":"v2"}`)
   if change.sectors.size != 14 { panic("the change isn't the program's sectors") }
   var flash = api.get("/images/v1/memory").body
   for sector in change.sectors {
