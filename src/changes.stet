@@ -5,26 +5,28 @@ import server/http { Request, Response, SignedIn }
 import server/verbs { Verbs }
 import ./benches
 import ./composition
-import ./memory_map { Address }
+import ./memory_map { ErasableSector, sector_at }
 import ./planning { Change }
 import ./reflash { ErasesProtected, Replacement }
 import ./state { database, Name, Refusal, State }
 import ./wire { hex, HexAddress }
 
 pub fn add_routes(edit router: http.Router<Text>) {
-  router.read("GET /benches/:name/change", serve)
+  router.read("GET /benches/:name/change", preview)
   router.write("POST /benches/:name/flash", flash)
   router.write("POST /benches/:name/confirm", confirm)
 }
 
 data Wanted is http.Query { image: Name }
 
-data SectorView { address: HexAddress, size: Int, data: List<u8> }
-data ChangeView { bench: Text, revision: Text, from: Text?, to: Text, sectors: List<SectorView> }
-ChangeView is Json { writes_null = true }
+data ChangeView<S> { bench: Text, revision: Text, from: Text?, to: Text, sectors: List<S> }
+ChangeView<S: Json> is Json { writes_null = true }
 
-// This leaves the record alone, since the bench may never get the sectors, or fail to write them.
-fn serve(_: SignedIn<Text>, request: Request, name: Str, wanted: Wanted) -> Response {
+// A preview has no bytes, so nothing can be written to a bench without opening a flash.
+data ListedSector is Json { address: HexAddress, size: Int }
+data ServedSector is Json { address: HexAddress, size: Int, data: List<u8> }
+
+fn preview(_: SignedIn<Text>, request: Request, name: Str, wanted: Wanted) -> Response {
   claim before planning.plan(_, bench, image) { bench == name and image == wanted.image }
 
   reply_with(database.read(request, state => planning.plan(state, name, wanted.image)))
@@ -33,22 +35,21 @@ fn serve(_: SignedIn<Text>, request: Request, name: Str, wanted: Wanted) -> Resp
 fn reply_with(change: Change) -> Response {
   claim result.status == if change.outcome is :allowed(_) { 200 } else { 409 }
   claim if change.outcome is :allowed(_) {
-    any http.json_of<ChangeView>(_, view) returned sent {
-      view.shows(change) and identical(sent, result)
+    any http.json_of<ChangeView<ListedSector>>(_, view) returned sent {
+      is_preview_of(view, change) and identical(sent, result)
     }
   }
 
   match change.outcome {
     :refused(refusal) => refuse_protected(refusal)
-    :allowed(replacements) => http.json_of(200, ChangeView {
+    :allowed(sectors) => http.json_of(200, ChangeView {
       bench: change.bench,
       revision: change.record.revision,
       from: change.record.image,
       to: change.to,
-      sectors: replacements.map(each => SectorView {
-        address: hex(each.address),
-        size: each.bytes.size,
-        data: each.bytes,
+      sectors: sectors.map(start => ListedSector {
+        address: hex(start),
+        size: sector_at(start).end - start,
       }),
     })
   }
@@ -56,17 +57,16 @@ fn reply_with(change: Change) -> Response {
 
 // Whether this has the change's sectors, and the revision of the record that they were planned
 // from.
-spec fn ChangeView.shows(self, change: Change) -> Bool {
-  :allowed(replacements) = change.outcome else return false
-  @bench == change.bench
-    and @revision == change.record.revision
-    and @from == change.record.image
-    and @to == change.to
-    and @sectors.size == replacements.size
-    and every i, each in replacements {
-      @sectors[i].address.value == each.address
-        and @sectors[i].size == each.bytes.size
-        and @sectors[i].data == each.bytes
+spec fn is_preview_of(view: ChangeView<ListedSector>, change: Change) -> Bool {
+  :allowed(sectors) = change.outcome else return false
+  view.bench == change.bench
+    and view.revision == change.record.revision
+    and view.from == change.record.image
+    and view.to == change.to
+    and view.sectors.size == sectors.size
+    and every i, start in sectors {
+      view.sectors[i].address.value == start
+        and view.sectors[i].size == sector_at(start).end - start
     }
 }
 
@@ -74,7 +74,7 @@ data NewFlash is Json { image: Name }
 
 // What the store keeps of a flash's response, for a retry. The sectors' bytes can be too large for
 // that, and can be cut from the image again, since it never changes.
-data Receipt { bench: Text, revision: Text, from: Text?, to: Text, sectors: List<Address> }
+data Receipt { bench: Text, revision: Text, from: Text?, to: Text, sectors: List<ErasableSector> }
 Receipt is Json { is_saved = true }
 
 fn flash(caller: SignedIn<Text>, request: Request, name: Str, new: NewFlash) -> Response {
@@ -103,14 +103,14 @@ fn flash(caller: SignedIn<Text>, request: Request, name: Str, new: NewFlash) -> 
   if saved.is_repeat { response.as_repeat() } else { response }
 }
 
-fn served_for(state: State, receipt: Receipt) -> ChangeView {
+fn served_for(state: State, receipt: Receipt) -> ChangeView<ServedSector> {
   replacements = reflash.replacements_for(composition.memory_of(state, receipt.to), receipt.sectors)
   ChangeView {
     bench: receipt.bench,
     revision: receipt.revision,
     from: receipt.from,
     to: receipt.to,
-    sectors: replacements.map(each => SectorView {
+    sectors: replacements.map(each => ServedSector {
       address: hex(each.address),
       size: each.bytes.size,
       data: each.bytes,

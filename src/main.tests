@@ -42,6 +42,8 @@ fn register(team: TestClient, name: Str, image: Str) -> Reply {
   team.post("/benches", json.object().put("name", name).put("image", image).finish())
 }
 
+fn preview(team: TestClient, image: Str) -> Reply { team.get("/benches/rig/change?image={image}") }
+
 fn flash(team: TestClient, image: Str) -> Reply {
   team.post("/benches/rig/flash", json.object().put("image", image).finish())
 }
@@ -303,6 +305,7 @@ test "a blank bench gets every sector that the image uses" {
     lab = sign_up("lab")
     _ = set_up_rig(lab)
     _ = lab.post("/benches", `{"name":"new","image":null}`)
+    expect lab.get("/benches/new/change?image=summer").json_at("from") == "null"
     change = lab.post("/benches/new/flash", `{"image":"summer"}`)
     expect change.json_at("from") == "null" and change.int_at("sectors.size") == 3
     expect apply(List.filled(2 << 20, u8(0xFF)), change) == lab.get("/images/summer/memory").bytes()
@@ -344,7 +347,10 @@ test "a change needs a stored bench and image" {
 test "a change that was never served can't be confirmed" {
   with_server(() => {
     (abs, esc) = (sign_up("abs"), sign_up("esc"))
-    unserved = confirm(abs, "wet", set_up_base(abs))
+    _ = set_up_base(abs)
+    previewed = preview(abs, "wet")
+    expect previewed.json_at("sectors") == `[{"address":"0x1e0000","size":4096}]`
+    unserved = confirm(abs, "wet", previewed.text_at("revision"))
     expect unserved.status() == 409 and unserved.text_at("error") == "not_served"
 
     revision = open_flash(abs, "wet")
@@ -543,8 +549,9 @@ fn compose_dots(team: TestClient, name: Str, dots: [Dot]) -> Reply {
   compose(team, name, pieces)
 }
 
-// Expects the model's sectors or the model's refusal, and returns whether the change was served.
-fn expect_change(change: Reply, from: [Dot], to: [Dot]) -> Bool {
+// Expects the model's sectors or the model's refusal, and returns whether there are sectors. A
+// preview has no data.
+fn expect_change(change: Reply, from: [Dot], to: [Dot], has_data: Bool = true) -> Bool {
   sectors = changed_sectors(from, to)
   if sectors.first_where(spot => spot.beside != "") is some(spot) {
     expect change.status() == 409 and change.text_at("error") == "erases_protected"
@@ -556,8 +563,12 @@ fn expect_change(change: Reply, from: [Dot], to: [Dot]) -> Bool {
   for i, spot in sectors {
     expect change.text_at("sectors.{i}.address") == "0x{spot.sector.hex(6)}"
     expect change.int_at("sectors.{i}.size") == spot.sector_size
-    expect change.text_at("sectors.{i}.data") == codec.base64(sector_bytes(to, spot))
+    if has_data {
+      expect change.text_at("sectors.{i}.data") == codec.base64(sector_bytes(to, spot))
+    }
   }
+
+  if not has_data { expect not change.body.contains("data") }
 
   true
 }
@@ -577,6 +588,7 @@ test "a byte at any edge is added, changed or dropped in its own sector, unless 
 
     for (from, to) in [(0, 1), (1, 2), (2, 0)] {
       expect register(lab, "rig", "v{from}").status() == 201
+      _ = expect_change(preview(lab, "v{to}"), images[from], images[to], has_data: false)
       is_served = expect_change(flash(lab, "v{to}"), images[from], images[to])
       revision = lab.get("/benches/rig").text_at("revision")
       expect is_served == (spot.beside == "")
@@ -730,7 +742,7 @@ test "a confirmation that races with registering the bench again never lands on 
   })
 }
 
-test "a change that's served during a confirmation starts from the revision that it names" {
+test "a change that's previewed during a confirmation starts from the revision that it names" {
   with_server(() => {
     lab = sign_up("lab")
     _ = set_up_rig(lab)

@@ -59,6 +59,14 @@ pub fn sector_at(address: Address) -> Sector {
   Sector { start, end: start + area.sector_size }
 }
 
+// The address of a sector that has nothing protected in it.
+pub type ErasableSector = Address where starts_erasable_sector(it)
+
+fn starts_erasable_sector(address: Address) -> Bool {
+  sector = sector_at(address)
+  sector.start == address and protected_in(sector.start, sector.end) is none
+}
+
 fn area_at(address: Address) -> Area {
   if address < Area.startup.end {
     :startup

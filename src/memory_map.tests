@@ -19,3 +19,8 @@ test "a protected range is found by its first or last byte, and not by a neighbo
   expect protected_in(0x1000, 0x1F_FF00) is none
   expect protected_in(0x1000, 0x1F_FF01) == :serial_and_keys
 }
+
+test "every sector but the first and the last is erasable, by its first address alone" {
+  expect ErasableSector.of(each(0x4000, 0x2_0000, 0x1F_E000)) is not none
+  expect ErasableSector.of(each(0, 0x1000, 0x4001, 0x2_4000, 0x1F_F000, 0x20_0000)) is none
+}

@@ -3,10 +3,11 @@ import error
 import ./benches
 import ./composition
 import ./memory
-import ./reflash { ErasesProtected, Replacement, is_plan_for, must_erase_protected }
+import ./memory_map { ErasableSector }
+import ./reflash { ErasesProtected, is_plan_for, must_erase_protected }
 import ./state { Bench, State }
 
-pub type Outcome = allowed(List<Replacement>) | refused(ErasesProtected)
+pub type Outcome = allowed(List<ErasableSector>) | refused(ErasesProtected)
 
 // What it takes to change `bench` from its `record` to the image `to`. `source` is the State that
 // they were read from.
@@ -21,8 +22,8 @@ pub type Change {
   claim @source.has_image(@record.image) and @source.has_image(@to)
   claim (@outcome is :refused(_))
     == must_erase_protected(@source.pieces_of(@record.image), @source.pieces_of(@to))
-  claim if @outcome is :allowed(replacements) {
-    is_plan_for(replacements, @source.pieces_of(@record.image), @source.pieces_of(@to))
+  claim if @outcome is :allowed(sectors) {
+    is_plan_for(sectors, @source.pieces_of(@record.image), @source.pieces_of(@to))
   }
 
 pub fn plan(state: State, bench: Str, image: Str) -> Change {

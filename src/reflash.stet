@@ -2,7 +2,8 @@
 import ./contents { Contents }
 import ./memory { Memory, byte_of }
 import ./memory_map {
-  Address, Protected, Sector, erased, flash_size, is_protected, protected_in, sector_at,
+  Address, ErasableSector, Protected, Sector, erased, flash_size, is_protected, protected_in,
+  sector_at,
 }
 
 // Tells a bench to erase the sector at `address`, and then write `bytes` there.
@@ -27,63 +28,67 @@ pub spec fn differs(recorded: Memory, wanted: Memory, sector: Sector) -> Bool {
   recorded.bytes[sector.start..sector.end] != wanted.bytes[sector.start..sector.end]
 }
 
-pub fn plan(recorded: Memory, wanted: Memory) -> List<Replacement> {
-  // Applying the replacements to the recorded memory gives exactly the wanted one.
+// Whether `address` is in one of the sectors.
+pub spec fn is_in(sectors: [ErasableSector], address: Address) -> Bool {
+  any start in sectors { start == sector_at(address).start }
+}
+
+pub spec fn is_rising(sectors: [ErasableSector]) -> Bool {
+  every i in 1..sectors.size { sectors[i - 1] < sectors[i] }
+}
+
+// Returns the sectors to replace.
+pub fn plan(recorded: Memory, wanted: Memory) -> List<ErasableSector> {
+  // They're just those that differ, and none comes twice.
   claim if succeeds {
-    every address in 0..flash_size {
-      byte_after(recorded.bytes[address], result, address) == wanted.bytes[address]
+    is_rising(result) and every address in 0..flash_size {
+      is_in(result, address) == differs(recorded, wanted, sector_at(address))
     }
   }
 
-  // Each is a whole sector that differs, and none comes twice.
-  claim if succeeds {
-    every each in result {
-      sector_at(each.address).start == each.address
-        and sector_at(each.address).end == each.address + each.bytes.size
-        and differs(recorded, wanted, sector_at(each.address))
-    }
-  }
-
-  claim if succeeds {
-    every i in 1..result.size { result[i - 1].address < result[i].address }
-  }
-
-  // No protected address is ever erased, and nothing else makes it fail.
-  claim if succeeds {
-    every each in result {
-      every address in 0..flash_size { not (erases(each, address) and is_protected(address)) }
-    }
-  }
-
+  // Only a protected address makes it fail.
   claim fails == any address in 0..flash_size {
     is_protected(address) and differs(recorded, wanted, sector_at(address))
   }
 
-  var replacements = List<Replacement>(), next = 0
+  var sectors = List<ErasableSector>(), next = 0
   while next < flash_size {
-    // The replacements so far make the addresses below `next` right, and leave the rest alone.
-    invariant every address in 0..flash_size {
-      byte_after(recorded.bytes[address], replacements, address)
-        == if address < next { wanted.bytes[address] } else { recorded.bytes[address] }
-    }
-
     sector = sector_at(next)
-    bytes = wanted.bytes[sector.start..sector.end]
-    if bytes != recorded.bytes[sector.start..sector.end] {
+    if wanted.bytes[sector.start..sector.end] != recorded.bytes[sector.start..sector.end] {
       if protected_in(sector.start, sector.end) is some(range) {
         fail ErasesProtected { sector, range }
       }
 
-      replacements.push(Replacement { address: sector.start, bytes })
+      sectors.push(sector.start)
     }
 
     next = sector.end
   }
 
-  replacements
+  sectors
 }
 
-pub fn replacements_for(wanted: Memory, sectors: [Address]) -> List<Replacement> {
+pub fn replacements_for(wanted: Memory, sectors: [ErasableSector]) -> List<Replacement> {
+  // Applying them puts the wanted bytes in those sectors, whatever was there, and leaves the rest.
+  claim every address in 0..flash_size {
+    every held: u8 {
+      byte_after(held, result, address)
+        == if is_in(sectors, address) { wanted.bytes[address] } else { held }
+    }
+  }
+
+  // Each is a whole sector.
+  claim result.size == sectors.size and every i, each in result {
+    each.address == sectors[i]
+      and sector_at(each.address)
+        == Sector { start: each.address, end: each.address + each.bytes.size }
+  }
+
+  // No protected address is ever erased.
+  claim every each in result {
+    every address in 0..flash_size { not (erases(each, address) and is_protected(address)) }
+  }
+
   sectors.map(address => Replacement {
     address,
     bytes: wanted.bytes[address..sector_at(address).end],
@@ -102,15 +107,8 @@ pub spec fn must_erase_protected(from: [Contents], to: [Contents]) -> Bool {
   }
 }
 
-pub spec fn is_plan_for(replacements: [Replacement], from: [Contents], to: [Contents]) -> Bool {
-  every address in 0..flash_size {
-    byte_after(byte_of(from, address), replacements, address) == byte_of(to, address)
+pub spec fn is_plan_for(sectors: [ErasableSector], from: [Contents], to: [Contents]) -> Bool {
+  is_rising(sectors) and every address in 0..flash_size {
+    is_in(sectors, address) == changes_sector(from, to, sector_at(address))
   }
-    and every each in replacements {
-      sector_at(each.address).start == each.address
-        and sector_at(each.address).end == each.address + each.bytes.size
-        and changes_sector(from, to, sector_at(each.address))
-        and every address in 0..flash_size { not (erases(each, address) and is_protected(address)) }
-    }
-    and every i in 1..replacements.size { replacements[i - 1].address < replacements[i].address }
 }

@@ -11,13 +11,17 @@ fn with_one_byte(kind: Area, address: u32) -> Memory {
   memory_of([Contents.check(kind, [Segment { address, bytes: [0] }])])
 }
 
+fn served_for(recorded: Memory, wanted: Memory) -> List<Replacement> {
+  replacements_for(wanted, plan(recorded, wanted))
+}
+
 test "the same memory needs no sectors, even if it has bytes beside protected ones" {
   expect plan(with_one_byte(:startup, 0x1000), with_one_byte(:startup, 0x1000)).is_empty()
 }
 
 test "one changed byte brings its unchanged neighbors with it" {
   neighbor = tuning(0x1E_1FFF, "n")
-  [served] = plan(
+  [served] = served_for(
     memory_of([neighbor, tuning(0x1E_1000, "a")]),
     memory_of([neighbor, tuning(0x1E_1000, "b")]),
   ) else panic("it isn't one sector")
@@ -26,7 +30,7 @@ test "one changed byte brings its unchanged neighbors with it" {
 }
 
 test "a sector that the new memory leaves empty is served, erased" {
-  expect plan(with_one_byte(:program, 0x1D_FFFF), memory_of([]))
+  expect served_for(with_one_byte(:program, 0x1D_FFFF), memory_of([]))
     == [Replacement { address: 0x1C_0000, bytes: List.filled(0x2_0000, u8(0xFF)) }]
 }
 
@@ -49,7 +53,7 @@ test "a change is refused if it shares a sector with a protected address" {
 test "a simulated flash ends up with the wanted memory" (before: [Stroke], after: [Stroke]) {
   (recorded, wanted) = (memory_of([piece_of(before)]), memory_of([piece_of(after)]))
   var flash = copy recorded.bytes
-  for served in plan(recorded, wanted) {
+  for served in served_for(recorded, wanted) {
     start = served.address - served.address % 4096
     expect flash[start..start + 4096] != wanted.bytes[start..start + 4096]
     flash[start..start + 4096].fill(0xFF)

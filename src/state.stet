@@ -4,7 +4,7 @@ import server/store
 import ./composition { Composition }
 import ./contents { Contents }
 import ./memory { disagree }
-import ./memory_map { Address, Area }
+import ./memory_map { Area, ErasableSector }
 import ./planning { Change }
 import ./reflash { ErasesProtected, must_erase_protected }
 
@@ -33,7 +33,7 @@ pub data Piece { kind: Area, size: Size, supplied: Stamp }
 pub data Image { pieces: List<Text>, sha256: Text, composed: Stamp }
 
 // A change to `image` whose `sectors` have been served, and that hasn't been confirmed.
-pub data Flash { image: Text, sectors: List<Address>, started: Stamp }
+pub data Flash { image: Text, sectors: List<ErasableSector>, started: Stamp }
 
 // `image` is what the bench is recorded to hold, and is none if it's blank. `revision` is new
 // whenever that's recorded or a flash is started. It isn't a count, which would start again if a
@@ -172,7 +172,7 @@ pub fn State.start_flash(edit self, planned: Change, edit tx: Tx) -> Bench {
   }
 
   sectors = match change.outcome {
-    :allowed(replacements) => replacements.map(each => each.address)
+    :allowed(sectors) => sectors
     :refused(refusal) => fail Refusal.protected(refusal)
   }
 
