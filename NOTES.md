@@ -26,6 +26,7 @@
 - A report has one range for each segment, by address. Where three or more pieces share an address, each is named in some overlap there, but not every pair is listed.
 - A sector that the new image leaves empty is served too, as all 0xFF, if the recorded image has anything in it.
 - Serving a change leaves the bench's record alone. The service takes a team's word for what a bench holds, both when it's registered and when a change is confirmed.
-- Any team may fetch and confirm a change for any bench, but only the team that registered a bench may remove it.
+- Any team may flash any bench, but only the team that registered a bench may remove it, which it may do during a flash.
+- A flash is refused for the first of these that applies: 404, `unknown_image`, `bench_busy`, `erases_protected`. For a confirmation it's 404, `unknown_image`, `stale_revision`, `erases_protected`, `not_served`. A refused request changes nothing.
 - A bench that was programmed some other way, as at the factory, is removed and registered again. Its old revisions stay stale.
 - For a day, a retry under the same idempotency key gets its first response, whatever has happened to the bench since.

@@ -70,7 +70,7 @@ spec fn is_preview_of(view: ChangeView<ListedSector>, change: Change) -> Bool {
     }
 }
 
-data NewFlash is Json { image: Name }
+data NewFlash is Json { image: Name, take_over: Bool = false }
 
 // What the store keeps of a flash's response, for a retry. The sectors' bytes can be too large for
 // that, and can be cut from the image again, since it never changes.
@@ -81,7 +81,10 @@ fn flash(caller: SignedIn<Text>, request: Request, name: Str, new: NewFlash) -> 
   planned = plan_ahead(request, name, new.image)
   saved = database.write(request, caller, (state, tx) => {
     change = planned else fail error.not_found()
-    bench = state.start_flash(change, edit tx) catch Refusal(reason) { return refuse(reason) }
+    bench = state.start_flash(change, new.take_over, edit tx) catch Refusal(reason) {
+      return refuse(reason)
+    }
+
     opened = bench.flashing else panic("a flash was just opened")
     http.json_of(200, Receipt {
       bench: name,
@@ -147,6 +150,7 @@ fn plan_ahead(request: Request, name: Str, image: Str) -> Change? {
 fn refuse(reason: Refusal) -> Response {
   match reason {
     :no_bench => fail error.not_found()
+    :busy(team) => refuse_busy(team)
     :stale => fail error.conflict(
       "The bench's record has changed since that revision.",
       code: "stale_revision",
@@ -157,6 +161,13 @@ fn refuse(reason: Refusal) -> Response {
       code: "not_served",
     )
   }
+}
+
+data BusyView is Json { error: Text, message: Text, team: Text }
+
+fn refuse_busy(team: Str) -> Response {
+  message = "Another team has an open flash on this bench. Send take_over to replace it."
+  http.json(409, json.encode(BusyView { error: "bench_busy", message, team }))
 }
 
 data ProtectedView is Json { error: Text, message: Text, sector: HexAddress, protected: Text }

@@ -48,6 +48,10 @@ fn flash(team: TestClient, image: Str) -> Reply {
   team.post("/benches/rig/flash", json.object().put("image", image).finish())
 }
 
+fn take_over(team: TestClient, image: Str) -> Reply {
+  team.post("/benches/rig/flash", json.object().put("image", image).put("take_over", true).finish())
+}
+
 // Returns the revision that confirms the flash.
 fn open_flash(team: TestClient, image: Str) -> Text { flash(team, image).text_at("revision") }
 
@@ -385,6 +389,50 @@ test "a flash opens under a new revision, even with no sectors, and leaves the r
   })
 }
 
+test "another team's flash is refused while one is open, and a refusal changes nothing" {
+  with_server(() => {
+    (abs, esc) = (sign_up("abs"), sign_up("esc"))
+    _ = set_up_base(abs)
+    _ = upload(abs, "last", "tuning", [(0x1F_F000, [0])])
+    _ = compose(abs, "last", ["last"])
+    revision = open_flash(abs, "wet")
+    bench = abs.get("/benches/rig")
+
+    expect flash(esc, "other").text_at("error") == "unknown_image"
+    for busy in [
+      flash(esc, "last"),
+      flash(esc, "wet"),
+      esc.post("/benches/rig/flash", `{"image":"ice","take_over":false}`),
+    ] {
+      expect busy.status() == 409 and busy.text_at("error") == "bench_busy"
+      expect busy.text_at("team") == "abs"
+    }
+
+    expect take_over(esc, "last").text_at("error") == "erases_protected"
+    expect flash(abs, "last").text_at("error") == "erases_protected"
+    expect preview(esc, "ice").text_at("revision") == revision
+    expect abs.get("/benches/rig").body == bench.body
+    expect confirm(abs, "wet", revision).status() == 200
+    expect flash(esc, "ice").status() == 200
+  })
+}
+
+test "when eight teams flash at once, one is served, and the others are told which" {
+  set_time_limit(120s)
+  with_server(() => {
+    teams = List.filled_by(8, i => sign_up("team-{i}"))
+    _ = set_up_base(teams[0])
+    replies = simulate(only: [], () => tasks.map_index(8, i => flash(teams[i], "wet")))
+    winner = replies.find_where(reply => reply.status() == 200) else panic("nobody was served")
+    for i, reply in replies {
+      if i == winner { continue }
+      expect reply.text_at("error") == "bench_busy" and reply.text_at("team") == "team-{winner}"
+    }
+
+    expect confirm(teams[winner], "wet", replies[winner].text_at("revision")).status() == 200
+  })
+}
+
 test "an old revision is refused, even if the bench is back on its image or was registered again" {
   with_server(() => {
     lab = sign_up("lab")
@@ -680,7 +728,7 @@ test "a bench's record only moves to what was last served, when that team confir
     for act in acts {
       match act {
         :fetch(team, image) => {
-          expect flash(teams[Int(team)], image.name).status() == 200
+          expect take_over(teams[Int(team)], image.name).status() == 200
           served = (team, image)
         }
         :confirm(team, image) => {

@@ -158,11 +158,14 @@ pub fn State.add_bench(edit self, name: Str, take bench: Bench) {
 pub fn State.remove_bench(edit self, name: Str) { @benches.remove(name) }
 
 // Why a flash wasn't started or confirmed.
-pub type Refusal = no_bench | stale | protected(ErasesProtected) | not_served
+pub type Refusal = no_bench | busy(team: Text) | stale | protected(ErasesProtected) | not_served
 
-// This is the only way to open a flash.
-pub fn State.start_flash(edit self, planned: Change, edit tx: Tx) -> Bench {
+// This is the only way to open a flash. It replaces any that's open.
+pub fn State.start_flash(edit self, planned: Change, take_over: Bool, edit tx: Tx) -> Bench {
   bench = @benches.get(planned.bench) else fail Refusal.no_bench
+  if bench.flashing is some(open) and open.started.team_id != tx.user_id and not take_over {
+    fail Refusal.busy(open.started.team)
+  }
 
   // Another request may have edited the record since it was planned from.
   change = if bench == planned.record {
