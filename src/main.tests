@@ -389,6 +389,61 @@ test "a flash opens under a new revision, even with no sectors, and leaves the r
   })
 }
 
+// Expects just these 4 KiB sectors. Each is an address and a first byte, and the rest is erased.
+fn expect_sectors(served: Reply, sectors: [(Str, u8)]) {
+  expect served.int_at("sectors.size") == sectors.size
+  for i, (address, first) in sectors {
+    expect served.text_at("sectors.{i}.address") == address
+    expect served.text_at("sectors.{i}.data") == codec.base64([first] + List.filled(4095, u8(0xFF)))
+  }
+}
+
+test "a flash that's cut short is undone by the next, even after a crash" {
+  with_server(() => {
+    abs = sign_up("abs")
+    _ = set_up_base(abs)
+    wet = flash(abs, "wet")
+    expect_sectors(wet, [("0x1e0000", 2)])
+    kill()
+    start([])
+    bench = abs.get("/benches/rig")
+    expect bench.text_at("image") == "base"
+    expect bench.text_at("flashing.team") == "abs" and bench.text_at("flashing.image") == "wet"
+
+    base = flash(abs, "base")
+    expect_sectors(base, [("0x1e0000", 1)])
+    expect confirm(abs, "wet", wet.text_at("revision")).text_at("error") == "stale_revision"
+    confirmed = confirm(abs, "base", base.text_at("revision"))
+    expect confirmed.status() == 200 and confirmed.json_at("flashing") == "null"
+  })
+}
+
+test "a flash that takes over also undoes the one that it crossed" {
+  with_server(() => {
+    (abs, esc) = (sign_up("abs"), sign_up("esc"))
+    _ = set_up_base(abs)
+    revision = open_flash(abs, "wet")
+    busy = flash(esc, "ice")
+    expect busy.text_at("error") == "bench_busy" and busy.text_at("team") == "abs"
+    ice = take_over(esc, "ice")
+    expect_sectors(ice, [("0x1e0000", 1), ("0x1e1000", 3)])
+    expect confirm(abs, "wet", revision).text_at("error") == "stale_revision"
+    expect confirm(esc, "ice", ice.text_at("revision")).status() == 200
+    expect preview(esc, "base").json_at("sectors") == `[{"address":"0x1e1000","size":4096}]`
+  })
+}
+
+test "a flash undoes every one since the last confirmation" {
+  with_server(() => {
+    (abs, esc) = (sign_up("abs"), sign_up("esc"))
+    _ = set_up_base(abs)
+    for image in ["wet", "ice"] { expect flash(abs, image).status() == 200 }
+    expect preview(esc, "base").json_at("sectors")
+      == `[{"address":"0x1e0000","size":4096},{"address":"0x1e1000","size":4096}]`
+    expect_sectors(flash(abs, "base"), [("0x1e0000", 1), ("0x1e1000", 1)])
+  })
+}
+
 test "another team's flash is refused while one is open, and a refusal changes nothing" {
   with_server(() => {
     (abs, esc) = (sign_up("abs"), sign_up("esc"))
