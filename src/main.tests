@@ -8,7 +8,7 @@ import server/request_search
 import server/scenarios {
   Reply, TestClient, anonymous, as_user, kill, move_clock, power_loss, start, wait,
 }
-import ./flash_model { Dot, Spot, changed_sectors, have_conflict, sector_bytes }
+import ./flash_model { Dot, Spot, Value, changed_sectors, have_conflict, sector_bytes }
 
 with scenarios
 
@@ -90,14 +90,21 @@ fn set_up_base(team: TestClient) -> Text {
   register(team, "rig", "base").text_at("revision")
 }
 
-// Does what a bench would with a served change.
-fn apply(take held: List<u8>, change: Reply) -> List<u8> {
-  for i in 0..change.int_at("sectors.size") {
+// Each served sector's address and bytes.
+fn sectors_of(change: Reply) -> List<(Int, List<u8>)> {
+  List.filled_by(change.int_at("sectors.size"), i => {
     address =
       change.text_at("sectors.{i}.address")[2..].parse_digits(16) else panic("not hexadecimal")
     bytes = codec.from_base64(change.text_at("sectors.{i}.data")) else panic("not base64")
     expect bytes.size == change.int_at("sectors.{i}.size")
-    held[Int(address)..Int(address) + bytes.size].copy_from(bytes)
+    (Int(address), bytes)
+  })
+}
+
+// Does what a bench would with a served change.
+fn apply(take held: List<u8>, change: Reply) -> List<u8> {
+  for (address, bytes) in sectors_of(change) {
+    held[address..address + bytes.size].copy_from(bytes)
   }
 
   held
@@ -803,6 +810,60 @@ test "a bench's record only moves to what was last served, when that team confir
       }
 
       expect teams[0].get("/benches/rig").text_at("image") == recorded.name
+    }
+  })
+}
+
+// How far a flash gets. One that's `torn` stops in one of its sectors, and leaves junk there.
+type Progress = unwritten | torn(sector: u8) | unconfirmed | confirmed
+
+// `values` are the image's bytes, one in each area.
+data Attempt { team: Team, values: [Value; 3], progress: Progress, then_crashes: Bool }
+type Attempts = List<Attempt> where it.size <= 6
+
+// This keeps the bench's own bytes, and knows nothing of how the service chooses sectors.
+test "whatever earlier flashes left on a bench, writing the open one gives its image" (
+  attempts: Attempts,
+) {
+  set_time_limit(120s)
+  spots = [Spot.second_sector, :program_start, :tuning_start]
+  with_server(() => {
+    teams = Team.all.map(team => sign_up(team.name))
+    _ = teams[0].post("/benches", `{"name":"rig","image":null}`)
+    var held = List.filled(2 << 20, u8(0xFF))
+    for number, attempt in attempts {
+      (team, image) = (teams[Int(attempt.team)], "v{number}")
+      dots = List.filled_by(3, i => Dot { spot: spots[i], value: attempt.values[i] })
+      _ = compose_dots(team, image, dots)
+      var wanted = List.filled(2 << 20, u8(0xFF))
+      for dot in dots { wanted[dot.spot.address] = dot.value.byte }
+
+      served = take_over(team, image)
+      gives_image = apply(held, served) == wanted
+      expect gives_image
+
+      sectors = sectors_of(served)
+      match attempt.progress {
+        :unwritten => {}
+        :torn(stop) => for i, (address, bytes) in sectors {
+          if i == Int(stop) % sectors.size {
+            held[address..address + bytes.size].fill(0x55)
+            break
+          }
+
+          held[address..address + bytes.size].copy_from(bytes)
+        }
+        :unconfirmed => held = apply(held, served)
+        :confirmed => {
+          held = apply(held, served)
+          expect confirm(team, image, served.text_at("revision")).status() == 200
+        }
+      }
+
+      if attempt.then_crashes {
+        power_loss()
+        start([])
+      }
     }
   })
 }
