@@ -9,12 +9,13 @@
 ## Rules that must always hold
 1. Pieces that put different bytes at one address are never combined.
 2. An image holds every byte of its pieces, and nothing else.
-3. Applying the served sectors to the recorded image gives exactly the new image, and no sector is served that needn't be.
-4. A change that would erase a protected address is refused.
+3. However many earlier flashes were written in part, in whole or not at all, writing the open flash's sectors leaves the bench holding exactly its image. No sector is served unless it differs from the recorded image's, or is unsure.
+4. A change that would erase a protected address is refused, and no served sector has one.
 5. No piece is accepted that doesn't fit the memory map.
 6. A stored piece or image never changes, and a piece is credited to the team that uploaded it.
 7. A change is never recorded for a bench whose record has moved on since the sectors were served.
 8. A registered bench's recorded image changes only to that of its open flash, when that flash's team confirms it.
+9. No sectors are sent unless their flash has been saved, and each is unsure until that bench's next confirmation.
 
 ## Other rules
 - A name is 1 to 64 of a-z, 0-9, `.`, `_` and `-`, and starts with a letter or a digit. That goes for a new team's too, though an account that already has another kind of name still works. All teams share one set of names for pieces, one for images and one for benches.

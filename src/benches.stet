@@ -4,7 +4,7 @@ import json { Json }
 import server/http { Created, Reply, Request, Response, SignedIn }
 import server/verbs { Verbs }
 import ./state { database, Bench, Name, Stamp, State }
-import ./wire { Paging }
+import ./wire { hex, HexAddress, Paging }
 
 pub fn add_routes(edit router: http.Router<Text>) {
   router.read("GET /benches", list)
@@ -23,6 +23,7 @@ pub data BenchView {
   recorded_by: Text,
   recorded_at: Moment,
   flashing: FlashView?,
+  unsure: List<HexAddress>,
 }
 
 pub BenchView is Json { writes_null = true }
@@ -40,6 +41,7 @@ pub fn bench_view(name: Str, bench: Bench) -> BenchView {
       image: flash.image,
       started_at: flash.started.at,
     }),
+    unsure: bench.unsure().map(start => hex(start)),
   }
 }
 

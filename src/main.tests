@@ -416,12 +416,14 @@ test "a flash that's cut short is undone by the next, even after a crash" {
     bench = abs.get("/benches/rig")
     expect bench.text_at("image") == "base"
     expect bench.text_at("flashing.team") == "abs" and bench.text_at("flashing.image") == "wet"
+    expect bench.json_at("unsure") == `["0x1e0000"]`
 
     base = flash(abs, "base")
     expect_sectors(base, [("0x1e0000", 1)])
     expect confirm(abs, "wet", wet.text_at("revision")).text_at("error") == "stale_revision"
     confirmed = confirm(abs, "base", base.text_at("revision"))
     expect confirmed.status() == 200 and confirmed.json_at("flashing") == "null"
+    expect confirmed.json_at("unsure") == "[]"
   })
 }
 

@@ -23,7 +23,7 @@ pub type Change {
   claim (@outcome is :refused(_))
     == must_erase_protected(@source.pieces_of(@record.image), @source.pieces_of(@to))
   claim if @outcome is :allowed(sectors) {
-    is_plan_for(sectors, @source.pieces_of(@record.image), @source.pieces_of(@to))
+    is_plan_for(sectors, @source.pieces_of(@record.image), @source.pieces_of(@to), @record.unsure())
   }
 
 pub fn plan(state: State, bench: Str, image: Str) -> Change {
@@ -44,6 +44,9 @@ pub fn plan(state: State, bench: Str, image: Str) -> Change {
   }
 
   wanted = composition.memory_of(state, image)
-  outcome = Outcome.allowed(reflash.plan(recorded, wanted)) catch refusal { :refused(refusal) }
+  outcome = Outcome.allowed(reflash.plan(recorded, wanted, record.unsure())) catch refusal {
+    :refused(refusal)
+  }
+
   Change { bench, record, to: image, outcome, source: proof_only(state) }
 }

@@ -37,12 +37,13 @@ pub spec fn is_rising(sectors: [ErasableSector]) -> Bool {
   every i in 1..sectors.size { sectors[i - 1] < sectors[i] }
 }
 
-// Returns the sectors to replace.
-pub fn plan(recorded: Memory, wanted: Memory) -> List<ErasableSector> {
-  // They're just those that differ, and none comes twice.
+// Returns the sectors to replace, on a bench that may hold anything in the `unsure` ones.
+pub fn plan(recorded: Memory, wanted: Memory, unsure: [ErasableSector]) -> List<ErasableSector> {
+  // They're just those that differ or are unsure, and none comes twice.
   claim if succeeds {
     is_rising(result) and every address in 0..flash_size {
-      is_in(result, address) == differs(recorded, wanted, sector_at(address))
+      is_in(result, address)
+        == (differs(recorded, wanted, sector_at(address)) or is_in(unsure, address))
     }
   }
 
@@ -54,7 +55,9 @@ pub fn plan(recorded: Memory, wanted: Memory) -> List<ErasableSector> {
   var sectors = List<ErasableSector>(), next = 0
   while next < flash_size {
     sector = sector_at(next)
-    if wanted.bytes[sector.start..sector.end] != recorded.bytes[sector.start..sector.end] {
+    is_different =
+      wanted.bytes[sector.start..sector.end] != recorded.bytes[sector.start..sector.end]
+    if is_different or unsure.any(start => start == sector.start) {
       if protected_in(sector.start, sector.end) is some(range) {
         fail ErasesProtected { sector, range }
       }
@@ -107,8 +110,14 @@ pub spec fn must_erase_protected(from: [Contents], to: [Contents]) -> Bool {
   }
 }
 
-pub spec fn is_plan_for(sectors: [ErasableSector], from: [Contents], to: [Contents]) -> Bool {
+pub spec fn is_plan_for(
+  sectors: [ErasableSector],
+  from: [Contents],
+  to: [Contents],
+  unsure: [ErasableSector],
+) -> Bool {
   is_rising(sectors) and every address in 0..flash_size {
-    is_in(sectors, address) == changes_sector(from, to, sector_at(address))
+    is_in(sectors, address)
+      == (changes_sector(from, to, sector_at(address)) or is_in(unsure, address))
   }
 }

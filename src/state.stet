@@ -46,6 +46,12 @@ pub data Bench {
   flashing: Flash? = none,
 }
 
+// The sectors that may not hold the recorded image. A flash serves all of those that were unsure
+// before it, so the open one has every sector that was served since the last confirmation.
+pub fn Bench.unsure(self) -> [ErasableSector] {
+  if @flashing is some(flash) { flash.sectors } else { [] }
+}
+
 fn Bench.was_served(self, team_id: Str, image: Str) -> Bool {
   @flashing is some(flash) and flash.started.team_id == team_id and flash.image == image
 }
@@ -300,6 +306,14 @@ pub State is saved_state.Stored {
     kept_confirmed_only =
       tx.keeps_rule("a bench's image only changes when its flash is confirmed", confirmed_only)
     proved require kept_confirmed_only
+
+    stay_unsure = benches.all_changes(before.benches, (_, old_bench, new_bench) => {
+      (some(was), some(now)) = (old_bench, new_bench) else return true
+      was.unsure().all(sector => now.unsure().has(sector)) or is_confirmation(was, now, tx.user_id)
+    })
+
+    kept_stay_unsure = tx.keeps_rule("a served sector is unsure until a confirmation", stay_unsure)
+    proved require kept_stay_unsure
 
     // So a revision that a bench has left never comes back. `tx.new_id()` only goes up.
     new_revisions = benches.all_changes(before.benches, (_, old_bench, new_bench) => {

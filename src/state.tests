@@ -126,6 +126,23 @@ test "a bench's image only changes when its flash is confirmed" {
   })
 }
 
+test "a served sector is unsure until a confirmation" {
+  team = each("abs", "lab")
+  edited = Bench { ..busy_bench(), revision: "r2" }
+  more = Flash { image: "v1", sectors: [0x4000, 0x8000], started: stamp(team) }
+  others = Flash { ..more, sectors: [0x8000] }
+  expect is_allowed(team, state => state.benches.put("busy", Bench { ..edited, flashing: more }))
+  expect not is_allowed(team, state => state.benches.put("busy", Bench {
+    ..edited,
+    flashing: others,
+  }))
+
+  expect not is_allowed(team, state => state.benches.put("busy", Bench {
+    ..edited,
+    flashing: none,
+  }))
+}
+
 test "each edit gives a bench a later revision" {
   changed = bench_of("lab", "v1")
   expect is_allowed("abs", state => state.benches.put("busy", Bench { ..changed, revision: "r2" }))
