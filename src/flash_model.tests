@@ -32,9 +32,9 @@ pub fn have_conflict(dots: [Dot]) -> Bool {
   dots.any(dot => dot.value.byte != byte_at(dots, dot.spot))
 }
 
-// One spot from each sector in which the images differ, by address.
-pub fn changed_sectors(from: [Dot], to: [Dot]) -> List<Spot> {
-  var spots = Spot.all.filter(spot => byte_at(from, spot) != byte_at(to, spot))
+// One spot from each sector that's unsure, or in which the images differ, by address.
+pub fn changed_sectors(from: [Dot], to: [Dot], unsure: [Spot] = []) -> List<Spot> {
+  var spots = Spot.all.filter(spot => byte_at(from, spot) != byte_at(to, spot) or unsure.has(spot))
   spots.dedup_by(spot => spot.sector)
   spots
 }

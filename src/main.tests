@@ -6,7 +6,7 @@ import tasks
 import server/access_test { Customer }
 import server/request_search
 import server/scenarios {
-  Reply, TestClient, anonymous, as_user, kill, move_clock, power_loss, start, wait,
+  Reply, TestClient, anonymous, as_user, kill, move_clock, power_loss, set_disk_fault, start, wait,
 }
 import ./flash_model { Dot, Spot, Value, changed_sectors, have_conflict, sector_bytes }
 
@@ -497,6 +497,30 @@ test "when eight teams flash at once, one is served, and the others are told whi
   })
 }
 
+test "a bench that's removed during a flash starts afresh when it's registered again" {
+  with_server(() => {
+    (abs, esc) = (sign_up("abs"), sign_up("esc"))
+    _ = set_up_base(abs)
+    revision = open_flash(esc, "wet")
+    expect esc.delete("/benches/rig").status() == 403 and abs.delete("/benches/rig").status() == 204
+    bench = register(abs, "rig", "base")
+    expect bench.json_at("flashing") == "null" and bench.json_at("unsure") == "[]"
+    expect confirm(esc, "wet", revision).text_at("error") == "stale_revision"
+    expect_sectors(flash(abs, "ice"), [("0x1e1000", 3)])
+  })
+}
+
+test "a flash that can't be saved sends no sectors" {
+  with_server(() => {
+    abs = sign_up("abs")
+    revision = set_up_base(abs)
+    set_disk_fault(:full)
+    refused = flash(abs, "wet")
+    expect refused.status() == 507 and not refused.body.contains("sectors")
+    expect abs.get("/benches/rig").text_at("revision") == revision
+  })
+}
+
 test "an old revision is refused, even if the bench is back on its image or was registered again" {
   with_server(() => {
     lab = sign_up("lab")
@@ -663,8 +687,7 @@ fn compose_dots(team: TestClient, name: Str, dots: [Dot]) -> Reply {
 
 // Expects the model's sectors or the model's refusal, and returns whether there are sectors. A
 // preview has no data.
-fn expect_change(change: Reply, from: [Dot], to: [Dot], has_data: Bool = true) -> Bool {
-  sectors = changed_sectors(from, to)
+fn expect_change(change: Reply, sectors: [Spot], to: [Dot], has_data: Bool = true) -> Bool {
   if sectors.first_where(spot => spot.beside != "") is some(spot) {
     expect change.status() == 409 and change.text_at("error") == "erases_protected"
     expect change.text_at("protected") == spot.beside
@@ -700,8 +723,9 @@ test "a byte at any edge is added, changed or dropped in its own sector, unless 
 
     for (from, to) in [(0, 1), (1, 2), (2, 0)] {
       expect register(lab, "rig", "v{from}").status() == 201
-      _ = expect_change(preview(lab, "v{to}"), images[from], images[to], has_data: false)
-      is_served = expect_change(flash(lab, "v{to}"), images[from], images[to])
+      sectors = changed_sectors(images[from], images[to])
+      _ = expect_change(preview(lab, "v{to}"), sectors, images[to], has_data: false)
+      is_served = expect_change(flash(lab, "v{to}"), sectors, images[to])
       revision = lab.get("/benches/rig").text_at("revision")
       expect is_served == (spot.beside == "")
       expect confirm(lab, "v{to}", revision).status() == if is_served { 200 } else { 409 }
@@ -714,52 +738,128 @@ test "a byte at any edge is added, changed or dropped in its own sector, unless 
 type Version = Int where 0 <= it < 3
 type Dots = List<Dot> where 1 <= it.size <= 3
 
-// `age` says how many records ago the change was served.
-type Step = flash(image: Version, age: Version) | register_again(Version?) | crash
-type Steps = List<Step> where it.size <= 12
+type Team = abs | esc
+
+// `age` says how many revisions old a confirmation's is. `finish` confirms the open flash.
+type Step =
+  | flash(Team, image: Version, takes_over: Bool)
+  | confirm(Team, image: Version, age: Version)
+  | finish
+  | register_again(Version?)
+  | crash
+
+type Steps = List<Step> where it.size <= 16
+
+// What the service should know of a bench. `revisions` has every one that its name has had.
+data Rig {
+  held: Version? = none,
+  open: (Team, Version)? = none,
+  unsure: List<Spot> = [],
+  revisions: List<Text>,
+}
+
+fn Rig.sectors_for(self, images: [Dots; 3], image: Version) -> List<Spot> {
+  changed_sectors(if @held is some(i) { images[i][..] } else { [] }, images[image], @unsure)
+}
+
+fn Rig.flash(
+  edit self,
+  client: TestClient,
+  images: [Dots; 3],
+  team: Team,
+  image: Version,
+  takes_over: Bool,
+) {
+  previewed = preview(client, "v{image}")
+  served = if takes_over { take_over(client, "v{image}") } else { flash(client, "v{image}") }
+  if have_conflict(images[image]) {
+    expect previewed.status() == 422 and served.status() == 422
+    return
+  }
+
+  sectors = @sectors_for(images, image)
+  if expect_change(previewed, sectors, images[image], has_data: false) {
+    expect previewed.text_at("revision") == @revisions.last()
+  }
+
+  if @open is some((holder, _)) and holder != team and not takes_over {
+    expect served.text_at("error") == "bench_busy" and served.text_at("team") == holder.name
+  } else if expect_change(served, sectors, images[image]) {
+    @open = (team, image)
+    @unsure.extend(sectors)
+    @revisions.push(served.text_at("revision"))
+  }
+}
+
+fn Rig.confirm(
+  edit self,
+  client: TestClient,
+  images: [Dots; 3],
+  team: Team,
+  image: Version,
+  age: Version,
+) {
+  is_stale = 0 < age < @revisions.size
+  revision = @revisions[@revisions.size - 1 - if is_stale { age } else { 0 }]
+  confirmed = confirm(client, "v{image}", revision)
+  if have_conflict(images[image]) {
+    expect confirmed.status() == 422
+  } else if is_stale {
+    expect confirmed.text_at("error") == "stale_revision"
+  } else if @sectors_for(images, image).any(spot => spot.beside != "") {
+    expect confirmed.text_at("error") == "erases_protected"
+  } else if @open != (team, image) {
+    expect confirmed.text_at("error") == "not_served"
+  } else {
+    expect confirmed.status() == 200
+    self = Rig { held: image, revisions: @revisions + [confirmed.text_at("revision")] }
+  }
+}
+
+fn Rig.expect_shown(self, bench: Reply) {
+  expect bench.json_at("image") == if @held is some(i) { "\"v{i}\"" } else { "null" }
+  expect bench.text_at("revision") == @revisions.last()
+  expect Set.of(@revisions).size == @revisions.size
+  addresses = Set.of(@unsure.map(spot => "0x{spot.sector.hex(6)}")).keys().sorted()
+  expect bench.json_at("unsure") == json.encode(addresses)
+  if @open is some((team, image)) {
+    expect bench.text_at("flashing.team") == team.name
+      and bench.text_at("flashing.image") == "v{image}"
+  } else {
+    expect bench.json_at("flashing") == "null"
+  }
+}
 
 test "the server agrees with a plain model of a bench" (images: [Dots; 3], steps: Steps) {
   set_time_limit(120s)
   with_server(() => {
-    (lab, tuners) = (sign_up("lab"), sign_up("tuners"))
+    teams = Team.all.map(team => sign_up(team.name))
+    owner = teams[0]
     for i, dots in images {
-      expect compose_dots(tuners, "v{i}", dots).status()
+      expect compose_dots(teams[1], "v{i}", dots).status()
         == if have_conflict(dots) { 409 } else { 201 }
     }
 
     blank = `{"name":"rig","image":null}`
-    var held: Version? = none
-    var revisions: List<Text> = [lab.post("/benches", blank).text_at("revision")]
+    var rig = Rig { revisions: [owner.post("/benches", blank).text_at("revision")] }
     for step in steps {
       match step {
-        :flash(image, age) => {
-          change = flash(tuners, "v{image}")
-          if change.status() == 200 { revisions.push(change.text_at("revision")) }
-          is_stale = 0 < age < revisions.size
-          revision = revisions[revisions.size - 1 - if is_stale { age } else { 0 }]
-          confirmed = confirm(tuners, "v{image}", revision)
-          from = if held is some(i) { images[i][..] } else { [] }
-          if have_conflict(images[image]) {
-            expect change.status() == 422 and confirmed.status() == 422
-          } else if expect_change(change, from, images[image]) and not is_stale {
-            expect change.text_at("revision") == revision and confirmed.status() == 200
-            held = image
-            revisions.push(confirmed.text_at("revision"))
-          } else {
-            expect confirmed.text_at("error")
-              == if is_stale { "stale_revision" } else { "erases_protected" }
-          }
+        :flash(team, image, takes_over) =>
+          rig.flash(teams[Int(team)], images, team, image, takes_over)
+        :confirm(team, image, age) => rig.confirm(teams[Int(team)], images, team, image, age)
+        :finish => if rig.open is some((team, image)) {
+          rig.confirm(teams[Int(team)], images, team, image, 0)
         }
         :register_again(image) => {
-          held = if image is some(i) and not have_conflict(images[i]) { i } else { none }
-          expect lab.delete("/benches/rig").status() == 204
+          held = if image is some(i) and not have_conflict(images[i]) { image } else { none }
+          expect owner.delete("/benches/rig").status() == 204
           bench = if held is some(i) {
-            register(lab, "rig", "v{i}")
+            register(owner, "rig", "v{i}")
           } else {
-            lab.post("/benches", blank)
+            owner.post("/benches", blank)
           }
 
-          revisions.push(bench.text_at("revision"))
+          rig = Rig { held, revisions: rig.revisions + [bench.text_at("revision")] }
         }
         :crash => {
           kill()
@@ -767,15 +867,11 @@ test "the server agrees with a plain model of a bench" (images: [Dots; 3], steps
         }
       }
 
-      bench = lab.get("/benches/rig")
-      expect bench.json_at("image") == if held is some(i) { "\"v{i}\"" } else { "null" }
-      expect bench.text_at("revision") == revisions.last()
-      expect Set.of(revisions).size == revisions.size
+      rig.expect_shown(owner.get("/benches/rig"))
     }
   })
 }
 
-type Team = abs | esc
 type Tuning = base | wet | ice
 type Act = fetch(Team, Tuning) | confirm(Team, Tuning) | crash
 type Acts = List<Act> where it.size <= 16
@@ -884,6 +980,54 @@ test "when two teams confirm changes from one revision, only one is recorded" {
     )
     expect statuses[holder] == 200 and statuses[1 - holder] == 409
     expect teams[0].get("/benches/rig").text_at("image") == images[holder]
+  })
+}
+
+test "when two teams take over at once, the later flash undoes the earlier" {
+  with_server(() => {
+    teams = [sign_up("abs"), sign_up("esc")]
+    _ = set_up_base(teams[0])
+    images = ["wet", "ice"]
+    replies = simulate(only: [], () => tasks.map_index(2, i => take_over(teams[i], images[i])))
+    bench = teams[0].get("/benches/rig")
+    later = if bench.text_at("revision") == replies[0].text_at("revision") { 0 } else { 1 }
+    expect bench.json_at("unsure") == `["0x1e0000","0x1e1000"]`
+    expect replies[1 - later].int_at("sectors.size") == 1
+    held = apply(teams[0].get("/images/base/memory").bytes(), replies[1 - later])
+    expect apply(held, replies[later]) == teams[0].get("/images/{images[later]}/memory").bytes()
+  })
+}
+
+test "a flash that races with a confirmation starts from whichever record it finds" {
+  with_server(() => {
+    (abs, esc) = (sign_up("abs"), sign_up("esc"))
+    _ = set_up_base(abs)
+    revision = open_flash(abs, "wet")
+    replies = simulate(only: [], () => tasks.map_index(2, i => {
+      if i == 0 { confirm(abs, "wet", revision) } else { take_over(esc, "wet") }
+    }))
+
+    if replies[0].status() == 200 {
+      expect replies[1].text_at("from") == "wet"
+      expect_sectors(replies[1], [])
+    } else {
+      expect replies[0].text_at("error") == "stale_revision"
+        and replies[1].text_at("from") == "base"
+      expect_sectors(replies[1], [("0x1e0000", 2)])
+    }
+
+    expect confirm(esc, "wet", replies[1].text_at("revision")).status() == 200
+  })
+}
+
+test "a flash that races with its own retry is opened once" {
+  with_server(() => {
+    abs = sign_up("abs")
+    _ = set_up_base(abs)
+    retrying = abs.with_header("idempotency-key", "once")
+    replies = simulate(only: [], () => tasks.map_index(2, _ => flash(retrying, "wet")))
+    expect replies[0].body == replies[1].body
+    expect confirm(abs, "wet", replies[0].text_at("revision")).status() == 200
   })
 }
 
