@@ -42,15 +42,13 @@ fn reply_with(change: Change) -> Response {
 
   match change.outcome {
     :refused(refusal) => refuse_protected(refusal)
-    :allowed(sectors) => http.json_of(200, ChangeView {
+    :allowed(differing) => http.json_of(200, ChangeView {
       bench: change.bench,
       revision: change.record.revision,
       from: change.record.image,
       to: change.to,
-      sectors: sectors.map(start => ListedSector {
-        address: hex(start),
-        size: sector_at(start).end - start,
-      }),
+      sectors: reflash.with_unsure(differing, change.record.unsure())
+        .map(start => ListedSector { address: hex(start), size: sector_at(start).end - start }),
     })
   }
 }
@@ -58,7 +56,8 @@ fn reply_with(change: Change) -> Response {
 // Whether this has the change's sectors, and the revision of the record that they were planned
 // from.
 spec fn is_preview_of(view: ChangeView<ListedSector>, change: Change) -> Bool {
-  :allowed(sectors) = change.outcome else return false
+  :allowed(differing) = change.outcome else return false
+  sectors = reflash.with_unsure(differing, change.record.unsure())
   view.bench == change.bench
     and view.revision == change.record.revision
     and view.from == change.record.image

@@ -7,7 +7,7 @@ import ./memory_map { ErasableSector }
 import ./reflash { ErasesProtected, is_plan_for, must_erase_protected }
 import ./state { Bench, State }
 
-pub type Outcome = allowed(List<ErasableSector>) | refused(ErasesProtected)
+pub type Outcome = allowed(differing: List<ErasableSector>) | refused(ErasesProtected)
 
 // What it takes to change `bench` from its `record` to the image `to`. `source` is the State that
 // they were read from.
@@ -22,8 +22,8 @@ pub type Change {
   claim @source.has_image(@record.image) and @source.has_image(@to)
   claim (@outcome is :refused(_))
     == must_erase_protected(@source.pieces_of(@record.image), @source.pieces_of(@to))
-  claim if @outcome is :allowed(sectors) {
-    is_plan_for(sectors, @source.pieces_of(@record.image), @source.pieces_of(@to), @record.unsure())
+  claim if @outcome is :allowed(differing) {
+    is_plan_for(differing, @source.pieces_of(@record.image), @source.pieces_of(@to), unsure: [])
   }
 
 pub fn plan(state: State, bench: Str, image: Str) -> Change {
@@ -44,9 +44,6 @@ pub fn plan(state: State, bench: Str, image: Str) -> Change {
   }
 
   wanted = composition.memory_of(state, image)
-  outcome = Outcome.allowed(reflash.plan(recorded, wanted, record.unsure())) catch refusal {
-    :refused(refusal)
-  }
-
+  outcome = Outcome.allowed(reflash.plan(recorded, wanted)) catch refusal { :refused(refusal) }
   Change { bench, record, to: image, outcome, source: proof_only(state) }
 }

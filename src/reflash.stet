@@ -37,13 +37,12 @@ pub spec fn is_rising(sectors: [ErasableSector]) -> Bool {
   every i in 1..sectors.size { sectors[i - 1] < sectors[i] }
 }
 
-// Returns the sectors to replace, on a bench that may hold anything in the `unsure` ones.
-pub fn plan(recorded: Memory, wanted: Memory, unsure: [ErasableSector]) -> List<ErasableSector> {
-  // They're just those that differ or are unsure, and none comes twice.
+// Returns the sectors to replace on a bench that holds the recorded memory.
+pub fn plan(recorded: Memory, wanted: Memory) -> List<ErasableSector> {
+  // They're just those that differ, and none comes twice.
   claim if succeeds {
     is_rising(result) and every address in 0..flash_size {
-      is_in(result, address)
-        == (differs(recorded, wanted, sector_at(address)) or is_in(unsure, address))
+      is_in(result, address) == differs(recorded, wanted, sector_at(address))
     }
   }
 
@@ -55,9 +54,7 @@ pub fn plan(recorded: Memory, wanted: Memory, unsure: [ErasableSector]) -> List<
   var sectors = List<ErasableSector>(), next = 0
   while next < flash_size {
     sector = sector_at(next)
-    is_different =
-      wanted.bytes[sector.start..sector.end] != recorded.bytes[sector.start..sector.end]
-    if is_different or unsure.any(start => start == sector.start) {
+    if wanted.bytes[sector.start..sector.end] != recorded.bytes[sector.start..sector.end] {
       if protected_in(sector.start, sector.end) is some(range) {
         fail ErasesProtected { sector, range }
       }
@@ -68,6 +65,18 @@ pub fn plan(recorded: Memory, wanted: Memory, unsure: [ErasableSector]) -> List<
     next = sector.end
   }
 
+  sectors
+}
+
+// Returns the sectors to replace on a bench that may hold anything in the `unsure` ones.
+pub fn with_unsure(differing: [ErasableSector], unsure: [ErasableSector]) -> List<ErasableSector> {
+  claim is_rising(result)
+  claim every start: ErasableSector {
+    result.has(start) == (differing.has(start) or unsure.has(start))
+  }
+
+  var sectors = (differing + unsure).sorted()
+  sectors.dedup()
   sectors
 }
 

@@ -12,11 +12,11 @@ fn with_one_byte(kind: Area, address: u32) -> Memory {
 }
 
 fn served_for(recorded: Memory, wanted: Memory) -> List<Replacement> {
-  replacements_for(wanted, plan(recorded, wanted, []))
+  replacements_for(wanted, plan(recorded, wanted))
 }
 
 test "the same memory needs no sectors, even if it has bytes beside protected ones" {
-  expect plan(with_one_byte(:startup, 0x1000), with_one_byte(:startup, 0x1000), []).is_empty()
+  expect plan(with_one_byte(:startup, 0x1000), with_one_byte(:startup, 0x1000)).is_empty()
 }
 
 test "one changed byte brings its unchanged neighbors with it" {
@@ -34,26 +34,25 @@ test "a sector that the new memory leaves empty is served, erased" {
     == [Replacement { address: 0x1C_0000, bytes: List.filled(0x2_0000, u8(0xFF)) }]
 }
 
-test "unsure sectors are planned once each, by address, among those that differ" {
-  unsure: List<ErasableSector> = [0x1F_E000, 0x2_0000, 0x4000, 0x1F_E000]
-  expect plan(memory_of([]), with_one_byte(:program, 0x2_0001), unsure)
-    == [0x4000, 0x2_0000, 0x1F_E000]
+test "unsure sectors are served once each, by address, among those that differ" {
+  expect with_unsure([0x2_0000, 0x1E_0000], [0x1F_E000, 0x2_0000, 0x4000, 0x1F_E000])
+    == [0x4000, 0x2_0000, 0x1E_0000, 0x1F_E000]
 }
 
 test "a change is refused if it shares a sector with a protected address" {
   blank = memory_of([])
-  expect plan(blank, with_one_byte(:startup, 0x3FFF), []) fails ErasesProtected {
+  expect plan(blank, with_one_byte(:startup, 0x3FFF)) fails ErasesProtected {
     range: :recovery_loader,
     ..,
   }
 
-  expect plan(with_one_byte(:tuning, 0x1F_F000), blank, []) fails ErasesProtected {
+  expect plan(with_one_byte(:tuning, 0x1F_F000), blank) fails ErasesProtected {
     range: :serial_and_keys,
     ..,
   }
 
-  expect plan(blank, with_one_byte(:startup, 0x4000), []).size == 1
-  expect plan(with_one_byte(:tuning, 0x1F_EFFF), blank, []).size == 1
+  expect plan(blank, with_one_byte(:startup, 0x4000)).size == 1
+  expect plan(with_one_byte(:tuning, 0x1F_EFFF), blank).size == 1
 }
 
 test "a simulated flash ends up with the wanted memory" (before: [Stroke], after: [Stroke]) {

@@ -173,15 +173,16 @@ pub fn State.start_flash(edit self, planned: Change, take_over: Bool, edit tx: T
     fail Refusal.busy(open.started.team)
   }
 
-  // Another request may have edited the record since it was planned from.
-  change = if bench == planned.record {
+  // Planning here holds up other writers, so it's only done again if another request has changed
+  // the recorded image meanwhile.
+  change = if bench.image == planned.record.image {
     planned
   } else {
     planning.plan(self, planned.bench, planned.to)
   }
 
   sectors = match change.outcome {
-    :allowed(sectors) => sectors
+    :allowed(differing) => reflash.with_unsure(differing, bench.unsure())
     :refused(refusal) => fail Refusal.protected(refusal)
   }
 
