@@ -2,9 +2,11 @@
 import error
 import json { Json }
 import server/http { Request, Response, SignedIn }
+import server/saved_state
 import server/verbs { Verbs }
 import ./benches
 import ./composition
+import ./memory { byte_of }
 import ./memory_map { ErasableSector, sector_at }
 import ./planning { Change }
 import ./reflash { ErasesProtected, Replacement }
@@ -77,6 +79,14 @@ data Receipt { bench: Text, revision: Text, from: Text?, to: Text, sectors: List
 Receipt is Json { is_saved = true }
 
 fn flash(caller: SignedIn<Text>, request: Request, name: Str, new: NewFlash) -> Response {
+  claim before plan_ahead(_, bench, image) { bench == name and image == new.image }
+  claim before State.start_flash(_, _, take_over, _) { take_over == new.take_over }
+
+  // No sectors are cut until the store has saved the flash.
+  claim before served_for(_, _) {
+    any saved_state.Database.write returned saved { saved.status == 200 }
+  }
+
   planned = plan_ahead(request, name, new.image)
   saved = database.write(request, caller, (state, tx) => {
     change = planned else fail error.not_found()
@@ -106,6 +116,25 @@ fn flash(caller: SignedIn<Text>, request: Request, name: Str, new: NewFlash) -> 
 }
 
 fn served_for(state: State, receipt: Receipt) -> ChangeView<ServedSector> {
+  claim if succeeds {
+    result.bench == receipt.bench
+      and result.revision == receipt.revision
+      and result.from == receipt.from
+      and result.to == receipt.to
+  }
+
+  // Each of the receipt's sectors is sent whole, with the new image's bytes.
+  claim if succeeds {
+    result.sectors.size == receipt.sectors.size and every i, start in receipt.sectors {
+      result.sectors[i].address.value == start
+        and result.sectors[i].size == sector_at(start).end - start
+        and result.sectors[i].data.size == result.sectors[i].size
+        and every at, byte in result.sectors[i].data {
+          byte == byte_of(state.pieces_of(receipt.to), start + at)
+        }
+    }
+  }
+
   replacements = reflash.replacements_for(composition.memory_of(state, receipt.to), receipt.sectors)
   ChangeView {
     bench: receipt.bench,
@@ -141,6 +170,8 @@ fn confirm(caller: SignedIn<Text>, request: Request, name: Str, flashed: Flashed
 // A change is planned before its write, so as not to hold up other writers. It's only refused
 // inside the write, even for a missing bench, so that a retry gets its first response.
 fn plan_ahead(request: Request, name: Str, image: Str) -> Change? {
+  claim before planning.plan(_, bench, to) { bench == name and to == image }
+
   database.read(request, state => {
     if state.benches.has(name) { some(planning.plan(state, name, image)) } else { none }
   })

@@ -60,9 +60,10 @@ pub fn sector_at(address: Address) -> Sector {
 }
 
 // The address of a sector that has nothing protected in it.
-pub type ErasableSector = Address where starts_erasable_sector(it)
+pub type ErasableSector = Int where starts_erasable_sector(it)
 
-fn starts_erasable_sector(address: Address) -> Bool {
+fn starts_erasable_sector(address: Int) -> Bool {
+  if not (0 <= address < flash_size) { return false }
   sector = sector_at(address)
   sector.start == address and protected_in(sector.start, sector.end) is none
 }

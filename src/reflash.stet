@@ -53,6 +53,12 @@ pub fn plan(recorded: Memory, wanted: Memory) -> List<ErasableSector> {
 
   var sectors = List<ErasableSector>(), next = 0
   while next < flash_size {
+    invariant is_rising(sectors) and every start in sectors { start < next }
+    invariant next == flash_size or sector_at(next).start == next
+    invariant every address in 0..flash_size {
+      is_in(sectors, address) == (address < next and differs(recorded, wanted, sector_at(address)))
+    }
+
     sector = sector_at(next)
     if wanted.bytes[sector.start..sector.end] != recorded.bytes[sector.start..sector.end] {
       if protected_in(sector.start, sector.end) is some(range) {
@@ -71,8 +77,8 @@ pub fn plan(recorded: Memory, wanted: Memory) -> List<ErasableSector> {
 // Returns the sectors to replace on a bench that may hold anything in the `unsure` ones.
 pub fn with_unsure(differing: [ErasableSector], unsure: [ErasableSector]) -> List<ErasableSector> {
   claim is_rising(result)
-  claim every start: ErasableSector {
-    result.has(start) == (differing.has(start) or unsure.has(start))
+  claim every address in 0..flash_size {
+    is_in(result, address) == (is_in(differing, address) or is_in(unsure, address))
   }
 
   var sectors = (differing + unsure).sorted()
@@ -128,5 +134,41 @@ pub spec fn is_plan_for(
   is_rising(sectors) and every address in 0..flash_size {
     is_in(sectors, address)
       == (changes_sector(from, to, sector_at(address)) or is_in(unsure, address))
+  }
+}
+
+// Whether a bench could hold `byte` at `address`, going by its recorded image and unsure sectors.
+spec fn may_hold(
+  recorded: [Contents],
+  unsure: [ErasableSector],
+  address: Address,
+  byte: u8,
+) -> Bool {
+  is_in(unsure, address) or byte == byte_of(recorded, address)
+}
+
+// A flash's sectors become the unsure ones, so this covers any number of flashes in a row.
+pub proof fn flash_gives_image(
+  sectors: [ErasableSector],
+  from: [Contents],
+  to: [Contents],
+  unsure: [ErasableSector],
+  wanted: Memory,
+  address: Address,
+  held: u8,
+) {
+  require is_plan_for(sectors, from, to, unsure), wanted.is_image_of(to)
+  require may_hold(from, unsure, address, held)
+
+  // Writing all of it gives exactly the new image.
+  claim byte_after(held, replacements_for(wanted, sectors), address) == byte_of(to, address)
+
+  // If it isn't written, or leaves any junk in one of its sectors, the record still allows for
+  // that.
+  claim may_hold(from, sectors, address, held)
+  claim every each in replacements_for(wanted, sectors) {
+    every junk: u8 {
+      if erases(each, address) { may_hold(from, sectors, address, junk) }
+    }
   }
 }

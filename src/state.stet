@@ -6,7 +6,7 @@ import ./contents { Contents }
 import ./memory { disagree }
 import ./memory_map { Area, ErasableSector }
 import ./planning { Change }
-import ./reflash { ErasesProtected, must_erase_protected }
+import ./reflash { ErasesProtected, is_plan_for, must_erase_protected }
 
 // What a team, a piece, an image or a bench is called. It can go in a URL as it is.
 pub type Name = Text
@@ -50,6 +50,10 @@ pub data Bench {
 // before it, so the open one has every sector that was served since the last confirmation.
 pub fn Bench.unsure(self) -> [ErasableSector] {
   if @flashing is some(flash) { flash.sectors } else { [] }
+}
+
+spec fn Bench.is_busy_for(self, team_id: Str) -> Bool {
+  @flashing is some(flash) and flash.started.team_id != team_id
 }
 
 fn Bench.was_served(self, team_id: Str, image: Str) -> Bool {
@@ -134,6 +138,11 @@ pub proof fn agreement_lasts(earlier: State, later: State, names: [Text]) {
   claim later.can_combine(names) and later.contents_named(names) == earlier.contents_named(names)
 }
 
+proof fn image_lasts(earlier: State, later: State, image: Text?) {
+  require later.keeps_all_of(earlier), earlier.has_image(image)
+  claim later.pieces_of(image) == earlier.pieces_of(image)
+}
+
 pub fn State.add_piece(edit self, name: Str, take contents: Contents, supplied: Stamp) -> Piece {
   claim @contents.row(name) == old contents and @pieces.row(name) == result
   claim result.kind == (old contents).kind
@@ -168,6 +177,43 @@ pub type Refusal = no_bench | busy(team: Text) | stale | protected(ErasesProtect
 
 // This is the only way to open a flash. It replaces any that's open.
 pub fn State.start_flash(edit self, planned: Change, take_over: Bool, edit tx: Tx) -> Bench {
+  spec before = (old @benches).row(planned.bench)
+  spec is_current = (old self).keeps_all_of(planned.source)
+
+  // It's opened just if no other team is in the way, and nothing protected would be erased.
+  claim if succeeds {
+    before is some(was) and (take_over or not was.is_busy_for((old tx).user_id))
+  }
+
+  claim if is_current and before is some(was) and (old self).has_image(was.image) {
+    succeeds
+      == ((take_over or not was.is_busy_for((old tx).user_id))
+        and not must_erase_protected(
+          (old self).pieces_of(was.image),
+          (old self).pieces_of(planned.to),
+        ))
+  }
+
+  // It's the caller's, and has the sectors for the record as it is now, whatever was planned.
+  claim if succeeds {
+    result.flashing is some(flash)
+      and flash.image == planned.to
+      and flash.started.team_id == (old tx).user_id
+  }
+
+  claim if succeeds and is_current and before is some(was) {
+    is_plan_for(result.unsure(), @pieces_of(was.image), @pieces_of(planned.to), was.unsure())
+  }
+
+  claim if succeeds and before is some(was) {
+    @benches.row(planned.bench) == result
+      and result.image == was.image
+      and result.recorded == was.recorded
+  }
+
+  claim if fails { identical(self, old self) }
+  claim @benches.differs_only_at(old @benches, planned.bench)
+
   bench = @benches.get(planned.bench) else fail Refusal.no_bench
   if bench.flashing is some(open) and open.started.team_id != tx.user_id and not take_over {
     fail Refusal.busy(open.started.team)
@@ -179,6 +225,17 @@ pub fn State.start_flash(edit self, planned: Change, take_over: Bool, edit tx: T
     planned
   } else {
     planning.plan(self, planned.bench, planned.to)
+  }
+
+  // Images never change, so a plan from an earlier State is as good as a new one.
+  prove if is_current {
+    change.source.pieces_of(change.record.image) == @pieces_of(bench.image)
+      and change.source.pieces_of(change.to) == @pieces_of(planned.to)
+  } by {
+    if is_current {
+      image_lasts(change.source, self, change.record.image)
+      image_lasts(change.source, self, change.to)
+    }
   }
 
   sectors = match change.outcome {
