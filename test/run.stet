@@ -14,6 +14,7 @@ data NewImage is Json { name: Text, pieces: List<Text> }
 data Range is Json { size: Int }
 data Report is Json { ranges: List<Range>, overlaps: List<Range> }
 data Change is Json { revision: Text, sectors: List<Segment> }
+data Preview is Json { sectors: List<Range> }
 data Flashed is Json { image: Text, revision: Text }
 data Bench is Json { image: Text }
 
@@ -82,6 +83,32 @@ fn compose(api: web.Client, name: Str, pieces: [Text], status: Int) -> List<u8> 
   response.body
 }
 
+// Uploads a piece with a byte in each of an area's sectors, from `start` up to `end`.
+fn upload_dots(api: web.Client, kind: Str, start: Int, end: Int, sector_size: Int) -> Text {
+  segments = List.filled_by((end - start) / sector_size, i => Segment {
+    address: "0x{(start + i * sector_size).hex(6)}",
+    data: [0],
+  })
+
+  _ = api.post("/pieces", :json(json.encode(NewPiece { name: kind, kind, segments })))
+  kind
+}
+
+// Flashes `image` under an idempotency key, and returns the response's body.
+fn start_flash(api: web.Client, image: Str) -> List<u8> {
+  body = json.object().put("image", image).finish()
+  key = "flash-{image}"
+  headers = [("idempotency-key", key[..])]
+  api.request("/benches/rig/flash", web.Request { method: "POST", headers, body: :json(body) }).body
+}
+
+fn write_sectors(edit flash: List<u8>, change: Change) {
+  for sector in change.sectors {
+    address = Int(sector.address[2..].parse_digits(16) else panic("an address isn't hexadecimal"))
+    flash[address..address + sector.data.size].copy_from(sector.data)
+  }
+}
+
 fn main() {
   url = settings.url("URL") else panic("URL isn't set")
   var api = web.Client { site: web.site(url) }, server = start()
@@ -96,6 +123,20 @@ fn main() {
   _ = compose(api, "mixed", first[..32] + second[..32], 409)
   _ = api.post_json<Bench>("/benches", `{"name":"rig","image":"v1"}`)
 
+  // This flash has every sector that can be erased, and is never confirmed.
+  startup = upload_dots(api, "startup", 0x4000, program_start, 0x4000)
+  tuning = upload_dots(api, "tuning", 0x1E_0000, 0x1F_F000, 0x1000)
+  widest = NewImage { name: "widest", pieces: second[2..] + [startup, tuning] }
+  _ = api.request("/images", web.Request {
+    method: "POST",
+    body: :json(json.encode(widest)),
+    max_body: 64 << 20,
+  })
+
+  abandoned = start_flash(api, "widest")
+  var flash = api.get("/images/v1/memory").body
+  write_sectors(edit flash, json.decode<Change>(abandoned))
+
   _ = exec.stop(server, :kill, 0s)
   server = start()
   if api.request("/images/v1", web.Request { max_body: 64 << 20 }).body != report {
@@ -107,14 +148,14 @@ fn main() {
     panic("the piece is lost")
   }
 
-  change = api.post_json<Change>("/benches/rig/flash", `{"image":"v2"}`)
-  if change.sectors.size != 14 { panic("the change isn't the program's sectors") }
-  var flash = api.get("/images/v1/memory").body
-  for sector in change.sectors {
-    address = Int(sector.address[2..].parse_digits(16) else panic("an address isn't hexadecimal"))
-    flash[address..address + sector.data.size].copy_from(sector.data)
+  if start_flash(api, "widest") != abandoned { panic("a retry got other sectors") }
+  if api.get_json<Preview>("/benches/rig/change?image=v2").sectors.size != 52 {
+    panic("the preview isn't the unsure sectors")
   }
 
+  change = json.decode<Change>(start_flash(api, "v2"))
+  if change.sectors.size != 52 { panic("the flash isn't the unsure sectors") }
+  write_sectors(edit flash, change)
   if flash != api.get("/images/v2/memory").body { panic("the sectors don't give the new image") }
   flashed = Flashed { image: "v2", revision: change.revision }
   if api.post_json<Bench>("/benches/rig/confirm", json.encode(flashed)).image != "v2" {
