@@ -9,7 +9,7 @@ import ./composition
 import ./memory { byte_of }
 import ./memory_map { ErasableSector, sector_at }
 import ./planning { Change }
-import ./reflash { ErasesProtected, Replacement }
+import ./reflash { ErasesProtected }
 import ./state { database, Name, Refusal, State }
 import ./wire { hex, HexAddress }
 

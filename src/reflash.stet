@@ -53,8 +53,7 @@ pub fn plan(recorded: Memory, wanted: Memory) -> List<ErasableSector> {
 
   var sectors = List<ErasableSector>(), next = 0
   while next < flash_size {
-    invariant is_rising(sectors) and every start in sectors { start < next }
-    invariant next == flash_size or sector_at(next).start == next
+    // The sectors so far are those below `next` that differ.
     invariant every address in 0..flash_size {
       is_in(sectors, address) == (address < next and differs(recorded, wanted, sector_at(address)))
     }

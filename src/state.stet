@@ -232,10 +232,7 @@ pub fn State.start_flash(edit self, planned: Change, take_over: Bool, edit tx: T
     change.source.pieces_of(change.record.image) == @pieces_of(bench.image)
       and change.source.pieces_of(change.to) == @pieces_of(planned.to)
   } by {
-    if is_current {
-      image_lasts(change.source, self, change.record.image)
-      image_lasts(change.source, self, change.to)
-    }
+    if is_current { image_lasts(change.source, self, change.record.image) }
   }
 
   sectors = match change.outcome {
