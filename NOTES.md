@@ -1,10 +1,7 @@
 # Notes
 
 ## Open questions
-- **Is the new image only the chosen pieces, or those laid over what the bench holds?** It's only the chosen pieces, and every other address is erased (0xFF). So changing a bench to an image that leaves out its program erases that program.
-- **Who decides which addresses are protected?** The memory map does, for every bench alike. No piece may put a byte there, and nothing overrides a refusal.
-- **Who may use the service?** The spec names no users, but a supplier's name is only worth reporting if it can't be forged, so each team has an account. Anyone who can reach the service can make one, and every team can read everything. Quotas are for each account and nothing can be removed, so someone who means harm can fill the server for good, and keep benches from being served. Nor can a team change a leaked password. The alternative is an operator who invites and disables teams.
-- **Should a bench be reserved while it's being flashed?** It isn't. If two teams write changes from one revision, the bench may hold a mix of both, while its record names the first to confirm. Only the second is told, and only the team that registered the bench can start its record again. The record also falls behind if a confirmation is never sent, or is refused because the disk is full. The alternative is to serve one change at a time, and every unprotected sector after one that wasn't confirmed.
+None.
 
 ## Rules that must always hold
 1. Pieces that put different bytes at one address are never combined.
@@ -18,6 +15,9 @@
 9. No sectors are sent unless their flash has been saved, and each is unsure until that bench's next confirmation.
 
 ## Other rules
+- An image is only its chosen pieces, and every other address is erased (0xFF). So changing a bench to an image that leaves out its program erases that program.
+- The memory map alone says what's protected, for every bench alike, and nothing overrides a refusal.
+- Sign-up is open, and every team can read everything, since this runs on a private network. A password can't be changed.
 - A name is 1 to 64 of a-z, 0-9, `.`, `_` and `-`, and starts with a letter or a digit. That goes for a new team's too, though an account that already has another kind of name still works. All teams share one set of names for pieces, one for images and one for benches.
 - A piece has 1 to 1,024 segments, in any order, and its JSON may take 6 MiB. An image has 1 to 64 pieces, of any kinds, and their order doesn't affect its bytes.
 - A team may store 16 GiB of pieces, and 100,000 each of pieces, images and benches. Past that, a write gets 409. Pieces, images and accounts can't be removed.
@@ -25,9 +25,9 @@
 - A list whose `from` isn't one of its `next` values starts again at the first page.
 - A 0xFF that a piece supplies is a byte like any other, so it conflicts with a different one.
 - A report has one range for each segment, by address. Where three or more pieces share an address, each is named in some overlap there, but not every pair is listed.
-- A sector that the new image leaves empty is served too, as all 0xFF, if the recorded image has anything in it.
-- Serving a change leaves the bench's record alone. The service takes a team's word for what a bench holds, both when it's registered and when a change is confirmed.
+- A sector that the new image leaves empty is served too, as all 0xFF, if the recorded image has anything in it, or it's unsure.
+- Starting a flash leaves the bench's `image`, `recorded_by` and `recorded_at` alone, and a flash with no sectors still opens. The service takes a team's word for what a bench holds, both when it's registered and when a flash is confirmed.
 - Any team may flash any bench, but only the team that registered a bench may remove it, which it may do during a flash.
 - A flash is refused for the first of these that applies: 404, `unknown_image`, `bench_busy`, `erases_protected`. For a confirmation it's 404, `unknown_image`, `stale_revision`, `erases_protected`, `not_served`. A refused request changes nothing.
-- A bench that was programmed some other way, as at the factory, is removed and registered again. Its old revisions stay stale.
-- For a day, a retry under the same idempotency key gets its first response, whatever has happened to the bench since.
+- A bench that was programmed some other way, as at the factory, is removed and registered again. It then has no open flash and nothing unsure, and its old revisions stay stale.
+- For a day, a retry under the same idempotency key gets its first response, whatever has happened to the bench since. A flash's retry gets its sectors even if it has been replaced or confirmed, but doesn't open it again.

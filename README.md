@@ -43,11 +43,26 @@ api /images --json '{"name": "winter", "pieces": ["abs-2.1", "wet"]}'
 # This is refused, since the two pieces differ at 0x1e0001.
 api /images --json '{"name": "both", "pieces": ["dry", "wet"]}'
 
-# Going from summer to winter takes one sector. Write it to the bench, and then confirm that.
+# Going from summer to winter takes one sector. Preview it, flash it, and confirm once it's written.
 api /benches --json '{"name": "rig-1", "image": "summer"}'
-revision=$(api '/benches/rig-1/change?image=winter' | field revision)
+api '/benches/rig-1/change?image=winter'
+revision=$(api /benches/rig-1/flash --json '{"image": "winter"}' | field revision)
 api /benches/rig-1/confirm --json "{\"image\": \"winter\", \"revision\": \"$revision\"}"
 ```
+
+## Flashing a bench
+
+Start a flash, write all of its sectors to the bench, and then confirm it. Each sector that a flash
+serves is **unsure** until the bench's next confirmation. A flash serves the sectors that differ
+from the recorded image and all the unsure ones, so it also undoes any that was cut short.
+
+A bench has one open flash at a time, which never times out. Its team may replace it by starting
+another. Any other team has to send `"take_over": true`.
+
+**The service can't stop a team from writing a flash's sectors after it was replaced or
+confirmed,** and the bench may then not hold what's recorded. So make sure that the other team has
+stopped writing before you take over. A late retry also gets its old sectors, so only write them if
+the bench still has that `revision`.
 
 ## Routes
 
@@ -61,9 +76,10 @@ api /benches/rig-1/confirm --json "{\"image\": \"winter\", \"revision\": \"$revi
 | `GET /images/:name` | Shows that report again |
 | `GET /images/:name/memory` | Sends the image's 2 MiB, whose hash is its `sha256`. Protected addresses read 0xFF, so this is for comparing, and never for flashing |
 | `POST /benches` | Registers `name` with the `image` that it holds, or null if it's blank |
-| `GET /benches/:name`, `DELETE /benches/:name` | Shows or removes its record |
-| `GET /benches/:name/change?image=…` | Serves the `sectors` to erase and write, each an `address`, a `size` and its `data`, and the `revision` of the record that they apply to |
-| `POST /benches/:name/confirm` | Records that the bench now holds `image`, if its record is still at `revision` |
+| `GET /benches/:name`, `DELETE /benches/:name` | Shows or removes its record. `flashing` is null, or the open flash's `team`, `image` and `started_at`, and `unsure` lists those sectors' addresses |
+| `GET /benches/:name/change?image=…` | Previews the `sectors` that a flash would serve now, without their `data`, even on a busy bench |
+| `POST /benches/:name/flash` | Opens a flash of `image`. Serves the `sectors` to erase and write, each an `address`, a `size` and its `data`, and the bench's new `revision` |
+| `POST /benches/:name/confirm` | Records that the bench now holds `image`, if it's still at `revision` and that's your team's open flash |
 | `GET /pieces`, `/images`, `/benches` | Lists up to `limit` (50, at most 200) by name. Pass a page's `next` as `from` |
 | `GET /healthz` | Says whether the server is ready, and needs no token |
 
@@ -78,7 +94,8 @@ A refusal has an `error` and a `message`. A malformed request gets 400, and thes
 | 422 | `unknown_piece`, `repeated_piece` or `unknown_image`, with the `field` |
 | 409 | `conflicting_pieces`, with the `ranges` and `overlaps` |
 | 409 | `erases_protected`, with the `sector` and the `protected` range |
-| 409 | `name_taken` or `stale_revision` |
+| 409 | `bench_busy`, with the `team` that has the open flash |
+| 409 | `name_taken`, `stale_revision` or `not_served` |
 
 To retry a write safely, send it with an `Idempotency-Key` header.
 
@@ -100,16 +117,21 @@ Images:
   shares an address is named in an overlap there. Some overlap has a conflict if and only if the
   pieces can't be combined.
 
-Changes:
-- The sectors are planned from the image that the named bench is recorded to hold, to the one that
-  was asked for. The reply has them all, and that record's revision.
-- Erasing and writing them turns the recorded image into exactly the new one. Each is a whole sector
-  that differs, and none comes twice.
-- No served sector has a protected address. Given a stored bench and image, a change is refused only
-  if such a sector differs.
+Flashes:
+- A flash has just the sectors that are unsure, or that differ between the named bench's recorded
+  image and the one that was asked for, once each and by address. (\*) A preview lists the same.
+- Sectors are only served once the store has accepted the write. Each is whole, has the new image's
+  bytes, and has no protected address.
+- If a bench holds its recorded image outside its unsure sectors, erasing and writing such a flash
+  leaves it holding exactly the new image. If the flash is written in part or not at all, the bench
+  still holds its recorded image outside the sectors that are then unsure. So that goes for any
+  number of flashes in a row.
+- Given a stored bench and image, a flash is opened if and only if no sector with a protected
+  address differs, and no other team has one open or `take_over` was sent. (\*)
 - A confirmation edits the record if and only if that has the revision that was sent, is still the
-  one that was planned from, and the plan wasn't refused. It records the image that was planned for.
-  The store may still refuse to save that, as when the disk is full.
+  one that was planned from, the plan wasn't refused, and the open flash is the caller's and for
+  that image. It records that image, and leaves no flash open and nothing unsure.
+- The store may still refuse to save a flash or a confirmation, as when the disk is full.
 - A recorded change never needs a protected address erased. (\*)
 
 Teams:
@@ -119,21 +141,24 @@ Teams:
 Every route, including any that's added later:
 - None changes or removes a stored piece or image, credits a piece to another account or name than
   the caller's, removes another team's bench, or records an image that isn't stored.
+- None changes a registered bench's recorded image, or makes one of its sectors sure again, except
+  as the team that has its open flash, by recording that flash's image and closing it.
 
 ### Where the proofs stop
 
 - They trust the store's and the server's libraries, and say nothing of a request that panics.
 - (\*) Combining and planning are done in a read before the write, so as not to hold up other writers.
-  These two proofs suppose that the write still sees the pieces and images that the read saw. It's
+  These proofs suppose that the write still sees the pieces and images that the read saw. It's
   proved that no change alters those, but not that the store runs the write on later data.
-- The claims on storing an image and on recording a change are on `State.add_image` and
-  `State.record_change`. Only src/state.stet can edit the tables, so no route can go round those, but
-  a new method in that file would need claims of its own.
+- The claims on storing an image, opening a flash and confirming it are on `State.add_image`,
+  `State.start_flash` and `State.record_change`. Only src/state.stet can edit the tables, so no route
+  can go round those, but a new method in that file would need claims of its own.
 - A proof can't see through `database.read` or `database.write`. It covers what a handler asks for
-  and what that call returns, but not that the handler then passes on that very result.
+  and what that call returns, but not that the handler then passes on that very result. So it's
+  only tested that the sectors and revision which are sent are those of the flash that was saved.
 - The memory map's own numbers are taken as given.
-- They're about a bench's record, and not the bench. Sectors that are written to a bench which
-  doesn't hold its recorded image may not give the new one.
+- The service never sees a bench. The proofs suppose that it held the image that it was registered
+  with, that a confirmed flash was written in full, and that only the open flash is ever written.
 
 ### Checked as it runs
 
@@ -145,10 +170,12 @@ Every route, including any that's added later:
 
 - That the routes pass on what the proved functions return, and its JSON. Bytes at the edges of every
   area, and generated histories of a bench, are sent through them and compared with a plain model.
-- An image's `sha256`, the details in a refusal, the lists, and the limits on names and sizes.
+  Generated flashes are also written to a simulated bench, in part, in whole or not at all.
+- An image's `sha256`, the order and details of refusals, the lists, and the limits on names and sizes.
 - That a bench which is registered again never gets one of its old revisions.
 - That a retried write gets its first response, and isn't done twice.
 - Races, and that acknowledged writes survive crashes and disk faults.
 - The largest image, of 64 overlapping pieces that each fill the program area. Its report is 36 MB,
-  and a request for it takes about 0.2 s and 200 MB. If such requests at once would pass the
-  server's memory limit, some get 500, 503 or 507, and can be retried.
+  and a request for it takes 0.2 to 0.3 s and about 200 MB. If such requests at once would pass the
+  server's memory limit, some get 500, 503 or 507, and can be retried. A flash that gets one of
+  those may still have been opened.
