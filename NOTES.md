@@ -13,6 +13,8 @@ None.
 7. A change is never recorded for a bench whose record has moved on since the sectors were served.
 8. A registered bench's recorded image changes only to that of its open flash, when that flash's team confirms it.
 9. No sectors are sent unless their flash has been saved, and each is unsure until that bench's next confirmation.
+10. A piece that's uploaded as a file has exactly that file's bytes, at their addresses. A file with a wrong checksum, or cut short before its last data, is never stored.
+11. Erasing the sectors that a flash's file touches, and writing it, leaves the bench holding exactly that flash's image, and erases nothing protected.
 
 ## Other rules
 - An image is only its chosen pieces, and every other address is erased (0xFF). So changing a bench to an image that leaves out its program erases that program.
@@ -20,6 +22,10 @@ None.
 - Sign-up is open, and every team can read everything, since this runs on a private network. A password can't be changed.
 - A name is 1 to 64 of a-z, 0-9, `.`, `_` and `-`, and starts with a letter or a digit. That goes for a new team's too, though an account that already has another kind of name still works. All teams share one set of names for pieces, one for images and one for benches.
 - A piece has 1 to 1,024 segments, in any order, and its JSON may take 6 MiB. An image has 1 to 64 pieces, of any kinds, and their order doesn't affect its bytes.
+- A file's record is checked for its form, then its checksum, then its place in the file, and then its addresses. So a wrong checksum is `bad_checksum` even on a wrong count or after the end, but `bad_record` on an unknown type, a wrong length or a record of the other format.
+- In a file, a space, a byte order mark, a lower-case `s` and a CR with no LF after it are all stray characters.
+- An Intel HEX record that isn't data may have any offset, which is ignored. An S0 may come anywhere before the count or the end, and an S5 or S6 counts empty data records too.
+- An upload of a file is refused for the first of these that applies: 413, 400 for its name or `kind`, its first faulty line, `incomplete_file`, `no_data`, `too_many_segments`, `name_taken`.
 - A team may store 16 GiB of pieces, and 100,000 each of pieces, images and benches. Past that, a write gets 409. Pieces, images and accounts can't be removed.
 - A token lasts 30 days. A team has at most 20, and a further login ends the one that was least recently used.
 - A list whose `from` isn't one of its `next` values starts again at the first page.
@@ -29,5 +35,6 @@ None.
 - Starting a flash leaves the bench's `image`, `recorded_by` and `recorded_at` alone, and a flash with no sectors still opens. The service takes a team's word for what a bench holds, both when it's registered and when a flash is confirmed.
 - Any team may flash any bench, but only the team that registered a bench may remove it, which it may do during a flash.
 - A flash is refused for the first of these that applies: 404, `unknown_image`, `bench_busy`, `erases_protected`. For a confirmation it's 404, `unknown_image`, `stale_revision`, `erases_protected`, `not_served`. A refused request changes nothing.
+- A flash's file is refused for the first of these that applies: 400, 404, `stale_revision`, `not_served`. So unlike a late retry, it's never sent once the flash has been replaced or confirmed.
 - A bench that was programmed some other way, as at the factory, is removed and registered again. It then has no open flash and nothing unsure, and its old revisions stay stale.
 - For a day, a retry under the same idempotency key gets its first response, whatever has happened to the bench since. A flash's retry gets its sectors even if it has been replaced or confirmed, but doesn't open it again.
