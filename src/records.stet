@@ -1,0 +1,87 @@
+// One line of an Intel HEX or S-record file.
+import codec
+
+pub type Format = hex | srec
+
+// What later data records' offsets are added to. `is_segment` says that a type 02 record set it.
+pub data Base { address: u32, is_segment: Bool }
+
+// An S-record file has no bases, so its offsets are addresses. A header and Intel's start address
+// are `ignored`, and an S-record's start address is its file's `end`.
+pub type Record = data(offset: u32, bytes: List<u8>) | base(Base) | count(u32) | ignored | end
+
+pub type Flaw = malformed | bad_checksum
+
+// Returns none if the line doesn't start as a record does.
+pub fn format_of(line: [u8]) -> Format? {
+  match try line.first() {
+    ':' => :hex
+    'S' => :srec
+    else => none
+  }
+}
+
+// `line` is without its line ending. Only a well-formed record fails with `bad_checksum`.
+pub fn read(format: Format, line: [u8]) -> Record {
+  if format_of(line) != format { fail Flaw.malformed }
+  match format {
+    :hex => read_intel(line)
+    :srec => read_s_record(line)
+  }
+}
+
+// The fields are the payload's length, a 16-bit offset, a type, the payload and a checksum.
+fn read_intel(line: [u8]) -> Record {
+  fields = codec.from_hex(line[1..]) else fail Flaw.malformed
+  if fields.size < 5 or fields[0] != fields.size - 5 { fail Flaw.malformed }
+  payload = fields[4..fields.size - 1]
+  record: Record = match (fields[3], payload.size) {
+    (0, _) => :data(number(fields[1..3]), payload)
+    (1, 0) => :end
+    (2, 2) => :base(Base { address: number(payload) * 16, is_segment: true })
+    (4, 2) => :base(Base { address: number(payload) * 0x1_0000, is_segment: false })
+    (3 | 5, 4) => :ignored
+    else => fail Flaw.malformed
+  }
+
+  if fields.sum() % 256 != 0 { fail Flaw.bad_checksum }
+  record
+}
+
+// After the type's digit, the fields are the length of the rest, an address, the payload and a
+// checksum.
+fn read_s_record(line: [u8]) -> Record {
+  digit = line.get(1) else fail Flaw.malformed
+  width = address_width(digit) else fail Flaw.malformed
+  fields = codec.from_hex(line[2..]) else fail Flaw.malformed
+  if fields.size < width + 2 or fields[0] != fields.size - 1 { fail Flaw.malformed }
+  (address, payload) = (number(fields[1..1 + width]), fields[1 + width..fields.size - 1])
+  record: Record = match (digit, payload.size) {
+    ('0', _) => :ignored
+    ('1'..='3', _) => :data(address, payload)
+    ('5' | '6', 0) => :count(address)
+    ('7'..='9', 0) => :end
+    else => fail Flaw.malformed
+  }
+
+  if fields.sum() % 256 != 0xFF { fail Flaw.bad_checksum }
+  record
+}
+
+// How many bytes the address takes in an S-record of this type.
+table address_width(digit: u8) -> Int? {
+  '0' or '1' or '5' or '9' => 2
+  '2' or '6' or '8'        => 3
+  '3' or '7'               => 4
+  else                     => none
+}
+
+// The most significant byte comes first.
+fn number(bytes: [u8]) -> u32 {
+  require bytes.size <= 4
+
+  var value = u32(0)
+  for byte in bytes { value = value * 256 + byte }
+
+  value
+}
