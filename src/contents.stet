@@ -17,7 +17,7 @@ pub spec fn fits(segment: Segment, kind: Area) -> Bool {
     and every address in Int(segment.address)..segment.end() { not is_protected(address) }
 }
 
-fn Segment.misfit(self, kind: Area) -> Reason? {
+pub fn Segment.misfit(self, kind: Area) -> Reason? {
   claim (result is none) == fits(self, kind)
 
   if @bytes.is_empty() { return :empty }
