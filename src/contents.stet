@@ -2,6 +2,9 @@
 import server/store
 import ./memory_map { Area, Protected, is_protected, protected_in }
 
+// The most segments that a piece may have, however it's uploaded.
+pub const max_segments = 1024
+
 // Bytes that are meant for consecutive addresses.
 pub data Segment { address: u32, bytes: List<u8> }
 

@@ -4,7 +4,7 @@ import format
 import json { Json }
 import server/http { Created, Reply, Request, Response, SignedIn }
 import server/verbs { Verbs }
-import ./contents { Contents, Misfit, Segment, all_apart, fits }
+import ./contents { Contents, Misfit, Segment, all_apart, fits, max_segments }
 import ./memory_map { Area }
 import ./state { database, Name, Piece, Stamp, State }
 import ./wire { hex, HexAddress, Paging }
@@ -55,7 +55,7 @@ fn show(_: SignedIn<Text>, request: Request, name: Str) -> WholePiece {
   })
 }
 
-type Segments = List<SegmentJson> where 1 <= it.size <= 1024, "must have 1 to 1024 segments"
+type Segments = List<SegmentJson> where 1 <= it.size <= max_segments, "must have 1 to 1024 segments"
 data NewPiece is Json { name: Name, kind: Area, segments: Segments }
 
 spec fn NewPiece.as_sent(self) -> [Segment] {
