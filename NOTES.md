@@ -37,4 +37,4 @@ None.
 - A flash is refused for the first of these that applies: 404, `unknown_image`, `bench_busy`, `erases_protected`. For a confirmation it's 404, `unknown_image`, `stale_revision`, `erases_protected`, `not_served`. A refused request changes nothing.
 - A flash's file is refused for the first of these that applies: 400, 404, `stale_revision`, `not_served`. So unlike a late retry, it's never sent once the flash has been replaced or confirmed.
 - A bench that was programmed some other way, as at the factory, is removed and registered again. It then has no open flash and nothing unsure, and its old revisions stay stale.
-- For a day, a retry under the same idempotency key gets its first response, whatever has happened to the bench since. A flash's retry gets its sectors even if it has been replaced or confirmed, but doesn't open it again.
+- For a day, a retry under the same idempotency key gets its first response, whatever has happened to the bench since. A flash's retry gets its sectors even if it has been replaced or confirmed, but doesn't open it again. The exception is a request labeled `multipart/form-data`, whose retry gets 409 `already_done`.

@@ -9,6 +9,7 @@ import server/scenarios {
   Reply, TestClient, anonymous, as_user, kill, move_clock, power_loss, set_disk_fault, start, wait,
 }
 import ./flash_model { Dot, Spot, Value, changed_sectors, have_conflict, sector_bytes }
+import ./sample_files { file_a, file_b, file_of, intel, s_record, without_line }
 
 with scenarios
 
@@ -32,6 +33,10 @@ fn upload(team: TestClient, name: Str, kind: Str, segments: [(Int, [u8])]) -> Re
     "/pieces",
     "\{\"name\":\"{name}\",\"kind\":\"{kind}\",\"segments\":[{items.join(",")}]}",
   )
+}
+
+fn upload_file(team: TestClient, name: Str, file: [u8], kind: Str = "tuning") -> Reply {
+  team.call_with_bytes("POST", "/pieces/{name}/file?kind={kind}", file)
 }
 
 fn compose(team: TestClient, name: Str, pieces: List<Text>) -> Reply {
@@ -199,6 +204,159 @@ test "a program that's padded with 0xFF is accepted when its slashes are escaped
     body = `{"name":"p","kind":"program","segments":[{"address":"0x20000","data":"` + data + `"}]}`
     stored = sign_up("abs").post("/pieces", body)
     expect stored.status() == 201 and stored.int_at("size") == 0x1C_0000
+  })
+}
+
+test "a file in either format is stored as an ordinary piece" {
+  with_server(() => {
+    abs = sign_up("abs")
+    for (name, file) in [
+      ("a", file_of(file_a)),
+      ("b", file_of(file_b)),
+      ("loose", file_a.join("\r\n").lower_ascii()),
+      ("uncounted", file_of(without_line(file_b, 5))),
+      ("unended", file_of(without_line(file_b, 6))),
+    ] {
+      stored = upload_file(abs, name, file)
+      expect stored.status() == 201 and stored.int_at("size") == 5
+      expect stored.text_at("name") == name and stored.text_at("kind") == "tuning"
+      expect stored.text_at("supplier") == "abs"
+      expect abs.get("/pieces/{name}").json_at("segments")
+        == `[{"address":"0x1e0000","data":"AQIDBA=="},{"address":"0x1e1000","data":"/w=="}]`
+    }
+
+    _ = upload(abs, "json", "tuning", [(0x1E_0000, [1, 2, 3, 4]), (0x1E_1000, [0xFF])])
+    expect compose(abs, "all", ["a", "b", "json"]).text_at("sha256")
+      == compose(abs, "one", ["a"]).text_at("sha256")
+    _ = upload(abs, "five", "tuning", [(0x1E_1000, [5])])
+    expect compose(abs, "mixed", ["a", "five"]).text_at("error") == "conflicting_pieces"
+  })
+}
+
+// Expects this refusal, with no other fields than those given, and that nothing is stored.
+fn expect_refused(
+  team: TestClient,
+  lines: [Text],
+  error: Str,
+  line: Int? = none,
+  address: Str? = none,
+  kind: Str = "tuning",
+) {
+  refused = upload_file(team, "p", file_of(lines), kind)
+  expect refused.status() == 422 and refused.text_at("error") == error
+  expect not refused.text_at("message").is_empty()
+  body = json.parse(refused.body)
+  expect body.at("line").opt_int() == line
+  expect body.at("address").opt_text() == address
+  expect team.get("/pieces/p").status() == 404
+}
+
+test "a faulty file is refused for its first faulty line, and its name stays free" {
+  with_server(() => {
+    abs = sign_up("abs")
+    expect_refused(abs, ["", file_a[0], ":020002000304F0"] + file_a[2..], "bad_checksum", 3)
+    expect_refused(abs, file_a + file_a, "bad_record", 7)
+    expect_refused(abs, without_line(file_b, 3), "bad_record", 4)
+    expect_refused(abs, [":02000004001EDC", "S2061E00000102D8", ":00000001FF"], "bad_record", 2)
+    for lines in [file_a[..5], file_b[..4], []] { expect_refused(abs, lines, "incomplete_file") }
+    expect_refused(abs, [":00000001FF"], "no_data")
+    expect upload_file(abs, "p", file_of(file_a)).status() == 201
+  })
+}
+
+test "a record that doesn't fit is refused with its line and its address" {
+  with_server(() => {
+    abs = sign_up("abs")
+    expect_refused(abs, file_a, "outside_area", 2, "0x1e0002", "program")
+    twice = file_a[..3] + [":0100010002FC"] + file_a[3..]
+    expect_refused(abs, twice, "overlapping_segments", 4, "0x1e0001")
+    loader: List<Text> = ["S1050FFFFFFFEE", "S9030000FC"]
+    expect_refused(abs, loader, "protected_address", 1, "0x000fff", "startup")
+  })
+}
+
+test "a file may have 1,024 runs, which are counted once it's all been read" {
+  with_server(() => {
+    abs = sign_up("abs")
+    dots = List.filled_by(1025, i => s_record(2, 0x1E_0000 + 2 * i, [1]))
+    end = s_record(8, 0, [])
+    expect_refused(abs, dots + [end], "too_many_segments")
+    expect_refused(abs, dots, "incomplete_file")
+    expect_refused(abs, dots + [end, end], "bad_record", 1027)
+
+    joined = dots + [s_record(2, 0x1E_0001, [2])]
+    for (name, lines) in [("most", dots[..1024]), ("joined", joined[..])] {
+      expect upload_file(abs, name, file_of(lines + [end])).status() == 201
+      expect abs.get("/pieces/{name}").int_at("segments.size") == 1024
+    }
+  })
+}
+
+test "a record carries on past offset 0xFFFF, except under a type 02 base" {
+  with_server(() => {
+    abs = sign_up("abs")
+    lines: List<Text> = [
+      ":020000022000DC", ":01000000AA55", ":020000040003F7", ":02FFFF00BBCC79", ":00000001FF",
+    ]
+    expect_refused(abs, lines[..1] + lines[3..], "bad_record", 2, kind: "program")
+    expect upload_file(abs, "p", file_of(lines), "program").status() == 201
+    expect abs.get("/pieces/p").json_at("segments")
+      == `[{"address":"0x020000","data":"qg=="},{"address":"0x03ffff","data":"u8w="}]`
+  })
+}
+
+test "a file's name and kind are checked first, and whether the name is taken last" {
+  with_server(() => {
+    abs = sign_up("abs")
+    for name in ["P!", "-p", "p".repeat(65)] {
+      refused = upload_file(abs, name, "junk")
+      expect refused.status() == 400
+      expect refused.body == upload(abs, name, "tuning", [(0x1E_0000, "a")]).body
+    }
+
+    for refused in [upload_file(abs, "p", "junk", "firmware"), abs.post("/pieces/p/file", "junk")] {
+      expect refused.status() == 400 and refused.text_at("field") == "kind"
+    }
+
+    _ = upload(abs, "p", "tuning", [(0x1E_0000, "a")])
+    expect upload_file(abs, "p", ":00000001FF").text_at("error") == "no_data"
+    taken = upload_file(abs, "p", file_of(file_a))
+    expect taken.status() == 409 and taken.text_at("error") == "name_taken"
+  })
+}
+
+test "a file is taken whatever its content type" {
+  with_server(() => {
+    abs = sign_up("abs")
+    for i, content_type in [
+      "application/json",
+      "application/x-www-form-urlencoded",
+      "multipart/mixed",
+      "text/plain; charset=utf-16",
+      "application/octet-stream",
+      "nonsense",
+      "",
+    ] {
+      team = abs.with_header("content-type", content_type).with_header("idempotency-key", "{i}")
+      first = upload_file(team, "p{i}", file_of(file_a))
+      expect first.status() == 201 and upload_file(team, "p{i}", file_of(file_a)).body == first.body
+      expect upload_file(team, "other", [0xFF, 0xFE]).text_at("error") == "bad_record"
+      expect upload_file(team, "p{i}", file_of(file_b)).text_at("error") == "key_reused"
+    }
+  })
+}
+
+// The server library keeps no response to what claims to be a form, on any route.
+test "a file that's labeled as a multipart form is taken, and is retried as JSON would be" {
+  with_server(() => {
+    abs = sign_up("abs").with_header("content-type", "multipart/form-data; boundary=x")
+    (file, text) =
+      (abs.with_header("idempotency-key", "a"), abs.with_header("idempotency-key", "b"))
+    expect upload_file(file, "a", file_of(file_a)).status() == 201
+    expect upload(text, "b", "tuning", [(0x1E_0000, "b")]).status() == 201
+    again = upload_file(file, "a", file_of(file_a))
+    expect again.status() == 409 and again.text_at("error") == "already_done"
+    expect upload(text, "b", "tuning", [(0x1E_0000, "b")]).body == again.body
   })
 }
 
@@ -614,7 +772,7 @@ test "a composition that races with its own retry gets the same response" {
 }
 
 type Season = summer | winter
-type Write = upload | compose | register | flash(Season) | confirm(Season) | remove
+type Write = upload | upload_file | compose | register | flash(Season) | confirm(Season) | remove
 type Writes = List<Write> where it.size <= 8
 
 // Each `number` has its own idempotency key, and names its own piece or image.
@@ -622,6 +780,7 @@ fn send_write(lab: TestClient, number: Int, write: Write, revision: Str) -> Repl
   team = lab.with_header("idempotency-key", "key-{number}")
   match write {
     :upload => upload(team, "new-{number}", "tuning", [(0x1E_0000, "n")])
+    :upload_file => upload_file(team, "new-{number}", file_of(file_a))
     :compose => compose(team, "new-{number}", ["brakes"])
     :register => register(team, "rig", "summer")
     :flash(season) => flash(team, season.name)
@@ -1088,6 +1247,26 @@ test "when two teams upload under one name, the one that's credited supplied the
   })
 }
 
+test "when two files and some JSON are sent under one name at once, just one is stored" {
+  with_server(() => {
+    teams = List.filled_by(3, i => sign_up("team-{i}"))
+    statuses = simulate(only: [], () => tasks.map_index(3, i => {
+      if i == 0 {
+        return upload(teams[0], "p", "startup", [(0x1000, [0])]).status()
+      }
+
+      file = file_of([intel(0, 0x1000, [u8(i)]), intel(1, 0, [])])
+      upload_file(teams[i], "p", file, "startup").status()
+    }))
+
+    expect statuses.sorted() == [201, 409, 409]
+    winner = statuses.find(201) else panic("nothing was stored")
+    piece = teams[0].get("/pieces/p")
+    expect piece.text_at("supplier") == "team-{winner}"
+    expect piece.text_at("segments.0.data") == codec.base64([u8(winner)])
+  })
+}
+
 // Stops before confirming if it wasn't sent the sectors.
 fn deliver(team: TestClient) -> List<Reply> {
   replies: List<Reply> = [
@@ -1139,6 +1318,7 @@ test "nothing is shown or changed for someone who isn't signed in" {
     }
 
     expect upload(guest, "boot", "startup", [(0x1000, "go")]).status() == 401
+    expect upload_file(guest, "a", file_of(file_a)).status() == 401
     expect compose(guest, "v1", ["brakes"]).status() == 401
     expect flash(guest, "winter").status() == 401
     expect confirm(guest, "winter", revision).status() == 401
@@ -1154,6 +1334,7 @@ fn set_up_team(name: Str) -> Customer {
     _ = compose(team, "{name}-{value}", ["{name}-{value}"])
   }
 
+  expect upload_file(team, "{name}-file", file_of(file_a)).status() == 201
   _ = register(team, name, "{name}-a")
   wanted = json.object().put("image", "{name}-b").finish()
   revision = team.post("/benches/{name}/flash", wanted).text_at("revision")

@@ -6,6 +6,7 @@ import server/http { Created, Reply, Request, Response, SignedIn }
 import server/verbs { Verbs }
 import ./contents { Contents, Misfit, Segment, all_apart, fits, max_segments }
 import ./memory_map { Area }
+import ./piece_file { Fault, Refusal }
 import ./state { database, Name, Piece, Stamp, State }
 import ./wire { hex, HexAddress, Paging }
 
@@ -16,6 +17,10 @@ pub fn add_routes(edit router: http.Router<Text>) {
   // The largest area takes 2.4 MB in base64, and up to twice that from a client that escapes
   // slashes.
   router.with(http.Options { max_body: 6 << 20 }, group => group.write("POST /pieces", upload))
+  router.with(
+    http.Options { max_body: 8 << 20 },
+    group => group.write("POST /pieces/:name/file", upload_file),
+  )
 }
 
 data PieceView is Json { name: Text, kind: Area, size: Int, supplier: Text, uploaded_at: Moment }
@@ -75,16 +80,59 @@ fn upload(caller: SignedIn<Text>, request: Request, new: NewPiece) -> Response {
 
   segments = new.segments.map(sent => Segment { address: sent.address.value, bytes: sent.data })
   checked = Contents.check(new.kind, segments) catch misfit { return refuse(misfit, new.kind) }
+  save(caller, request, new.name, checked)
+}
+
+data FileKind is http.Query { kind: Area }
+
+// The name is checked here, since a path that doesn't fit its type would get 404 and not 400.
+fn upload_file(
+  caller: SignedIn<Text>,
+  request: Request,
+  name: Str,
+  sent: FileKind,
+  file: http.Body,
+) -> Response {
+  new_name = error.check_field(
+    "name",
+    Name.of(name),
+    "must be 1 to 64 of a-z, 0-9, '.', '_' and '-', and start with a letter or digit",
+  )
+
+  outcome = request.compute(() => {
+    FileOutcome.sound(piece_file.read(sent.kind, file.bytes)) catch refusal { :refused(refusal) }
+  })
+
+  match outcome {
+    :sound(contents) => save(caller, request, new_name, contents)
+    :refused(refusal) => refuse_file(refusal, sent.kind)
+  }
+}
+
+type FileOutcome = sound(Contents) | refused(Refusal)
+
+fn save(caller: SignedIn<Text>, request: Request, name: Name, contents: Contents) -> Response {
   database.write(request, caller, (state, tx) => {
-    if state.pieces.has(new.name) { fail wire.name_taken() }
-    piece = state.add_piece(new.name, checked, Stamp.of(tx))
-    Created(piece_view(new.name, piece)).respond()
+    if state.pieces.has(name) { fail wire.name_taken() }
+    piece = state.add_piece(name, contents, Stamp.of(tx))
+    Created(piece_view(name, piece)).respond()
   })
 }
 
-data MisfitView is Json { error: Text, message: Text, address: HexAddress }
+// Only a file has a `line`, and only a segment or a data record has an `address`.
+data RefusalView is Json {
+  error: Text,
+  message: Text,
+  line: Int? = none,
+  address: HexAddress? = none,
+}
 
 fn refuse(misfit: Misfit, kind: Area) -> Response {
+  http.json(422, json.encode(misfit_view(misfit, kind, "segment")))
+}
+
+// `noun` is what the client calls the bytes that don't fit.
+fn misfit_view(misfit: Misfit, kind: Area, noun: Str) -> RefusalView {
   (code, problem) = match misfit.reason {
     :empty => ("empty_segment", "has no bytes")
     :outside_area => (
@@ -92,10 +140,39 @@ fn refuse(misfit: Misfit, kind: Area) -> Response {
       "isn't within the {kind.name} area, {hex(kind.start)} to {hex(kind.end - 1)}",
     )
     :protected(range) => ("protected_address", "has bytes in {range.name}, which is protected")
-    :overlaps_itself => ("overlapping_segments", "overlaps another segment of the same piece")
+    :overlaps_itself => ("overlapping_segments", "overlaps another {noun} of the same piece")
   }
 
   address = hex(misfit.address)
-  message = "The segment at {address} {problem}."
-  http.json(422, json.encode(MisfitView { error: code, message, address }))
+  RefusalView { error: code, message: "The {noun} at {address} {problem}.", address }
+}
+
+fn refuse_file(refusal: Refusal, kind: Area) -> Response {
+  view = match refusal {
+    :faulty(line, fault) => RefusalView { ..fault_view(fault, kind), line }
+    :incomplete => RefusalView {
+      error: "incomplete_file",
+      message: "The file has no record that ends it.",
+    }
+    :no_data => RefusalView { error: "no_data", message: "The file supplies no bytes." }
+    :too_many_segments => RefusalView {
+      error: "too_many_segments",
+      message: "The file has more than {max_segments} separate runs of addresses.",
+    }
+  }
+
+  http.json(422, json.encode(view))
+}
+
+fn fault_view(fault: Fault, kind: Area) -> RefusalView {
+  (code, problem) = match fault {
+    :misfit(misfit) => return misfit_view(misfit, kind, "record")
+    :flawed(:bad_checksum) => ("bad_checksum", "has the wrong checksum")
+    :flawed(:malformed) => ("bad_record", "isn't well formed, or isn't in the first one's format")
+    :misplaced(:after_end) => ("bad_record", "comes after the end of the file's data")
+    :misplaced(:wrong_count) => ("bad_record", "doesn't give the number of data records before it")
+    :misplaced(:past_segment_end) => ("bad_record", "runs past offset 0xffff under a type 02 base")
+  }
+
+  RefusalView { error: code, message: "The record {problem}." }
 }
