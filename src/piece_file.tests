@@ -1,3 +1,5 @@
+import sim
+import ./file_model { Verdict, verdict_on }
 import ./sample_files { file_a, file_b, file_of, intel, s_record, without_line }
 
 const sample_segments: List<Segment> = [
@@ -98,3 +100,114 @@ test "no change to one character gives other bytes, unless it's an S-record's ty
 
 // The format's checksum leaves out the type, so file B's last S2 is also a sound, empty S3.
 expect tuning(file_b[..3] + ["S3051E1000FFCD"] + file_b[4..]) == sample_segments[..1]
+
+fn verdict_of(file: Str) -> Verdict {
+  piece = read(:startup, file) catch refusal {
+    return match refusal {
+      :faulty(line, :flawed(:bad_checksum)) => :refused("bad_checksum", line, none)
+      :faulty(line, :flawed(:malformed) | :misplaced(_)) => :refused("bad_record", line, none)
+      :faulty(line, :misfit(Misfit { address, reason })) => :refused(
+        match reason {
+          :empty => "empty_segment"
+          :outside_area => "outside_area"
+          :protected(_) => "protected_address"
+          :overlaps_itself => "overlapping_segments"
+        },
+        line,
+        Int(address),
+      )
+      :incomplete => :refused("incomplete_file", none, none)
+      :no_data => :refused("no_data", none, none)
+      :too_many_segments => :refused("too_many_segments", none, none)
+    }
+  }
+
+  :runs(piece.segments.map(segment => (Int(segment.address), segment.bytes)))
+}
+
+type Near = Int where 0 <= it < 12
+type Few = List<u8> where it.size <= 4
+type Three = Int where 0 <= it < 3
+
+// Data lies just around the loader's end or offset 0xFFFF, so records often touch and overlap.
+type Line =
+  | low(Near, Few, Three)
+  | high(Near, Few, Three)
+  | base(is_segment: Bool, Three)
+  | header
+  | count(Three)
+  | end(Three)
+  | empty
+
+type Lines = List<Line> where it.size <= 6
+
+fn line_for(format: Format, line: Line, data_records: Int) -> Text {
+  match (format, line) {
+    (_, :empty) => ""
+    (:hex, :low(near, bytes, _)) => intel(0, 0xFFF + near, bytes)
+    (:hex, :high(near, bytes, _)) => intel(0, 0xFFF4 + near, bytes)
+    (:hex, :base(is_segment, value)) => intel(if is_segment { 2 } else { 4 }, 0, [0, u8(value)])
+    (:hex, :header) => intel(3, 0, "boot")
+    (:hex, :count(_)) => intel(5, 0, "main")
+    (:hex, :end(_)) => intel(1, 0, [])
+    (:srec, :low(near, bytes, width)) => s_record(1 + width, 0xFFF + near, bytes)
+    (:srec, :high(near, bytes, width)) => s_record(1 + width, 0x1_FFF4 + near, bytes)
+    (:srec, :base(_, _) | :header) => s_record(0, 0, "name")
+    (:srec, :count(which)) => s_record(5 + which % 2, data_records + which / 2, [])
+    (:srec, :end(width)) => s_record(7 + width, 0, [])
+  }
+}
+
+fn texts_for(format: Format, lines: [Line]) -> List<Text> {
+  List.filled_by(lines.size, i => {
+    line_for(format, lines[i], lines[..i].count(line => line is :low(..) | :high(..)))
+  })
+}
+
+const edge_lines: List<Line> = [
+  :low(0, [1], 0),
+  :low(1, [2, 3], 1),
+  :low(2, [3], 2),
+  :low(3, [0xFF], 0),
+  :low(0, [], 0),
+  :high(10, [4, 5], 1),
+  :high(11, [6, 7], 2),
+  :base(true, 0),
+  :base(true, 1),
+  :base(false, 1),
+  :count(0),
+  :count(2),
+  :end(1),
+  :empty,
+]
+
+test "the reader agrees with a plain model, on every three of the lines at the edges" {
+  (format, first) = (each(Format.all), each(edge_lines))
+  for second in edge_lines {
+    for third in edge_lines {
+      for last in [Line.empty, :end(0)] {
+        file = file_of(texts_for(format, [first, second, third, last]))
+        expect verdict_of(file) == verdict_on(file)
+      }
+    }
+  }
+}
+
+test "the reader agrees with a plain model, on a file and on damaged copies" (
+  format: Format,
+  lines: Lines,
+  is_crlf: Bool,
+) {
+  texts = texts_for(format, lines)
+  ending = if is_crlf { "\r\n" } else { "\n" }
+  expect verdict_of(texts.join(ending)) == verdict_on(texts.join(ending))
+
+  file = (texts + [line_for(format, :end(0), 0)]).join(ending)
+  expect verdict_of(file) == verdict_on(file)
+  for _ in 0..4 {
+    at = Sim.below(file.size)
+    damaged =
+      file[..at] + ["", "0", "2", "5", "f", ":", "S", "\r", "\n"][Sim.below(9)] + file[at + 1..]
+    expect verdict_of(damaged) == verdict_on(damaged)
+  }
+}
