@@ -20,12 +20,18 @@ pub spec fn fits(segment: Segment, kind: Area) -> Bool {
     and every address in Int(segment.address)..segment.end() { not is_protected(address) }
 }
 
-pub fn Segment.misfit(self, kind: Area) -> Reason? {
+fn Segment.misfit(self, kind: Area) -> Reason? {
   claim (result is none) == fits(self, kind)
 
   if @bytes.is_empty() { return :empty }
   if @address < kind.start or @end() > kind.end { return :outside_area }
   :protected(try protected_in(@address, @end()))
+}
+
+pub fn Segment.check(self, kind: Area) {
+  claim succeeds == fits(self, kind)
+
+  if @misfit(kind) is some(reason) { fail Misfit { address: @address, reason } }
 }
 
 spec fn are_apart(one: Segment, other: Segment) -> Bool {
@@ -54,8 +60,8 @@ pub fn Contents.check(kind: Area, segments: [Segment]) -> Contents {
 
   sorted = segments.sorted_by(segment => segment.address)
   for i, segment in sorted {
+    segment.check(kind)
     address = segment.address
-    if segment.misfit(kind) is some(reason) { fail Misfit { address, reason } }
     if i > 0 and sorted[i - 1].end() > address { fail Misfit { address, reason: :overlaps_itself } }
   }
 

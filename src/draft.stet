@@ -13,8 +13,8 @@ pub fn Draft.new(kind: Area) -> Draft {
 
 // Fails if the segment doesn't fit the memory map, or has an address that was already given.
 pub fn Draft.add(edit self, segment: Segment) {
+  segment.check(@kind)
   address = segment.address
-  if segment.misfit(@kind) is some(reason) { fail Misfit { address, reason } }
   (start, end) = (address - @kind.start, segment.end() - @kind.start)
   if @is_given[start..end].has(true) { fail Misfit { address, reason: :overlaps_itself } }
   @bytes[start..end].copy_from(segment.bytes)

@@ -4,11 +4,7 @@
 pub data Given { line: Int, address: Int, bytes: List<u8> }
 
 // Reading stops at the first `fault`, which is an error's name and its line.
-pub data Reading {
-  given: List<Given> = [],
-  fault: (Text, Int)? = none,
-  has_ending: Bool = false,
-}
+pub data Reading { given: List<Given> = [], fault: (Text, Int)? = none, has_ending: Bool = false }
 
 // `tag` is how the line starts for an S-record, such as "S1", and is like ":04" for Intel HEX.
 data Fields { tag: Text, address: Int, payload: List<u8>, is_checksum_right: Bool }
@@ -82,9 +78,7 @@ pub fn reading_of(file: Str) -> Reading {
   Reading { given, has_ending: last_tag is ":01" | "S5" | "S6" | "S7" | "S8" | "S9" }
 }
 
-pub type Verdict =
-  | runs(List<(Int, List<u8>)>)
-  | refused(error: Text, line: Int?, address: Int?)
+pub type Verdict = runs(List<(Int, List<u8>)>) | refused(error: Text, line: Int?, address: Int?)
 
 // What becomes of a small file that's uploaded as startup code.
 pub fn verdict_on(file: Str) -> Verdict {
