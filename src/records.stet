@@ -85,3 +85,22 @@ fn number(bytes: [u8]) -> u32 {
 
   value
 }
+
+// Returns an Intel HEX record whose type is `code`, without a line ending.
+pub fn intel_line(code: u8, offset: u16, payload: [u8]) -> Text {
+  var fields: List<u8> = [u8(payload.size)]
+  fields.put_be16(offset)
+  fields.push(code)
+  fields.extend(payload)
+  fields.push(u8.wrap(-fields.sum()))
+  ":" + codec.hex(fields).upper_ascii()
+}
+
+// Returns an S3 record, without a line ending.
+pub fn s3_line(address: u32, payload: [u8]) -> Text {
+  var fields: List<u8> = [u8(payload.size + 5)]
+  fields.put_be32(address)
+  fields.extend(payload)
+  fields.push(~u8.wrap(fields.sum()))
+  "S3" + codec.hex(fields).upper_ascii()
+}

@@ -65,3 +65,13 @@ test "an unknown type, or a length that doesn't suit the type, is malformed what
     }
   }
 }
+
+expect intel_line(4, 0, [0, 0x1E]) == ":02000004001EDC"
+expect s3_line(0x1E_0002, [3, 4]) == "S307001E00020304D1"
+
+type Payload = List<u8> where it.size <= 250
+
+test "a data record reads back" (offset: u16, address: u32, payload: Payload) {
+  expect read(:hex, intel_line(0, offset, payload)) == :data(offset, payload)
+  expect read(:srec, s3_line(address, payload)) == :data(address, payload)
+}
