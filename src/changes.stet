@@ -6,9 +6,11 @@ import server/saved_state
 import server/verbs { Verbs }
 import ./benches
 import ./composition
+import ./flash_file
 import ./memory { byte_of }
 import ./memory_map { ErasableSector, sector_at }
 import ./planning { Change }
+import ./records { Format }
 import ./reflash { ErasesProtected }
 import ./state { database, Name, Refusal, State }
 import ./wire { hex, HexAddress }
@@ -16,6 +18,7 @@ import ./wire { hex, HexAddress }
 pub fn add_routes(edit router: http.Router<Text>) {
   router.read("GET /benches/:name/change", preview)
   router.write("POST /benches/:name/flash", flash)
+  router.read("GET /benches/:name/flash/file", download)
   router.write("POST /benches/:name/confirm", confirm)
 }
 
@@ -149,6 +152,22 @@ fn served_for(state: State, receipt: Receipt) -> ChangeView<ServedSector> {
   }
 }
 
+data WantedFile is http.Query { revision: Text, format: Format }
+
+fn download(caller: SignedIn<Text>, request: Request, name: Str, wanted: WantedFile) -> Response {
+  http.text(200, database.read(request, state => file_for(state, name, caller.id, wanted)))
+}
+
+// The record is checked and the sectors are cut from one State, so they're that revision's.
+fn file_for(state: State, name: Str, team_id: Str, wanted: WantedFile) -> Text {
+  bench = error.found(state.benches.get(name))
+  if bench.revision != wanted.revision { fail stale_revision() }
+  open = bench.flash_of(team_id)
+    else fail error.conflict("Your team has no open flash on this bench.", code: "not_served")
+  memory = composition.memory_of(state, open.image)
+  flash_file.write(wanted.format, reflash.replacements_for(memory, open.sectors))
+}
+
 // `revision` is the one that the sectors were served with.
 data Flashed is Json { image: Name, revision: Text }
 
@@ -181,16 +200,17 @@ fn refuse(reason: Refusal) -> Response {
   match reason {
     :no_bench => fail error.not_found()
     :busy(team) => refuse_busy(team)
-    :stale => fail error.conflict(
-      "The bench's record has changed since that revision.",
-      code: "stale_revision",
-    )
+    :stale => fail stale_revision()
     :protected(refusal) => refuse_protected(refusal)
     :not_served => fail error.conflict(
       "Your team has no open flash of that image on this bench.",
       code: "not_served",
     )
   }
+}
+
+fn stale_revision() -> error.Error {
+  error.conflict("The bench's record has changed since that revision.", code: "stale_revision")
 }
 
 data BusyView is Json { error: Text, message: Text, team: Text }

@@ -48,3 +48,9 @@ pub fn sector_bytes(dots: [Dot], spot: Spot) -> List<u8> {
 
   bytes
 }
+
+// The start and the size of the sector that has `address`.
+pub fn sector_around(address: Int) -> (Int, Int) {
+  size = if address < 0x2_0000 { 0x4000 } else if address < 0x1E_0000 { 0x2_0000 } else { 0x1000 }
+  (address - address % size, size)
+}

@@ -8,7 +8,10 @@ import server/request_search
 import server/scenarios {
   Reply, TestClient, anonymous, as_user, kill, move_clock, power_loss, set_disk_fault, start, wait,
 }
-import ./flash_model { Dot, Spot, Value, changed_sectors, have_conflict, sector_bytes }
+import ./file_model { reading_of }
+import ./flash_model {
+  Dot, Spot, Value, changed_sectors, have_conflict, sector_around, sector_bytes,
+}
 import ./sample_files { file_a, file_b, file_of, intel, s_record, without_line }
 
 with scenarios
@@ -59,6 +62,10 @@ fn take_over(team: TestClient, image: Str) -> Reply {
 
 // Returns the revision that confirms the flash.
 fn open_flash(team: TestClient, image: Str) -> Text { flash(team, image).text_at("revision") }
+
+fn fetch_file(team: TestClient, revision: Str, format: Str) -> Reply {
+  team.get("/benches/rig/flash/file?revision={revision}&format={format}")
+}
 
 fn confirm(team: TestClient, image: Str, revision: Str) -> Reply {
   team.post(
@@ -113,6 +120,18 @@ fn apply(take held: List<u8>, change: Reply) -> List<u8> {
   }
 
   held
+}
+
+// The sectors of a flash's file, in the form that `sectors_of` gives. A byte that the file leaves
+// out of a sector fails the test.
+fn sectors_in(file: Reply) -> List<(Int, List<u8>)> {
+  reading = reading_of(file.body)
+  expect file.status() == 200 and reading.fault is none and reading.has_ending
+  reading.given.chunks_by(given => sector_around(given.address)).map(records => {
+    (start, size) = sector_around(records[0].address)
+    expect records.map(given => given.address) == List.filled_by(size / 32, i => start + 32 * i)
+    (start, records.flat_map(given => given.bytes))
+  })
 }
 
 test "a team can't join under a name that looks just like another's" {
@@ -636,6 +655,103 @@ test "another team's flash is refused while one is open, and a refusal changes n
     expect abs.get("/benches/rig").body == bench.body
     expect confirm(abs, "wet", revision).status() == 200
     expect flash(esc, "ice").status() == 200
+  })
+}
+
+// The bench "rig" holds "five", and the team opens a flash of "a". Returns that flash's revision.
+fn set_up_file_flash(team: TestClient) -> Text {
+  _ = upload(team, "five", "tuning", [(0x1E_1000, [5])])
+  _ = upload_file(team, "a", file_of(file_a))
+  for name in ["five", "a"] { _ = compose(team, name, [name]) }
+  _ = register(team, "rig", "five")
+  open_flash(team, "a")
+}
+
+test "a flash's file has its sectors in full, is the same after a crash, and changes nothing" {
+  with_server(() => {
+    abs = sign_up("abs")
+    revision = set_up_file_flash(abs)
+    bench = abs.get("/benches/rig")
+    for _ in 0..2 {
+      for (format, size, hash) in [
+        ("hex", 19_484, "1f6120599911f284f1addf821d84a9727bdc424454c54dbe32df303ae1495389"),
+        ("srec", 20_250, "26f4bb6a8d83f67cdb51b8bc77300604f1753bdd416c05d39ef461a9bfa330a8"),
+      ] {
+        file = fetch_file(abs, revision, format)
+        expect file.status() == 200 and file.header("content-type") == "text/plain; charset=utf-8"
+        expect file.header("cache-control").contains("no-store")
+        expect file.body.lines().size == 258 and file.body.size == size
+        expect codec.hex(sha256.sha256(file.body)) == hash
+      }
+
+      lines = fetch_file(abs, revision, "hex").body.lines()
+      expect lines[0] == ":02000004001EDC" and lines[256] == ":201FE000{"FF".repeat(32)}01"
+      expect abs.get("/benches/rig").body == bench.body
+      kill()
+      start([])
+    }
+  })
+}
+
+test "a flash's file goes only to its team while it's open, and has the unsure sectors" {
+  with_server(() => {
+    (abs, esc) = (sign_up("abs"), sign_up("esc"))
+    first = set_up_file_flash(abs)
+    format = each("hex", "srec")
+    unserved = fetch_file(esc, first, format)
+    expect unserved.status() == 409 and unserved.text_at("error") == "not_served"
+
+    second = take_over(esc, "five").text_at("revision")
+    stale = fetch_file(abs, first, format)
+    expect stale.status() == 409 and stale.text_at("error") == "stale_revision"
+    expect fetch_file(abs, second, format).text_at("error") == "not_served"
+    blank = List.filled(4096, u8(0xFF))
+    expect sectors_in(fetch_file(esc, second, format))
+      == [(0x1E_0000, blank), (0x1E_1000, [u8(5)] + blank[1..])]
+
+    third = confirm(esc, "five", second).text_at("revision")
+    expect fetch_file(esc, second, format).text_at("error") == "stale_revision"
+    expect fetch_file(esc, third, format).text_at("error") == "not_served"
+
+    fourth = open_flash(esc, "five")
+    expect fetch_file(esc, fourth, "hex").body == ":00000001FF\n"
+    expect fetch_file(esc, fourth, "srec").body == "S0030000FC\nS70500000000FA\n"
+  })
+}
+
+test "a flash's file needs a revision and a format, and then a bench" {
+  with_server(() => {
+    abs = sign_up("abs")
+    revision = set_up_file_flash(abs)
+    for query in [
+      "format=hex",
+      "revision={revision}",
+      "revision=1&format=",
+      "revision=1&format=HEX",
+    ] {
+      for bench in ["rig", "other"] {
+        expect abs.get("/benches/{bench}/flash/file?{query}").status() == 400
+      }
+    }
+
+    expect abs.delete("/benches/rig").status() == 204
+    expect fetch_file(abs, revision, "hex").status() == 404
+    _ = register(abs, "rig", "five")
+    expect fetch_file(abs, revision, "hex").text_at("error") == "stale_revision"
+  })
+}
+
+test "a file that's fetched during a take-over is its own revision's, or is refused" {
+  with_server(() => {
+    (abs, esc) = (sign_up("abs"), sign_up("esc"))
+    revision = set_up_file_flash(abs)
+    file = fetch_file(abs, revision, "hex")
+    replies = simulate(only: [], () => tasks.map_index(2, i => {
+      if i == 0 { fetch_file(abs, revision, "hex") } else { take_over(esc, "five") }
+    }))
+
+    expect replies[1].status() == 200
+    expect replies[0].body == file.body or replies[0].text_at("error") == "stale_revision"
   })
 }
 
@@ -1321,6 +1437,7 @@ test "nothing is shown or changed for someone who isn't signed in" {
     expect upload_file(guest, "a", file_of(file_a)).status() == 401
     expect compose(guest, "v1", ["brakes"]).status() == 401
     expect flash(guest, "winter").status() == 401
+    expect fetch_file(guest, revision, "hex").status() == 401
     expect confirm(guest, "winter", revision).status() == 401
     expect guest.delete("/benches/rig").status() == 401
   })
@@ -1338,6 +1455,7 @@ fn set_up_team(name: Str) -> Customer {
   _ = register(team, name, "{name}-a")
   wanted = json.object().put("image", "{name}-b").finish()
   revision = team.post("/benches/{name}/flash", wanted).text_at("revision")
+  expect team.get("/benches/{name}/flash/file?revision={revision}&format=hex").status() == 200
   flashed = json.object().put("image", "{name}-b").put("revision", revision).finish()
   expect team.post("/benches/{name}/confirm", flashed).status() == 200
   Customer { people: [team] }

@@ -56,6 +56,11 @@ spec fn Bench.is_busy_for(self, team_id: Str) -> Bool {
   @flashing is some(flash) and flash.started.team_id != team_id
 }
 
+// Returns the open flash, if it's this team's.
+pub fn Bench.flash_of(self, team_id: Str) -> read Flash? {
+  if @flashing is some(flash) and flash.started.team_id == team_id { flash } else { none }
+}
+
 fn Bench.was_served(self, team_id: Str, image: Str) -> Bool {
   @flashing is some(flash) and flash.started.team_id == team_id and flash.image == image
 }
