@@ -122,6 +122,25 @@ fn apply(take held: List<u8>, change: Reply) -> List<u8> {
   held
 }
 
+// Does what a flasher would. It erases each sector that the file touches, and then writes the file.
+fn apply_file(take held: List<u8>, file: Reply) -> List<u8> {
+  records = reading_of(file.body).given
+  touched = records.flat_map(given => {
+    [sector_around(given.address), sector_around(given.address + given.bytes.size - 1)]
+  })
+
+  for (start, size) in Set.of(touched) {
+    expect start != 0 and start + size != 2 << 20  // Those sectors have the protected addresses.
+    held[start..start + size].fill(0xFF)
+  }
+
+  for given in records {
+    for i, byte in given.bytes { held[given.address + i] &= byte }
+  }
+
+  held
+}
+
 // The sectors of a flash's file, in the form that `sectors_of` gives. A byte that the file leaves
 // out of a sector fails the test.
 fn sectors_in(file: Reply) -> List<(Int, List<u8>)> {
@@ -1105,6 +1124,21 @@ fn Rig.expect_shown(self, bench: Reply) {
   }
 }
 
+// Asks for the flash's file at the bench's latest revision, and at the one before.
+fn Rig.expect_file(self, client: TestClient, images: [Dots; 3], team: Team, format: Str) {
+  for revision in @revisions.last_items(2) {
+    file = fetch_file(client, revision, format)
+    if revision != @revisions.last() {
+      expect file.text_at("error") == "stale_revision"
+    } else if @open is some((holder, image)) and holder == team {
+      expect sectors_in(file)
+        == @sectors_for(images, image).map(spot => (spot.sector, sector_bytes(images[image], spot)))
+    } else {
+      expect file.text_at("error") == "not_served"
+    }
+  }
+}
+
 test "the server agrees with a plain model of a bench" (images: [Dots; 3], steps: Steps) {
   set_time_limit(120s)
   with_server(() => {
@@ -1117,7 +1151,7 @@ test "the server agrees with a plain model of a bench" (images: [Dots; 3], steps
 
     blank = `{"name":"rig","image":null}`
     var rig = Rig { revisions: [owner.post("/benches", blank).text_at("revision")] }
-    for step in steps {
+    for number, step in steps {
       match step {
         :flash(team, image, takes_over) =>
           rig.flash(teams[Int(team)], images, team, image, takes_over)
@@ -1140,6 +1174,10 @@ test "the server agrees with a plain model of a bench" (images: [Dots; 3], steps
           kill()
           start([])
         }
+      }
+
+      for team in Team.all {
+        rig.expect_file(teams[Int(team)], images, team, ["hex", "srec"][number % 2])
       }
 
       rig.expect_shown(owner.get("/benches/rig"))
@@ -1214,6 +1252,9 @@ test "whatever earlier flashes left on a bench, writing the open one gives its i
       served = take_over(team, image)
       gives_image = apply(held, served) == wanted
       expect gives_image
+      file = fetch_file(team, served.text_at("revision"), ["hex", "srec"][number % 2])
+      file_gives_image = apply_file(held, file) == wanted
+      expect file_gives_image
 
       sectors = sectors_of(served)
       match attempt.progress {
