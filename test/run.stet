@@ -1,6 +1,7 @@
 // Sends the largest requests that the limits allow to the built server, and kills it on the way.
 // It runs in an empty folder, with the program's path in PROGRAM, a free port in PORT, and its
 // address in URL.
+import codec
 import exec
 import json { Json }
 import settings
@@ -22,6 +23,7 @@ const program_start = 0x2_0000
 const program_size = 0x1C_0000
 const most_pieces = 64
 const most_segments = 1024
+const longest_file = 8 << 20
 
 // Starts the server, and waits until it says that it's ready.
 fn start() -> exec.Child {
@@ -109,6 +111,73 @@ fn write_sectors(edit flash: List<u8>, change: Change) {
   }
 }
 
+// Uploads a file under an idempotency key, expects `status`, and returns the response's body.
+fn upload_file(api: web.Client, name: Str, file: [u8], status: Int) -> Text {
+  headers = [("idempotency-key", name)]
+  request = web.Request { method: "POST", headers, body: :bytes("text/plain", file) }
+  :response(response) =
+    api.send("/pieces/{name}/file?kind=program", request) else panic("there was no response")
+  if response.status != status { panic("uploading {name} got {response.status}") }
+  response.body.utf8_lossy()
+}
+
+fn s3_record(address: Int, bytes: [u8]) -> Text {
+  fields = concat([[u8(bytes.size + 5)], u32(address).be_bytes(), bytes])
+  "S3{codec.hex(fields)}{(255 - fields.sum() % 256).hex(2)}\r\n"
+}
+
+// Sends the longest files: one of empty lines, one of one-byte records, and one that's too long.
+fn upload_longest_files(api: web.Client) {
+  empty_lines = "\n".repeat(longest_file - 1) + "x"
+  if not upload_file(api, "empty", empty_lines, 422).contains("\"line\":{longest_file}") {
+    panic("the last line wasn't reached")
+  }
+
+  count = longest_file / 18 - 1
+  bytes = List.filled_by(count, i => s3_record(program_start + count - 1 - i, [u8(i % 251)]))
+  file = (bytes.join("") + "S9030000FC").pad_end(longest_file, '\n')
+  _ = upload_file(api, "bytes", file, 201)
+  if api.get_json<NewPiece>("/pieces/bytes").segments.map(each => each.data.size) != [count] {
+    panic("the bytes weren't joined")
+  }
+
+  _ = upload_file(api, "too-long", file + "\n", 413)
+}
+
+fn fetch_file(api: web.Client, bench: Str, revision: Str, format: Str) -> List<u8> {
+  api.get("/benches/{bench}/flash/file?revision={revision}&format={format}").body
+}
+
+// Fills the program area from a file, flashes it to a blank bench, and uploads that flash's files.
+fn round_trip_files(api: web.Client, edit server: exec.Child) {
+  data = List.filled_by(program_size, at => u8(at % 251))
+  records = List.filled_by(
+    program_size / 16,
+    i => s3_record(program_start + 16 * i, data[16 * i..16 * i + 16]),
+  )
+  file = records.join("") + "S70500000000FA\r\n"
+  first = upload_file(api, "full", file, 201)
+
+  _ = exec.stop(server, :kill, 0s)
+  server = start()
+  if upload_file(api, "full", file, 201) != first { panic("a retry got another response") }
+
+  _ = api.post("/images", :json(`{"name":"full","pieces":["full"]}`))
+  _ = api.post("/benches", :json(`{"name":"blank","image":null}`))
+  revision = api.post_json<Change>("/benches/blank/flash", `{"image":"full"}`).revision
+  for (format, lines) in [("hex", 57_373), ("srec", 57_346)] {
+    served = fetch_file(api, "blank", revision, format)
+    if served.lines().size != lines { panic("the {format} file has the wrong number of lines") }
+    _ = upload_file(api, format, served, 201)
+  }
+
+  for name in ["full", "hex", "srec"] {
+    [only] =
+      api.get_json<NewPiece>("/pieces/{name}").segments else panic("{name} isn't one segment")
+    if only.address != "0x020000" or only.data != data { panic("{name} has other bytes") }
+  }
+}
+
 fn main() {
   url = settings.url("URL") else panic("URL isn't set")
   var api = web.Client { site: web.site(url) }, server = start()
@@ -117,6 +186,8 @@ fn main() {
   api.auth = web.bearer_from_secret(copy token, url)
 
   upload_longest_body(api)
+  upload_longest_files(api)
+  round_trip_files(api, edit server)
   (first, second) = (upload_pieces(api, 1), upload_pieces(api, 2))
   report = compose(api, "v1", first, 201)
   _ = compose(api, "v2", second, 201)
@@ -155,6 +226,13 @@ fn main() {
 
   change = json.decode<Change>(start_flash(api, "v2"))
   if change.sectors.size != 52 { panic("the flash isn't the unsure sectors") }
+  for (format, fixed_lines) in [("hex", 33), ("srec", 2)] {
+    if fetch_file(api, "rig", change.revision, format).lines().size
+        != 0x1F_B000 / 32 + fixed_lines {
+      panic("the {format} file isn't the unsure sectors")
+    }
+  }
+
   write_sectors(edit flash, change)
   if flash != api.get("/images/v2/memory").body { panic("the sectors don't give the new image") }
   flashed = Flashed { image: "v2", revision: change.revision }
