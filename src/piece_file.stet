@@ -1,6 +1,10 @@
 // Reads a piece from an Intel HEX or S-record file.
 import ./contents { Contents, Misfit, Segment, max_segments }
 import ./draft { Draft }
+import ./file_meaning {
+  base_after, base_in, data_in, is_complete, is_ending, is_intact, line_puts, lines_put,
+}
+import ./memory { piece_puts }
 import ./memory_map { Area }
 import ./records { Base, Flaw, Format, Record }
 
@@ -12,14 +16,33 @@ pub type Fault = flawed(Flaw) | misplaced(Misplaced) | misfit(Misfit)
 // `line` is the first faulty one, and counts from 1.
 pub type Refusal = faulty(line: Int, fault: Fault) | incomplete | no_data | too_many_segments
 
+// Whether the file is whole, and the piece has exactly its bytes, at their addresses.
+spec fn is_piece_of(piece: Contents, file: [u8]) -> Bool {
+  lines = file.line_list()
+  is_complete(lines)
+    and every line in lines { line.is_empty() or is_intact(line) }
+    and every address: Int {
+      every byte: u8 {
+        piece_puts(piece, address, byte) == lines_put(lines, address, byte)
+      }
+    }
+}
+
 pub fn read(kind: Area, file: [u8]) -> Contents {
+  claim if succeeds { result.kind == kind and is_piece_of(result, file) }
+  claim if succeeds { 1 <= result.segments.size <= 1024 }
+
   // The lines are taken one at a time, since a list of them could be 16 times the file's size.
   var reader = Reader { draft: Draft(kind) }, rest = file, number = 0
+  spec lines = file.line_list()
   while not rest.is_empty() {
+    invariant 0 <= number <= lines.size and lines[number..] == rest.line_list()
+    invariant reader.draft.kind == kind and reader.has_read(lines[..number])
+
     (line, after) = first_line(rest)
     rest = after
     number += 1
-    if line.is_empty() { continue }
+    prove lines[..number] == lines[..number - 1] + [line]
     reader.read_line(line) catch e {
       fail Refusal.faulty(number, match e {
         Flaw(flaw) => :flawed(flaw)
@@ -37,6 +60,8 @@ pub fn read(kind: Area, file: [u8]) -> Contents {
 
 // Returns the first line without its ending, and all that comes after that.
 fn first_line(text: [u8]) -> ([u8], [u8]) {
+  claim text.is_empty() or text.line_list() == [result.0] + result.1.line_list()
+
   (line, after) = text.cut('\n')
   rest = after else return (line, [])
   (line.strip_suffix("\r") else line, rest)
@@ -53,7 +78,40 @@ type Reader {
   stage: Stage = :open,
 }
 
+spec fn Reader.has_read(self, lines: [List<u8>]) -> Bool {
+  @base.address == base_after(lines)
+    and every line in lines { line.is_empty() or is_intact(line) }
+    and (if @stage is :open {
+      every line in lines { not is_ending(line) }
+    } else {
+      is_complete(lines)
+    })
+    and every address: Int {
+      every byte: u8 {
+        @draft.puts(address, byte) == lines_put(lines, address, byte)
+      }
+    }
+}
+
 fn Reader.read_line(edit self, line: [u8]) {
+  claim @draft.kind == old @draft.kind
+  claim if succeeds {
+    (line.is_empty() or is_intact(line))
+      and @base.address == (base_in(line) else Int(old @base.address))
+      and (@stage is :open) == (old @stage is :open and not is_ending(line))
+      and (old @stage is :open or data_in(line) is none)
+  }
+
+  claim if succeeds {
+    every address: Int {
+      every byte: u8 {
+        @draft.puts(address, byte)
+          == ((old @draft).puts(address, byte) or line_puts(line, old @base.address, address, byte))
+      }
+    }
+  }
+
+  if line.is_empty() { return }
   format = @format else records.format_of(line) else fail Flaw.malformed
   @format = format
   record = records.read(format, line)

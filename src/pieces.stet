@@ -93,6 +93,9 @@ fn upload_file(
   sent: FileKind,
   file: http.Body,
 ) -> Response {
+  claim before piece_file.read(kind, bytes) { kind == sent.kind and bytes == file.bytes }
+  claim before State.add_piece(_, stored_name, _, _) { stored_name == name }
+
   new_name = error.check_field(
     "name",
     Name.of(name),

@@ -1,5 +1,6 @@
 // One line of an Intel HEX or S-record file.
 import codec
+import ./file_meaning { base_in, data_in, is_ending, is_intact, is_intel }
 
 pub type Format = hex | srec
 
@@ -12,6 +13,20 @@ pub type Record = data(offset: u32, bytes: List<u8>) | base(Base) | count(u32) |
 
 pub type Flaw = malformed | bad_checksum
 
+// Whether this is what the line says.
+pub spec fn Record.is_meant_by(self, line: [u8]) -> Bool {
+  is_ending(line) == (self is :count(_) | :end)
+    and match self {
+      :data(offset, bytes) =>
+        data_in(line) is some(found) and found.offset == offset and found.bytes == bytes
+      else => data_in(line) is none
+    }
+    and match self {
+      :base(base) => base_in(line) == Int(base.address)
+      else => base_in(line) is none
+    }
+}
+
 // Returns none if the line doesn't start as a record does.
 pub fn format_of(line: [u8]) -> Format? {
   match try line.first() {
@@ -23,6 +38,8 @@ pub fn format_of(line: [u8]) -> Format? {
 
 // `line` is without its line ending. Only a well-formed record fails with `bad_checksum`.
 pub fn read(format: Format, line: [u8]) -> Record {
+  claim if succeeds { is_intact(line) and result.is_meant_by(line) }
+
   if format_of(line) != format { fail Flaw.malformed }
   match format {
     :hex => read_intel(line)
@@ -32,6 +49,9 @@ pub fn read(format: Format, line: [u8]) -> Record {
 
 // The fields are the payload's length, a 16-bit offset, a type, the payload and a checksum.
 fn read_intel(line: [u8]) -> Record {
+  require line.first() == ':'
+  claim if succeeds { is_intact(line) and result.is_meant_by(line) }
+
   fields = codec.from_hex(line[1..]) else fail Flaw.malformed
   if fields.size < 5 or fields[0] != fields.size - 5 { fail Flaw.malformed }
   payload = fields[4..fields.size - 1]
@@ -51,6 +71,9 @@ fn read_intel(line: [u8]) -> Record {
 // After the type's digit, the fields are the length of the rest, an address, the payload and a
 // checksum.
 fn read_s_record(line: [u8]) -> Record {
+  require line.first() == 'S'
+  claim if succeeds { is_intact(line) and result.is_meant_by(line) }
+
   digit = line.get(1) else fail Flaw.malformed
   width = address_width(digit) else fail Flaw.malformed
   fields = codec.from_hex(line[2..]) else fail Flaw.malformed
@@ -79,9 +102,14 @@ table address_width(digit: u8) -> Int? {
 // The most significant byte comes first.
 fn number(bytes: [u8]) -> u32 {
   require bytes.size <= 4
+  claim result == big_endian(bytes)
 
   var value = u32(0)
-  for byte in bytes { value = value * 256 + byte }
+  for at, byte in bytes {
+    invariant value == big_endian(bytes[..at])
+
+    value = value * 256 + byte
+  }
 
   value
 }
