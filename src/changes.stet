@@ -6,7 +6,7 @@ import server/saved_state
 import server/verbs { Verbs }
 import ./benches
 import ./composition
-import ./flash_file
+import ./flash_file { is_file_of }
 import ./memory { byte_of }
 import ./memory_map { ErasableSector, sector_at }
 import ./planning { Change }
@@ -155,11 +155,26 @@ fn served_for(state: State, receipt: Receipt) -> ChangeView<ServedSector> {
 data WantedFile is http.Query { revision: Text, format: Format }
 
 fn download(caller: SignedIn<Text>, request: Request, name: Str, wanted: WantedFile) -> Response {
+  claim before file_for(_, bench, team_id, asked) {
+    bench == name and team_id == caller.id and asked == wanted
+  }
+
   http.text(200, database.read(request, state => file_for(state, name, caller.id, wanted)))
 }
 
 // The record is checked and the sectors are cut from one State, so they're that revision's.
 fn file_for(state: State, name: Str, team_id: Str, wanted: WantedFile) -> Text {
+  // It's made just for the team that has the open flash, and only at the bench's revision.
+  claim succeeds
+    == (state.benches.row(name) is some(record)
+      and record.revision == wanted.revision
+      and record.flashing is some(flash)
+      and flash.started.team_id == team_id
+      and state.images.row(flash.image) is not none)
+  claim if succeeds and state.benches.row(name)?.flashing is some(flash) {
+    is_file_of(result, flash.sectors, state.pieces_of(flash.image))
+  }
+
   bench = error.found(state.benches.get(name))
   if bench.revision != wanted.revision { fail stale_revision() }
   open = bench.flash_of(team_id)

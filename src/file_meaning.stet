@@ -78,3 +78,11 @@ pub spec fn is_complete(lines: [List<u8>]) -> Bool {
     every i in 0..j { not is_ending(lines[i]) or data_in(lines[j]) is none }
   }
 }
+
+pub spec fn is_whole(lines: [List<u8>]) -> Bool {
+  is_complete(lines) and every line in lines { line.is_empty() or is_intact(line) }
+}
+
+pub spec fn is_one_line(text: [u8]) -> Bool {
+  every c in text { c != '\n' and c != '\r' }
+}

@@ -2,7 +2,7 @@
 import ./contents { Contents, Misfit, Segment, max_segments }
 import ./draft { Draft }
 import ./file_meaning {
-  base_after, base_in, data_in, is_complete, is_ending, is_intact, line_puts, lines_put,
+  base_after, base_in, data_in, is_complete, is_ending, is_intact, is_whole, line_puts, lines_put,
 }
 import ./memory { piece_puts }
 import ./memory_map { Area }
@@ -19,13 +19,11 @@ pub type Refusal = faulty(line: Int, fault: Fault) | incomplete | no_data | too_
 // Whether the file is whole, and the piece has exactly its bytes, at their addresses.
 spec fn is_piece_of(piece: Contents, file: [u8]) -> Bool {
   lines = file.line_list()
-  is_complete(lines)
-    and every line in lines { line.is_empty() or is_intact(line) }
-    and every address: Int {
-      every byte: u8 {
-        piece_puts(piece, address, byte) == lines_put(lines, address, byte)
-      }
+  is_whole(lines) and every address: Int {
+    every byte: u8 {
+      piece_puts(piece, address, byte) == lines_put(lines, address, byte)
     }
+  }
 }
 
 pub fn read(kind: Area, file: [u8]) -> Contents {

@@ -1,6 +1,6 @@
 // One line of an Intel HEX or S-record file.
 import codec
-import ./file_meaning { base_in, data_in, is_ending, is_intact, is_intel }
+import ./file_meaning { base_in, data_in, is_ending, is_intact, is_intel, is_one_line, fields_of }
 
 pub type Format = hex | srec
 
@@ -116,19 +116,49 @@ fn number(bytes: [u8]) -> u32 {
 
 // Returns an Intel HEX record whose type is `code`, without a line ending.
 pub fn intel_line(code: u8, offset: u16, payload: [u8]) -> Text {
+  claim is_one_line(result) and is_intact(result)
+  claim if code == 0 { Record.data(offset, payload).is_meant_by(result) }
+  claim if code == 4 and payload.size == 2 {
+    base_in(result) == big_endian(payload) * 0x1_0000
+      and data_in(result) is none
+      and not is_ending(result)
+  }
+
   var fields: List<u8> = [u8(payload.size)]
   fields.put_be16(offset)
   fields.push(code)
   fields.extend(payload)
   fields.push(u8.wrap(-fields.sum()))
-  ":" + codec.hex(fields).upper_ascii()
+  line = ":" + digits_of(fields)
+  prove fields_of(line) == fields
+  prove fields[1..3] == big_endian_bytes(offset, 2) and fields[4..fields.size - 1] == payload
+  line
 }
 
 // Returns an S3 record, without a line ending.
 pub fn s3_line(address: u32, payload: [u8]) -> Text {
+  claim is_one_line(result) and is_intact(result)
+  claim Record.data(address, payload).is_meant_by(result)
+
   var fields: List<u8> = [u8(payload.size + 5)]
   fields.put_be32(address)
   fields.extend(payload)
   fields.push(~u8.wrap(fields.sum()))
-  "S3" + codec.hex(fields).upper_ascii()
+  line = "S3" + digits_of(fields)
+  prove fields_of(line) == fields
+  prove fields[1..5] == big_endian_bytes(address, 4) and fields[5..fields.size - 1] == payload
+  line
+}
+
+fn digits_of(fields: [u8]) -> Text {
+  claim is_one_line(result) and codec.hex_decoded(result) == fields
+
+  proof codec.hex_digits_match_bytes(fields)
+  proof case_is_ignored(codec.hex_of(fields), codec.hex(fields).upper_ascii())
+  codec.hex(fields).upper_ascii()
+}
+
+proof fn case_is_ignored(one: [u8], other: [u8]) {
+  require one.size == other.size, every i in 0..one.size { digit_of(one[i]) == digit_of(other[i]) }
+  claim codec.hex_decoded(one) == codec.hex_decoded(other)
 }

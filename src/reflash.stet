@@ -137,7 +137,7 @@ pub spec fn is_plan_for(
 }
 
 // Whether a bench could hold `byte` at `address`, going by its recorded image and unsure sectors.
-spec fn may_hold(
+pub spec fn may_hold(
   recorded: [Contents],
   unsure: [ErasableSector],
   address: Address,
