@@ -63,8 +63,6 @@ pub fn Draft.runs(self, most: Size) -> List<Segment>? {
 
   var segments = List<Segment>(), end = 0
   loop {
-    invariant 0 <= end <= @is_given.size and segments.size <= most
-    invariant every i in 1..segments.size { segments[i - 1].end() < segments[i].address }
     invariant if segments.last() is some(last) {
       last.end() == @kind.start + end and not @has(last.end())
     }

@@ -2,7 +2,7 @@
 // with the reader or the writer.
 import codec
 
-pub spec fn is_intel(line: [u8]) -> Bool { line.first() == ':' }
+spec fn is_intel(line: [u8]) -> Bool { line.first() == ':' }
 
 // The bytes that follow the ":", or the "S" and its digit.
 pub spec fn fields_of(line: [u8]) -> [u8] {

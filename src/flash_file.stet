@@ -3,8 +3,7 @@ part proofs/flash_file
 
 import ./contents { Contents }
 import ./file_meaning {
-  base_after, base_in, fields_of, data_in, is_ending, is_intact, is_one_line, is_whole, line_puts,
-  lines_put,
+  base_after, fields_of, is_ending, is_intact, is_one_line, is_whole, line_puts, lines_put,
 }
 import ./memory { byte_of }
 import ./memory_map { Address, ErasableSector, erased, flash_size, is_protected, sector_at }
@@ -41,20 +40,10 @@ pub fn write(format: Format, sectors: [Replacement]) -> Text {
   }
 
   var writer = Writer { format }
-  proof header_is_intact()
+  proof fixed_lines_are_intact()
   if format is :srec { add_line(edit writer.text, "S0030000FC") }
-  for i, sector in sectors {
-    invariant writer.is_open()
-    invariant every address: Int {
-      every byte: u8 {
-        writer.puts(address, byte) == any done in sectors[..i] { sector_puts(done, address, byte) }
-      }
-    }
+  for sector in sectors { writer.add_sector(sector) }
 
-    writer.add_sector(sector)
-  }
-
-  proof endings_are_intact()
   add_line(edit writer.text, if format is :srec { "S70500000000FA" } else { ":00000001FF" })
   writer.text
 }
@@ -73,7 +62,6 @@ fn Writer.add_sector(edit self, sector: Replacement) {
 
   var at = 0
   while at < sector.bytes.size {
-    invariant 0 <= at <= sector.bytes.size and @is_open()
     invariant every address: Int {
       every byte: u8 {
         @puts(address, byte)
@@ -111,7 +99,6 @@ fn add_line(edit text: Text, line: Str) {
   proved require ends_a_line(text) and is_one_line(line)
   claim ends_a_line(text) and text.line_list() == (old text).line_list() + [line.bytes]
 
-  proof line_is_added(text, line)
   text.add(line)
   text.push('\n')
 }
@@ -153,8 +140,5 @@ pub proof fn file_gives_image(
 
   prove touches(file, address) == is_in(sectors, address) by {
     prove lines_put(file.line_list(), address, byte_of(to, address)) == is_in(sectors, address)
-    prove every other in sector_at(address).start..sector_at(address).end {
-      sector_at(other) == sector_at(address)
-    }
   }
 }

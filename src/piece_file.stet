@@ -40,7 +40,6 @@ pub fn read(kind: Area, file: [u8]) -> Contents {
     (line, after) = first_line(rest)
     rest = after
     number += 1
-    prove lines[..number] == lines[..number - 1] + [line]
     reader.read_line(line) catch e {
       fail Refusal.faulty(number, match e {
         Flaw(flaw) => :flawed(flaw)

@@ -1,6 +1,6 @@
 // One line of an Intel HEX or S-record file.
 import codec
-import ./file_meaning { base_in, data_in, is_ending, is_intact, is_intel, is_one_line, fields_of }
+import ./file_meaning { base_in, data_in, is_ending, is_intact, is_one_line }
 
 pub type Format = hex | srec
 
@@ -105,11 +105,7 @@ fn number(bytes: [u8]) -> u32 {
   claim result == big_endian(bytes)
 
   var value = u32(0)
-  for at, byte in bytes {
-    invariant value == big_endian(bytes[..at])
-
-    value = value * 256 + byte
-  }
+  for byte in bytes { value = value * 256 + byte }
 
   value
 }
@@ -129,10 +125,7 @@ pub fn intel_line(code: u8, offset: u16, payload: [u8]) -> Text {
   fields.push(code)
   fields.extend(payload)
   fields.push(u8.wrap(-fields.sum()))
-  line = ":" + digits_of(fields)
-  prove fields_of(line) == fields
-  prove fields[1..3] == big_endian_bytes(offset, 2) and fields[4..fields.size - 1] == payload
-  line
+  ":" + digits_of(fields)
 }
 
 // Returns an S3 record, without a line ending.
@@ -144,16 +137,12 @@ pub fn s3_line(address: u32, payload: [u8]) -> Text {
   fields.put_be32(address)
   fields.extend(payload)
   fields.push(~u8.wrap(fields.sum()))
-  line = "S3" + digits_of(fields)
-  prove fields_of(line) == fields
-  prove fields[1..5] == big_endian_bytes(address, 4) and fields[5..fields.size - 1] == payload
-  line
+  "S3" + digits_of(fields)
 }
 
 fn digits_of(fields: [u8]) -> Text {
   claim is_one_line(result) and codec.hex_decoded(result) == fields
 
-  proof codec.hex_digits_match_bytes(fields)
   proof case_is_ignored(codec.hex_of(fields), codec.hex(fields).upper_ascii())
   codec.hex(fields).upper_ascii()
 }
