@@ -50,6 +50,21 @@ revision=$(api /benches/rig-1/flash --json '{"image": "winter"}' | field revisio
 api /benches/rig-1/confirm --json "{\"image\": \"winter\", \"revision\": \"$revision\"}"
 ```
 
+To go on from there with files, as a build tool writes them and a flasher reads them:
+
+```sh
+printf '%s\n' :02000004001EDC :020000000104F9 :00000001FF > ice.hex
+api '/pieces/ice/file?kind=tuning' --data-binary @ice.hex
+api /images --json '{"name": "frost", "pieces": ["abs-2.1", "ice"]}'
+
+revision=$(api /benches/rig-1/flash --json '{"image": "frost"}' | field revision)
+curl -sf -H "Authorization: Bearer $token" -o flash.hex \
+  "$url/benches/rig-1/flash/file?revision=$revision&format=hex"
+
+# Write flash.hex to the bench with your flasher, and then confirm it.
+api /benches/rig-1/confirm --json "{\"image\": \"frost\", \"revision\": \"$revision\"}"
+```
+
 ## Flashing a bench
 
 Start a flash, write all of its sectors to the bench, and then confirm it. Each sector that a flash
@@ -64,6 +79,22 @@ confirmed,** and the bench may then not hold what's recorded. So make sure that 
 stopped writing before you take over. A late retry also gets its old sectors, so only write them if
 the bench still has that `revision`.
 
+## Intel HEX and S-record files
+
+**An uploaded file** may take 8 MiB, and its first record decides its format. Lines end in LF or
+CRLF, empty ones are skipped, and digits may be in either case. Data may come in any order, and each
+unbroken run of addresses becomes a segment. Gaps aren't filled, and a 0xFF is kept. Headers, start
+addresses and empty data records are checked, and supply nothing.
+
+- Intel HEX has types 00 to 05, and ends with 01. A data record may run past offset 0xFFFF, except
+  under a type 02 base.
+- S1, S2 and S3 may be mixed, and the file ends with one of S5 to S9. An S5 or S6 has to count the
+  data records, and only an S7, S8 or S9 may follow it.
+
+**A flash's file** has every byte of every sector of the open flash, even all-0xFF ones, since a
+flasher erases only the sectors that a file touches. So don't let a tool drop its 0xFF records. Its
+data records have 32 bytes each, and rise by address.
+
 ## Routes
 
 | Route | What it does |
@@ -71,6 +102,7 @@ the bench still has that `revision`.
 | `POST /join`, `/login`, `/logout` | The first two take a team's `name` and `password`, and return the bearer `token` that the routes below need |
 | `GET /map` | Shows the memory map |
 | `POST /pieces` | Stores `name`, `kind` and `segments`, each an `address` and its `data` |
+| `POST /pieces/:name/file?kind=…` | Stores a piece from the Intel HEX or S-record file that's the body |
 | `GET /pieces/:name` | Shows a piece, its `supplier` and its `segments` |
 | `POST /images` | Combines `pieces` under `name`. Reports who supplied each of its `ranges`, and its `overlaps` |
 | `GET /images/:name` | Shows that report again |
@@ -79,6 +111,7 @@ the bench still has that `revision`.
 | `GET /benches/:name`, `DELETE /benches/:name` | Shows or removes its record. `flashing` is null, or the open flash's `team`, `image` and `started_at`, and `unsure` lists those sectors' addresses |
 | `GET /benches/:name/change?image=…` | Previews the `sectors` that a flash would serve now, without their `data`, even on a busy bench |
 | `POST /benches/:name/flash` | Opens a flash of `image`. Serves the `sectors` to erase and write, each an `address`, a `size` and its `data`, and the bench's new `revision` |
+| `GET /benches/:name/flash/file?revision=…&format=…` | Sends your team's open flash as `hex` or `srec`, if the bench is still at `revision`. It changes nothing |
 | `POST /benches/:name/confirm` | Records that the bench now holds `image`, if it's still at `revision` and that's your team's open flash |
 | `GET /pieces`, `/images`, `/benches` | Lists up to `limit` (50, at most 200) by name. Pass a page's `next` as `from` |
 | `GET /healthz` | Says whether the server is ready, and needs no token |
@@ -91,6 +124,9 @@ A refusal has an `error` and a `message`. A malformed request gets 400, and thes
 | Status | `error` |
 |-|-|
 | 422 | `outside_area`, `protected_address`, `empty_segment` or `overlapping_segments`, with the segment's `address` |
+| 422 | For a file, `bad_checksum` or `bad_record`, with the first faulty `line` |
+| 422 | For a file, `outside_area`, `protected_address` or `overlapping_segments`, with that `line` and its record's `address` |
+| 422 | For a file with no faulty line, `incomplete_file`, `no_data` or `too_many_segments` (over 1,024 runs) |
 | 422 | `unknown_piece`, `repeated_piece` or `unknown_image`, with the `field` |
 | 409 | `conflicting_pieces`, with the `ranges` and `overlaps` |
 | 409 | `erases_protected`, with the `sector` and the `protected` range |
@@ -105,7 +141,12 @@ To retry a write safely, send it with an `Idempotency-Key` header.
 
 Pieces:
 - A piece passes the check against the map if and only if its segments lie in its area, and none is
-  empty, has a protected byte or overlaps another. What's stored is the segments that were sent.
+  empty, has a protected byte or overlaps another. What's stored from JSON is the segments that were
+  sent.
+- A piece that's read from a file has exactly that file's bytes, at their addresses, in 1 to 1,024
+  segments that pass that check. A file is only accepted if each record has the right length and
+  checksum, and it has an ending with no data after it. So one that's cut short before its last
+  data is refused. That a sound file is accepted is only tested.
 
 Images:
 - Pieces are combined if and only if no two put different bytes at one address. The result holds
@@ -126,6 +167,10 @@ Flashes:
   leaves it holding exactly the new image. If the flash is written in part or not at all, the bench
   still holds its recorded image outside the sectors that are then unsure. So that goes for any
   number of flashes in a row.
+- A flash's file is made if and only if the bench is at the revision that was sent, and the caller's
+  team has its open flash, of a stored image. Its text has that image's every byte in that flash's
+  sectors and no others, with right checksums and an ending. Erasing the sectors that it touches and
+  writing it erases nothing protected, and leaves a bench as above holding exactly the new image.
 - Given a stored bench and image, a flash is opened if and only if no sector with a protected
   address differs, and no other team has one open or `take_over` was sent. (\*)
 - A confirmation edits the record if and only if that has the revision that was sent, is still the
@@ -153,9 +198,12 @@ Every route, including any that's added later:
 - The claims on storing an image, opening a flash and confirming it are on `State.add_image`,
   `State.start_flash` and `State.record_change`. Only src/state.stet can edit the tables, so no route
   can go round those, but a new method in that file would need claims of its own.
-- A proof can't see through `database.read` or `database.write`. It covers what a handler asks for
-  and what that call returns, but not that the handler then passes on that very result. So it's
-  only tested that the sectors and revision which are sent are those of the flash that was saved.
+- A proof can't see through `database.read`, `database.write` or `request.compute`. It covers what a
+  handler asks for and what that call returns, but not that the handler then passes on that very
+  result. So it's only tested that the sectors, file and revision which are sent are those of the
+  flash that was saved, and that the piece which is stored is the one that was read from the file.
+- What a file's lines mean is defined in src/file_meaning.stet. A checksum can't catch all damage:
+  an S-record's doesn't cover its type, and a file with no S5 or S6 doesn't show that a line is lost.
 - The memory map's own numbers are taken as given.
 - The service never sees a bench. The proofs suppose that it held the image that it was registered
   with, that a confirmed flash was written in full, and that only the open flash is ever written.
@@ -171,6 +219,9 @@ Every route, including any that's added later:
 - That the routes pass on what the proved functions return, and its JSON. Bytes at the edges of every
   area, and generated histories of a bench, are sent through them and compared with a plain model.
   Generated flashes are also written to a simulated bench, in part, in whole or not at all.
+- Which files are accepted, and the `error`, `line` and `address` for the others. Generated and
+  damaged files are compared with a plain model.
+- That a flash's file is in the format that was asked for, and the size, order and case of its records.
 - An image's `sha256`, the order and details of refusals, the lists, and the limits on names and sizes.
 - That a bench which is registered again never gets one of its old revisions.
 - That a retried write gets its first response, and isn't done twice.
