@@ -12,9 +12,12 @@ None.
 6. A stored piece or image never changes, and a piece is credited to the team that uploaded it.
 7. A change is never recorded for a bench whose record has moved on since the sectors were served.
 8. A registered bench's recorded image changes only to that of its open flash, when that flash's team confirms it.
-9. No sectors are sent unless their flash has been saved, and each is unsure until that bench's next confirmation.
+9. No sectors are sent unless their flash has been saved, and each is unsure until that bench's next confirmation, even if its flash is cancelled.
 10. A piece that's uploaded as a file has exactly that file's bytes, at their addresses. A file with a wrong checksum, or cut short before its last data, is never stored.
 11. Erasing the sectors that a flash's file touches, and writing it, leaves the bench holding exactly that flash's image, and erases nothing protected.
+12. Only the team that has a bench's open flash can cancel it, and only at the bench's current revision.
+13. Cancelling never changes a bench's recorded image.
+14. A flash that has been cancelled can't be confirmed, or fetched as a file.
 
 ## Other rules
 - An image is only its chosen pieces, and every other address is erased (0xFF). So changing a bench to an image that leaves out its program erases that program.
@@ -33,8 +36,9 @@ None.
 - A report has one range for each segment, by address. Where three or more pieces share an address, each is named in some overlap there, but not every pair is listed.
 - A sector that the new image leaves empty is served too, as all 0xFF, if the recorded image has anything in it, or it's unsure.
 - Starting a flash leaves the bench's `image`, `recorded_by` and `recorded_at` alone, and a flash with no sectors still opens. The service takes a team's word for what a bench holds, both when it's registered and when a flash is confirmed.
+- A cancelled flash may have been partly written, so a bench can have `unsure` sectors while `flashing` is null. The next flash serves them, whichever team starts it.
 - Any team may flash any bench, but only the team that registered a bench may remove it, which it may do during a flash.
-- A flash is refused for the first of these that applies: 404, `unknown_image`, `bench_busy`, `erases_protected`. For a confirmation it's 404, `unknown_image`, `stale_revision`, `erases_protected`, `not_served`. A refused request changes nothing.
-- A flash's file is refused for the first of these that applies: 400, 404, `stale_revision`, `not_served`. So unlike a late retry, it's never sent once the flash has been replaced or confirmed.
+- A flash is refused for the first of these that applies: 404, `unknown_image`, `bench_busy`, `erases_protected`. For a confirmation it's 404, `unknown_image`, `stale_revision`, `erases_protected`, `not_served`. For a cancellation it's 400, 404, `stale_revision`, `not_served`, even for the team that registered the bench. A refused request changes nothing.
+- A flash's file is refused for the first of these that applies: 400, 404, `stale_revision`, `not_served`. So unlike a late retry, it's never sent once the flash has been replaced, confirmed or cancelled.
 - A bench that was programmed some other way, as at the factory, is removed and registered again. It then has no open flash and nothing unsure, and its old revisions stay stale.
-- For a day, a retry under the same idempotency key gets its first response, whatever has happened to the bench since. A flash's retry gets its sectors even if it has been replaced or confirmed, but doesn't open it again. The exception is a request labeled `multipart/form-data`, whose retry gets 409 `already_done`.
+- For a day, a retry under the same idempotency key gets its first response, whatever has happened to the bench since. A flash's retry gets its sectors even if it has been replaced, confirmed or cancelled, but doesn't open it again. The exception is a request labeled `multipart/form-data`, whose retry gets 409 `already_done`.
