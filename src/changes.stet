@@ -1,4 +1,4 @@
-// The routes that serve the sectors for a bench, and record that they've been written.
+// The routes that serve the sectors for a bench, and confirm or cancel their flash.
 import error
 import json { Json }
 import server/http { Request, Response, SignedIn }
@@ -20,6 +20,7 @@ pub fn add_routes(edit router: http.Router<Text>) {
   router.write("POST /benches/:name/flash", flash)
   router.read("GET /benches/:name/flash/file", download)
   router.write("POST /benches/:name/confirm", confirm)
+  router.write("POST /benches/:name/cancel", cancel)
 }
 
 data Wanted is http.Query { image: Name }
@@ -177,8 +178,7 @@ fn file_for(state: State, name: Str, team_id: Str, wanted: WantedFile) -> Text {
 
   bench = error.found(state.benches.get(name))
   if bench.revision != wanted.revision { fail stale_revision() }
-  open = bench.flash_of(team_id)
-    else fail error.conflict("Your team has no open flash on this bench.", code: "not_served")
+  open = bench.flash_of(team_id) else fail no_flash()
   memory = composition.memory_of(state, open.image)
   flash_file.write(wanted.format, reflash.replacements_for(memory, open.sectors))
 }
@@ -198,6 +198,19 @@ fn confirm(caller: SignedIn<Text>, request: Request, name: Str, flashed: Flashed
     }
 
     http.json_of(200, benches.bench_view(name, changed))
+  })
+}
+
+// `revision` is the one that the flash was served with.
+data Unwanted is Json { revision: Text }
+
+fn cancel(caller: SignedIn<Text>, request: Request, name: Str, unwanted: Unwanted) -> Response {
+  database.write(request, caller, (state, tx) => {
+    freed = state.cancel_flash(name, unwanted.revision, edit tx) catch reason {
+      return refuse(reason)
+    }
+
+    http.json_of(200, benches.bench_view(name, freed))
   })
 }
 
@@ -221,11 +234,16 @@ fn refuse(reason: Refusal) -> Response {
       "Your team has no open flash of that image on this bench.",
       code: "not_served",
     )
+    :no_flash => fail no_flash()
   }
 }
 
 fn stale_revision() -> error.Error {
   error.conflict("The bench's record has changed since that revision.", code: "stale_revision")
+}
+
+fn no_flash() -> error.Error {
+  error.conflict("Your team has no open flash on this bench.", code: "not_served")
 }
 
 data BusyView is Json { error: Text, message: Text, team: Text }

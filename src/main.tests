@@ -74,6 +74,10 @@ fn confirm(team: TestClient, image: Str, revision: Str) -> Reply {
   )
 }
 
+fn cancel(team: TestClient, revision: Str) -> Reply {
+  team.post("/benches/rig/cancel", json.object().put("revision", revision).finish())
+}
+
 // Stores three images that share a program, and returns the revision of the bench "rig", which
 // holds "summer". "winter" has another tuning value, and "rekeyed" has one in a protected sector.
 fn set_up_rig(team: TestClient) -> Text {
@@ -674,6 +678,166 @@ test "another team's flash is refused while one is open, and a refusal changes n
     expect abs.get("/benches/rig").body == bench.body
     expect confirm(abs, "wet", revision).status() == 200
     expect flash(esc, "ice").status() == 200
+  })
+}
+
+// Stores "summer" and "winter", which differ in one byte, and returns the record of the bench
+// "rig", which holds "summer".
+fn set_up_seasons(team: TestClient) -> Reply {
+  for (name, second) in [("summer", u8(2)), ("winter", 3)] {
+    _ = upload(team, name, "tuning", [(0x1E_0000, [1, second])])
+    expect compose(team, name, [name]).status() == 201
+  }
+
+  register(team, "rig", "summer")
+}
+
+fn expect_conflict(refused: Reply, error: Str) {
+  expect refused.status() == 409 and refused.text_at("error") == error
+}
+
+test "a cancellation frees the bench for any team, keeps its record, and survives a crash" {
+  with_server(() => {
+    (abs, esc, lab) = (sign_up("abs"), sign_up("esc"), sign_up("lab"))
+    registered = set_up_seasons(lab)
+    revision = open_flash(abs, "winter")
+    expect_conflict(flash(esc, "winter"), "bench_busy")
+
+    wait(1h)
+    freed = cancel(abs, revision)
+    expect freed.status() == 200 and freed.json_at("flashing") == "null"
+    expect freed.text_at("image") == "summer" and freed.text_at("recorded_by") == "lab"
+    expect freed.text_at("recorded_at") == registered.text_at("recorded_at")
+    expect not [registered.text_at("revision"), revision].has(freed.text_at("revision"))
+    kill()
+    start([])
+    expect lab.get("/benches/rig").body == freed.body
+
+    winter = flash(esc, "winter")
+    expect sectors_of(winter) == [(0x1E_0000, [u8(1), 3] + List.filled(4094, u8(0xFF)))]
+    expect confirm(esc, "winter", winter.text_at("revision")).status() == 200
+  })
+}
+
+test "a cancelled flash can't be confirmed, fetched as a file or cancelled again" {
+  with_server(() => {
+    abs = sign_up("abs")
+    _ = set_up_seasons(sign_up("lab"))
+    served = open_flash(abs, "winter")
+    freed = cancel(abs, served)
+    latest = freed.text_at("revision")
+    for (revision, error) in [(served, "stale_revision"), (latest, "not_served")] {
+      expect_conflict(confirm(abs, "winter", revision), error)
+      expect_conflict(fetch_file(abs, revision, "hex"), error)
+      expect_conflict(cancel(abs, revision), error)
+    }
+
+    expect abs.get("/benches/rig").body == freed.body
+  })
+}
+
+test "a cancellation needs the flash's team and revision, and a refusal changes nothing" {
+  with_server(() => {
+    (abs, esc, lab) = (sign_up("abs"), sign_up("esc"), sign_up("lab"))
+    earlier = set_up_seasons(lab).text_at("revision")
+    revision = open_flash(abs, "winter")
+    bench = lab.get("/benches/rig")
+    for (team, sent, error) in [
+      (esc, revision, "not_served"),
+      (lab, revision, "not_served"),
+      (abs, earlier, "stale_revision"),
+      (esc, earlier, "stale_revision"),
+    ] {
+      expect_conflict(cancel(team, sent), error)
+      expect lab.get("/benches/rig").body == bench.body
+    }
+
+    sound = json.object().put("revision", revision).finish()
+    for (team, name, body, status) in [
+      (abs, "rig", `{}`, 400),
+      (abs, "rig", `{"revision":null}`, 400),
+      (abs, "rig", `{"revision":`, 400),
+      (abs, "other", `{}`, 400),
+      (abs, "other", sound[..], 404),
+      (anonymous(), "rig", sound[..], 401),
+    ] {
+      expect team.post("/benches/{name}/cancel", body).status() == status
+      expect lab.get("/benches/rig").body == bench.body
+    }
+
+    expect confirm(abs, "winter", revision).status() == 200
+  })
+}
+
+test "a flash can't be cancelled once it's been taken over or confirmed" {
+  with_server(() => {
+    (abs, esc) = (sign_up("abs"), sign_up("esc"))
+    _ = set_up_seasons(sign_up("lab"))
+    first = open_flash(abs, "winter")
+    second = take_over(esc, "winter").text_at("revision")
+    expect_conflict(cancel(abs, first), "stale_revision")
+    expect_conflict(cancel(abs, second), "not_served")
+    expect confirm(esc, "winter", second).status() == 200
+    expect_conflict(cancel(esc, second), "stale_revision")
+    expect abs.get("/benches/rig").text_at("image") == "winter"
+  })
+}
+
+test "a retried cancellation gets its first response, and leaves a later flash open" {
+  with_server(() => {
+    abs = sign_up("abs")
+    _ = set_up_seasons(sign_up("lab"))
+    summer = flash(abs, "summer")
+    expect_sectors(summer, [])
+    retrying = abs.with_header("idempotency-key", "once")
+    first = cancel(retrying, summer.text_at("revision"))
+    revision = open_flash(abs, "winter")
+
+    kill()
+    start([])
+    again = cancel(retrying, summer.text_at("revision"))
+    expect first.status() == 200 and again.status() == 200 and again.body == first.body
+    bench = abs.get("/benches/rig")
+    expect bench.text_at("revision") == revision
+    expect bench.text_at("flashing.team") == "abs" and bench.text_at("flashing.image") == "winter"
+  })
+}
+
+test "when a flash is confirmed and cancelled at once, just one of those happens" {
+  with_server(() => {
+    abs = sign_up("abs")
+    _ = set_up_seasons(sign_up("lab"))
+    revision = open_flash(abs, "winter")
+    replies = simulate(only: [], () => tasks.map_index(2, i => {
+      if i == 0 { confirm(abs, "winter", revision) } else { cancel(abs, revision) }
+    }))
+
+    winner = replies.find_where(reply => reply.status() == 200) else panic("both were refused")
+    expect_conflict(replies[1 - winner], "stale_revision")
+    bench = abs.get("/benches/rig")
+    expect bench.json_at("flashing") == "null"
+    expect bench.text_at("image") == ["winter", "summer"][winner]
+    expect bench.json_at("unsure") == ["[]", `["0x1e0000"]`][winner]
+  })
+}
+
+// The second flash is of the recorded image, so cancelling it looks much like confirming it.
+test "a cancelled flash's sectors stay unsure, and are served until a confirmation" {
+  with_server(() => {
+    (abs, esc) = (sign_up("abs"), sign_up("esc"))
+    _ = set_up_base(abs)
+    for image in ["wet", "base"] {
+      expect cancel(abs, open_flash(abs, image)).json_at("unsure") == `["0x1e0000"]`
+    }
+
+    kill()
+    start([])
+    expect preview(esc, "base").json_at("sectors") == `[{"address":"0x1e0000","size":4096}]`
+    ice = flash(esc, "ice")
+    expect_sectors(ice, [("0x1e0000", 1), ("0x1e1000", 3)])
+    expect sectors_in(fetch_file(esc, ice.text_at("revision"), "hex")) == sectors_of(ice)
+    expect confirm(esc, "ice", ice.text_at("revision")).json_at("unsure") == "[]"
+    expect_sectors(flash(abs, "ice"), [])
   })
 }
 

@@ -36,20 +36,22 @@ pub data Image { pieces: List<Text>, sha256: Text, composed: Stamp }
 pub data Flash { image: Text, sectors: List<ErasableSector>, started: Stamp }
 
 // `image` is what the bench is recorded to hold, and is none if it's blank. `revision` is new
-// whenever that's recorded or a flash is started. It isn't a count, which would start again if a
-// bench's name were reused.
+// whenever that's recorded or a flash is started or cancelled. It isn't a count, which would start
+// again if a bench's name were reused. `cancelled_sectors` are those of the last flash that was
+// cancelled since the last confirmation.
 pub data Bench {
   image: Text?,
   revision: Text,
   registered: Stamp,
   recorded: Stamp,
   flashing: Flash? = none,
+  cancelled_sectors: List<ErasableSector> = [],
 }
 
 // The sectors that may not hold the recorded image. A flash serves all of those that were unsure
-// before it, so the open one has every sector that was served since the last confirmation.
+// before it, so the latest one has every sector that was served since the last confirmation.
 pub fn Bench.unsure(self) -> [ErasableSector] {
-  if @flashing is some(flash) { flash.sectors } else { [] }
+  if @flashing is some(flash) { flash.sectors } else { @cancelled_sectors }
 }
 
 spec fn Bench.is_busy_for(self, team_id: Str) -> Bool {
@@ -177,8 +179,14 @@ pub fn State.add_bench(edit self, name: Str, take bench: Bench) {
 
 pub fn State.remove_bench(edit self, name: Str) { @benches.remove(name) }
 
-// Why a flash wasn't started or confirmed.
-pub type Refusal = no_bench | busy(team: Text) | stale | protected(ErasesProtected) | not_served
+// Why a flash wasn't started, confirmed or cancelled.
+pub type Refusal =
+  | no_bench
+  | busy(team: Text)
+  | stale
+  | protected(ErasesProtected)
+  | not_served
+  | no_flash
 
 // This is the only way to open a flash. It replaces any that's open.
 pub fn State.start_flash(edit self, planned: Change, take_over: Bool, edit tx: Tx) -> Bench {
@@ -289,10 +297,22 @@ pub fn State.record_change(edit self, change: Change, revision: Str, edit tx: Tx
     revision: tx.new_id(),
     recorded: Stamp.of(tx),
     flashing: none,
+    cancelled_sectors: [],
   }
 
   @benches.put(change.bench, changed)
   changed
+}
+
+// Closes the caller's open flash. Its sectors stay unsure, since any of them may have been written.
+pub fn State.cancel_flash(edit self, name: Str, revision: Str, edit tx: Tx) -> Bench {
+  bench = @benches.get(name) else fail Refusal.no_bench
+  if bench.revision != revision { fail Refusal.stale }
+  open = bench.flash_of(tx.user_id) else fail Refusal.no_flash
+
+  freed = Bench { ..bench, revision: tx.new_id(), flashing: none, cancelled_sectors: open.sectors }
+  @benches.put(name, freed)
+  freed
 }
 
 pub const database = saved_state.Database<State>.new()
