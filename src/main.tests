@@ -1071,7 +1071,17 @@ test "a composition that races with its own retry gets the same response" {
 }
 
 type Season = summer | winter
-type Write = upload | upload_file | compose | register | flash(Season) | confirm(Season) | remove
+
+type Write =
+  | upload
+  | upload_file
+  | compose
+  | register
+  | flash(Season)
+  | confirm(Season)
+  | cancel
+  | remove
+
 type Writes = List<Write> where it.size <= 8
 
 // Each `number` has its own idempotency key, and names its own piece or image.
@@ -1084,6 +1094,7 @@ fn send_write(lab: TestClient, number: Int, write: Write, revision: Str) -> Repl
     :register => register(team, "rig", "summer")
     :flash(season) => flash(team, season.name)
     :confirm(season) => confirm(team, season.name, revision)
+    :cancel => cancel(team, revision)
     :remove => team.delete("/benches/rig")
   }
 }
@@ -1198,11 +1209,14 @@ type Dots = List<Dot> where 1 <= it.size <= 3
 
 type Team = abs | esc
 
-// `age` says how many revisions old a confirmation's is. `finish` confirms the open flash.
+// `age` says how many revisions old the one that's sent is. `finish` confirms the open flash, and
+// `give_up` cancels it.
 type Step =
   | flash(Team, image: Version, takes_over: Bool)
   | confirm(Team, image: Version, age: Version)
+  | cancel(Team, age: Version)
   | finish
+  | give_up
   | register_again(Version?)
   | crash
 
@@ -1249,6 +1263,11 @@ fn Rig.flash(
   }
 }
 
+// If the bench has no revision that old, this is its latest.
+fn Rig.revision_aged(self, age: Version) -> Text {
+  @revisions[@revisions.size - 1 - if age < @revisions.size { age } else { 0 }]
+}
+
 fn Rig.confirm(
   edit self,
   client: TestClient,
@@ -1257,12 +1276,11 @@ fn Rig.confirm(
   image: Version,
   age: Version,
 ) {
-  is_stale = 0 < age < @revisions.size
-  revision = @revisions[@revisions.size - 1 - if is_stale { age } else { 0 }]
+  revision = @revision_aged(age)
   confirmed = confirm(client, "v{image}", revision)
   if have_conflict(images[image]) {
     expect confirmed.status() == 422
-  } else if is_stale {
+  } else if revision != @revisions.last() {
     expect confirmed.text_at("error") == "stale_revision"
   } else if @sectors_for(images, image).any(spot => spot.beside != "") {
     expect confirmed.text_at("error") == "erases_protected"
@@ -1271,6 +1289,21 @@ fn Rig.confirm(
   } else {
     expect confirmed.status() == 200
     self = Rig { held: image, revisions: @revisions + [confirmed.text_at("revision")] }
+  }
+}
+
+fn Rig.cancel(edit self, client: TestClient, team: Team, age: Version) {
+  revision = @revision_aged(age)
+  freed = cancel(client, revision)
+  if revision != @revisions.last() {
+    expect_conflict(freed, "stale_revision")
+  } else if @open is some((holder, _)) and holder == team {
+    expect freed.status() == 200
+    @open = none
+    @revisions.push(freed.text_at("revision"))
+    @expect_shown(freed)
+  } else {
+    expect_conflict(freed, "not_served")
   }
 }
 
@@ -1320,9 +1353,11 @@ test "the server agrees with a plain model of a bench" (images: [Dots; 3], steps
         :flash(team, image, takes_over) =>
           rig.flash(teams[Int(team)], images, team, image, takes_over)
         :confirm(team, image, age) => rig.confirm(teams[Int(team)], images, team, image, age)
+        :cancel(team, age) => rig.cancel(teams[Int(team)], team, age)
         :finish => if rig.open is some((team, image)) {
           rig.confirm(teams[Int(team)], images, team, image, 0)
         }
+        :give_up => if rig.open is some((team, _)) { rig.cancel(teams[Int(team)], team, 0) }
         :register_again(image) => {
           held = if image is some(i) and not have_conflict(images[i]) { image } else { none }
           expect owner.delete("/benches/rig").status() == 204
@@ -1350,10 +1385,10 @@ test "the server agrees with a plain model of a bench" (images: [Dots; 3], steps
 }
 
 type Tuning = base | wet | ice
-type Act = fetch(Team, Tuning) | confirm(Team, Tuning) | crash
+type Act = fetch(Team, Tuning) | confirm(Team, Tuning) | cancel(Team) | crash
 type Acts = List<Act> where it.size <= 16
 
-// Each confirmation has the bench's latest revision, which any team can look up.
+// Each confirmation or cancellation has the bench's latest revision, which any team can look up.
 test "a bench's record only moves to what was last served, when that team confirms it" (
   acts: Acts,
 ) {
@@ -1378,6 +1413,12 @@ test "a bench's record only moves to what was last served, when that team confir
             served = none
           }
         }
+        :cancel(team) => {
+          revision = teams[0].get("/benches/rig").text_at("revision")
+          is_theirs = served is some((holder, _)) and holder == team
+          expect cancel(teams[Int(team)], revision).status() == if is_theirs { 200 } else { 409 }
+          if is_theirs { served = none }
+        }
         :crash => {
           kill()
           start([])
@@ -1393,7 +1434,14 @@ test "a bench's record only moves to what was last served, when that team confir
 type Progress = unwritten | torn(sector: u8) | unconfirmed | confirmed
 
 // `values` are the image's bytes, one in each area.
-data Attempt { team: Team, values: [Value; 3], progress: Progress, then_crashes: Bool }
+data Attempt {
+  team: Team,
+  values: [Value; 3],
+  progress: Progress,
+  then_cancels: Bool,
+  then_crashes: Bool,
+}
+
 type Attempts = List<Attempt> where it.size <= 6
 
 // This keeps the bench's own bytes, and knows nothing of how the service chooses sectors.
@@ -1436,6 +1484,11 @@ test "whatever earlier flashes left on a bench, writing the open one gives its i
           held = apply(held, served)
           expect confirm(team, image, served.text_at("revision")).status() == 200
         }
+      }
+
+      if attempt.then_cancels {
+        expect cancel(team, served.text_at("revision")).status()
+          == if attempt.progress is :confirmed { 409 } else { 200 }
       }
 
       if attempt.then_crashes {
@@ -1497,6 +1550,21 @@ test "a flash that races with a confirmation starts from whichever record it fin
     }
 
     expect confirm(esc, "wet", replies[1].text_at("revision")).status() == 200
+  })
+}
+
+test "a take-over that races with a cancellation stays open, and undoes the other flash" {
+  with_server(() => {
+    (abs, esc) = (sign_up("abs"), sign_up("esc"))
+    _ = set_up_base(abs)
+    revision = open_flash(abs, "wet")
+    replies = simulate(only: [], () => tasks.map_index(2, i => {
+      if i == 0 { cancel(abs, revision) } else { take_over(esc, "ice") }
+    }))
+
+    expect replies[0].status() == 200 or replies[0].text_at("error") == "stale_revision"
+    expect_sectors(replies[1], [("0x1e0000", 1), ("0x1e1000", 3)])
+    expect confirm(esc, "ice", replies[1].text_at("revision")).status() == 200
   })
 }
 
@@ -1627,6 +1695,23 @@ test "whatever fails, what was acknowledged is kept, and retries finish the deli
   })
 }
 
+test "whatever fails, an acknowledged cancellation is kept, and its sectors stay unsure" {
+  set_time_limit(120s)
+  with_server(() => {
+    abs = sign_up("abs")
+    _ = set_up_base(abs)
+    revision = open_flash(abs, "wet")
+    retrying = abs.with_header("idempotency-key", "once")
+    first = simulate(() => cancel(retrying, revision))
+    bench = abs.get("/benches/rig")
+    expect bench.text_at("image") == "base" and bench.json_at("unsure") == `["0x1e0000"]`
+    if first.end is :status(200) { expect bench.body == first.body }
+
+    expect cancel(retrying, revision).json_at("flashing") == "null"
+    expect_sectors(flash(abs, "base"), [("0x1e0000", 1)])
+  })
+}
+
 test "nothing is shown or changed for someone who isn't signed in" {
   with_server(() => {
     revision = set_up_rig(sign_up("lab"))
@@ -1644,6 +1729,7 @@ test "nothing is shown or changed for someone who isn't signed in" {
     expect flash(guest, "winter").status() == 401
     expect fetch_file(guest, revision, "hex").status() == 401
     expect confirm(guest, "winter", revision).status() == 401
+    expect cancel(guest, revision).status() == 401
     expect guest.delete("/benches/rig").status() == 401
   })
 }
@@ -1659,6 +1745,10 @@ fn set_up_team(name: Str) -> Customer {
   expect upload_file(team, "{name}-file", file_of(file_a)).status() == 201
   _ = register(team, name, "{name}-a")
   wanted = json.object().put("image", "{name}-b").finish()
+  unwanted = team.post("/benches/{name}/flash", wanted).text_at("revision")
+  expect team.post("/benches/{name}/cancel", json.object().put("revision", unwanted).finish())
+      .status()
+    == 200
   revision = team.post("/benches/{name}/flash", wanted).text_at("revision")
   expect team.get("/benches/{name}/flash/file?revision={revision}&format=hex").status() == 200
   flashed = json.object().put("image", "{name}-b").put("revision", revision).finish()
