@@ -205,6 +205,10 @@ fn confirm(caller: SignedIn<Text>, request: Request, name: Str, flashed: Flashed
 data Unwanted is Json { revision: Text }
 
 fn cancel(caller: SignedIn<Text>, request: Request, name: Str, unwanted: Unwanted) -> Response {
+  claim before State.cancel_flash(_, bench, revision, _) {
+    bench == name and revision == unwanted.revision
+  }
+
   database.write(request, caller, (state, tx) => {
     freed = state.cancel_flash(name, unwanted.revision, edit tx) catch reason {
       return refuse(reason)

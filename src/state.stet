@@ -274,7 +274,10 @@ pub fn State.record_change(edit self, change: Change, revision: Str, edit tx: Tx
       and was.flashing?.started.team_id == (old tx).user_id
       and was.flashing?.image == change.to)
   claim if succeeds {
-    @benches.row(change.bench) == result and result.image == change.to and result.flashing is none
+    @benches.row(change.bench) == result
+      and result.image == change.to
+      and result.flashing is none
+      and result.unsure().is_empty()
   }
 
   claim if fails { identical(self, old self) }
@@ -306,6 +309,25 @@ pub fn State.record_change(edit self, change: Change, revision: Str, edit tx: Tx
 
 // Closes the caller's open flash. Its sectors stay unsure, since any of them may have been written.
 pub fn State.cancel_flash(edit self, name: Str, revision: Str, edit tx: Tx) -> Bench {
+  spec before = (old @benches).row(name)
+
+  // It's cancelled just for the team that has the open flash, and only at the bench's revision.
+  claim succeeds
+    == (before is some(was)
+      and was.revision == revision
+      and was.flashing?.started.team_id == (old tx).user_id)
+  claim if succeeds { @benches.row(name) == result and result.flashing is none }
+
+  // The record says just what it did about the bench's bytes, so the next flash mends them all.
+  claim if succeeds and before is some(was) {
+    result.image == was.image
+      and result.recorded == was.recorded
+      and result.unsure() == was.unsure()
+  }
+
+  claim if fails { identical(self, old self) }
+  claim @benches.differs_only_at(old @benches, name)
+
   bench = @benches.get(name) else fail Refusal.no_bench
   if bench.revision != revision { fail Refusal.stale }
   open = bench.flash_of(tx.user_id) else fail Refusal.no_flash
@@ -394,6 +416,14 @@ pub State is saved_state.Stored {
 
     kept_stay_unsure = tx.keeps_rule("a served sector is unsure until a confirmation", stay_unsure)
     proved require kept_stay_unsure
+
+    closed_by_its_team = benches.all_changes(before.benches, (_, old_bench, new_bench) => {
+      (some(was), some(now)) = (old_bench, new_bench) else return true
+      now.flashing is not none or was.flashing is none or was.flash_of(tx.user_id) is not none
+    })
+
+    kept_closed_by_its_team = tx.keeps_rule("only its own team closes a flash", closed_by_its_team)
+    proved require kept_closed_by_its_team
 
     // So a revision that a bench has left never comes back. `tx.new_id()` only goes up.
     new_revisions = benches.all_changes(before.benches, (_, old_bench, new_bench) => {

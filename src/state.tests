@@ -36,8 +36,13 @@ fn busy_bench() -> Bench {
   }
 }
 
+// The same, once abs has cancelled that flash.
+fn freed_bench() -> Bench {
+  Bench { ..bench_of("lab"), revision: "r2", cancelled_sectors: [0x4000] }
+}
+
 // Returns whether the rules let `team` make this edit, to a State that has a piece, an image, and
-// two benches.
+// three benches.
 fn is_allowed(team: Str, make_edit: fn(edit State)) -> Bool {
   var tx = saved_state.fake_tx(team, Moment.epoch())
   passes_rules(edit tx, make_edit)
@@ -61,6 +66,7 @@ fn passes_rules(edit tx: Tx, make_edit: fn(edit State)) -> Bool {
   before.images.insert("v1", image_of("boot"))
   before.benches.insert("rig", bench_of("lab"))
   before.benches.insert("busy", busy_bench())
+  before.benches.insert("freed", freed_bench())
   var after = copy before
   make_edit(edit after)
   saved_state.run_rules(before, after, edit tx)
@@ -141,6 +147,24 @@ test "a served sector is unsure until a confirmation" {
     ..edited,
     flashing: none,
   }))
+}
+
+test "a cancelled flash's sector is still unsure" {
+  edited = Bench { ..freed_bench(), revision: "r3" }
+  more = Flash { image: "v1", sectors: [0x4000, 0x8000], started: stamp("abs") }
+  others = Flash { ..more, sectors: [0x8000] }
+  expect is_allowed("abs", state => state.benches.put("freed", Bench { ..edited, flashing: more }))
+  for forgetful in [
+    Bench { ..edited, flashing: others },
+    Bench { ..edited, cancelled_sectors: [] },
+  ] {
+    expect not is_allowed("abs", state => state.benches.put("freed", forgetful))
+  }
+}
+
+test "only its own team closes a flash" {
+  expect is_allowed("abs", state => state.benches.put("busy", freed_bench()))
+  expect not is_allowed(each("esc", "lab"), state => state.benches.put("busy", freed_bench()))
 }
 
 test "each edit gives a bench a later revision" {
