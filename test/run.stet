@@ -18,6 +18,7 @@ data Change is Json { revision: Text, sectors: List<Segment> }
 data Preview is Json { sectors: List<Range> }
 data Flashed is Json { image: Text, revision: Text }
 data Bench is Json { image: Text }
+data Freed is Json { unsure: List<Text> }
 
 const program_start = 0x2_0000
 const program_size = 0x1C_0000
@@ -102,6 +103,19 @@ fn start_flash(api: web.Client, image: Str) -> List<u8> {
   key = "flash-{image}"
   headers = [("idempotency-key", key[..])]
   api.request("/benches/rig/flash", web.Request { method: "POST", headers, body: :json(body) }).body
+}
+
+// Cancels the open flash, kills the server, and then starts a flash of "v2".
+fn cancel_and_flash_again(api: web.Client, edit server: exec.Child, open: Change) -> Change {
+  body = json.object().put("revision", open.revision).finish()
+  if api.post_json<Freed>("/benches/rig/cancel", body).unsure
+      != open.sectors.map(sector => sector.address) {
+    panic("the cancelled sectors aren't unsure")
+  }
+
+  _ = exec.stop(server, :kill, 0s)
+  server = start()
+  api.post_json<Change>("/benches/rig/flash", `{"image":"v2"}`)
 }
 
 fn write_sectors(edit flash: List<u8>, change: Change) {
@@ -233,9 +247,12 @@ fn main() {
     }
   }
 
+  again = cancel_and_flash_again(api, edit server, change)
+  if again.sectors != change.sectors { panic("the cancelled sectors weren't served again") }
+
   write_sectors(edit flash, change)
   if flash != api.get("/images/v2/memory").body { panic("the sectors don't give the new image") }
-  flashed = Flashed { image: "v2", revision: change.revision }
+  flashed = Flashed { image: "v2", revision: again.revision }
   if api.post_json<Bench>("/benches/rig/confirm", json.encode(flashed)).image != "v2" {
     panic("the change wasn't recorded")
   }
