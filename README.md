@@ -74,10 +74,22 @@ from the recorded image and all the unsure ones, so it also undoes any that was 
 A bench has one open flash at a time, which never times out. Its team may replace it by starting
 another. Any other team has to send `"take_over": true`.
 
-**The service can't stop a team from writing a flash's sectors after it was replaced or
-confirmed,** and the bench may then not hold what's recorded. So make sure that the other team has
-stopped writing before you take over. A late retry also gets its old sectors, so only write them if
-the bench still has that `revision`.
+**If you opened a flash of the wrong image, or give up on one, cancel it,** so that other teams can
+flash the bench without `take_over`:
+
+```sh
+revision=$(api /benches/rig-1/flash --json '{"image": "summer"}' | field revision)
+api /benches/rig-1/cancel --json "{\"revision\": \"$revision\"}"
+```
+
+That leaves the recorded image as it was, but doesn't undo anything that you wrote. So the flash's
+sectors stay unsure, and the next flash serves them. To put the bench back as it was, flash its
+recorded image and confirm that.
+
+**The service can't stop a team from writing a flash's sectors after it was replaced, confirmed or
+cancelled,** and the bench may then not hold what's recorded. So stop writing before you cancel, and
+make sure that the other team has stopped before you take over. A late retry also gets its old
+sectors, so only write them if the bench still has that `revision`.
 
 ## Intel HEX and S-record files
 
@@ -108,11 +120,12 @@ data records have 32 bytes each, and rise by address.
 | `GET /images/:name` | Shows that report again |
 | `GET /images/:name/memory` | Sends the image's 2 MiB, whose hash is its `sha256`. Protected addresses read 0xFF, so this is for comparing, and never for flashing |
 | `POST /benches` | Registers `name` with the `image` that it holds, or null if it's blank |
-| `GET /benches/:name`, `DELETE /benches/:name` | Shows or removes its record. `flashing` is null, or the open flash's `team`, `image` and `started_at`, and `unsure` lists those sectors' addresses |
+| `GET /benches/:name`, `DELETE /benches/:name` | Shows or removes its record. `flashing` is null, or the open flash's `team`, `image` and `started_at`, and `unsure` lists the unsure sectors' addresses, even with no flash open |
 | `GET /benches/:name/change?image=…` | Previews the `sectors` that a flash would serve now, without their `data`, even on a busy bench |
 | `POST /benches/:name/flash` | Opens a flash of `image`. Serves the `sectors` to erase and write, each an `address`, a `size` and its `data`, and the bench's new `revision` |
 | `GET /benches/:name/flash/file?revision=…&format=…` | Sends your team's open flash as `hex` or `srec`, if the bench is still at `revision`. It changes nothing |
 | `POST /benches/:name/confirm` | Records that the bench now holds `image`, if it's still at `revision` and that's your team's open flash |
+| `POST /benches/:name/cancel` | Closes your team's open flash without recording it, if the bench is still at `revision`. Shows the bench's record, with a new `revision` |
 | `GET /pieces`, `/images`, `/benches` | Lists up to `limit` (50, at most 200) by name. Pass a page's `next` as `from` |
 | `GET /healthz` | Says whether the server is ready, and needs no token |
 
@@ -176,7 +189,11 @@ Flashes:
 - A confirmation edits the record if and only if that has the revision that was sent, is still the
   one that was planned from, the plan wasn't refused, and the open flash is the caller's and for
   that image. It records that image, and leaves no flash open and nothing unsure.
-- The store may still refuse to save a flash or a confirmation, as when the disk is full.
+- A cancellation edits the record if and only if that has the revision that was sent, and the open
+  flash is the caller's. It leaves no flash open, so there's none to confirm or to fetch as a file.
+  The recorded image, who recorded it and when, and the unsure sectors all stay as they were.
+- The store may still refuse to save a flash, a confirmation or a cancellation, as when the disk is
+  full.
 - A recorded change never needs a protected address erased. (\*)
 
 Teams:
@@ -188,6 +205,7 @@ Every route, including any that's added later:
   the caller's, removes another team's bench, or records an image that isn't stored.
 - None changes a registered bench's recorded image, or makes one of its sectors sure again, except
   as the team that has its open flash, by recording that flash's image and closing it.
+- None ends another team's flash, except by replacing it or by removing the bench.
 
 ### Where the proofs stop
 
@@ -195,9 +213,10 @@ Every route, including any that's added later:
 - (\*) Combining and planning are done in a read before the write, so as not to hold up other writers.
   These proofs suppose that the write still sees the pieces and images that the read saw. It's
   proved that no change alters those, but not that the store runs the write on later data.
-- The claims on storing an image, opening a flash and confirming it are on `State.add_image`,
-  `State.start_flash` and `State.record_change`. Only src/state.stet can edit the tables, so no route
-  can go round those, but a new method in that file would need claims of its own.
+- The claims on storing an image, and on opening, confirming and cancelling a flash, are on
+  `State.add_image`, `State.start_flash`, `State.record_change` and `State.cancel_flash`. Only
+  src/state.stet can edit the tables, so no route can go round those, but a new method in that file
+  would need claims of its own.
 - A proof can't see through `database.read`, `database.write` or `request.compute`. It covers what a
   handler asks for and what that call returns, but not that the handler then passes on that very
   result. So it's only tested that the sectors, file and revision which are sent are those of the
@@ -218,7 +237,8 @@ Every route, including any that's added later:
 
 - That the routes pass on what the proved functions return, and its JSON. Bytes at the edges of every
   area, and generated histories of a bench, are sent through them and compared with a plain model.
-  Generated flashes are also written to a simulated bench, in part, in whole or not at all.
+  Generated flashes are also written to a simulated bench, in part, in whole or not at all, and
+  some are then cancelled.
 - Which files are accepted, and the `error`, `line` and `address` for the others. Generated and
   damaged files are compared with a plain model.
 - That a flash's file is in the format that was asked for, and the size, order and case of its records.
