@@ -186,43 +186,47 @@ Flashes:
   writing it erases nothing protected, and leaves a bench as above holding exactly the new image.
 - Given a stored bench and image, a flash is opened if and only if no sector with a protected
   address differs, and no other team has one open or `take_over` was sent. (\*)
-- A confirmation edits the record if and only if that has the revision that was sent, is still the
-  one that was planned from, the plan wasn't refused, and the open flash is the caller's and for
-  that image. It records that image, and leaves no flash open and nothing unsure.
-- A cancellation edits the record if and only if that has the revision that was sent, and the open
-  flash is the caller's. It leaves no flash open, so there's none to confirm or to fetch as a file.
-  The recorded image, who recorded it and when, and the unsure sectors all stay as they were.
-- The store may still refuse to save a flash, a confirmation or a cancellation, as when the disk is
-  full.
-- A recorded change never needs a protected address erased. (\*)
+- A confirmation is accepted if and only if the bench is at the revision that was sent, the caller's
+  team has its open flash of that image, the change erases nothing protected (\*), and the bench's
+  record doesn't change during the request. It records that image, and leaves no flash open and
+  nothing unsure.
+- A cancellation is accepted if and only if the bench is at the revision that was sent, and the
+  caller's team has its open flash. It leaves no flash open, so there's none to confirm or to fetch
+  as a file. The recorded image, who recorded it and when, and the unsure sectors all stay as they
+  were.
 
 Teams:
-- `POST /join` makes an account only under a name of a-z, 0-9, `.`, `_` and `-`, so no letter from
-  another alphabet can pass for one in a supplier's name.
+- `POST /join` makes an account only under a name that passes the check on names. That the check
+  allows just a-z, 0-9, `.`, `_` and `-`, so that no letter from another alphabet can pass for one in
+  a supplier's name, is only tested.
 
 Every route, including any that's added later:
 - None changes or removes a stored piece or image, credits a piece to another account or name than
   the caller's, removes another team's bench, or records an image that isn't stored.
-- None changes a registered bench's recorded image, or makes one of its sectors sure again, except
-  as the team that has its open flash, by recording that flash's image and closing it.
-- None ends another team's flash, except by replacing it or by removing the bench.
+- None changes a bench's recorded image, or makes one of its sectors sure again, except as the team
+  that has its open flash, by recording that flash's image and closing it.
+- None ends another team's flash, except by replacing it.
+- The last two hold only while the bench stays registered. Its team may remove it at any time, which
+  forgets its image, its open flash and its unsure sectors.
 
 ### Where the proofs stop
 
-- They trust the store's and the server's libraries, and say nothing of a request that panics.
+- They trust the store's and the server's libraries, and say nothing of a request that panics. The
+  store may still refuse to save a write that they accept, as when the disk is full.
 - (\*) Combining and planning are done in a read before the write, so as not to hold up other writers.
   These proofs suppose that the write still sees the pieces and images that the read saw. It's
   proved that no change alters those, but not that the store runs the write on later data.
 - The claims on storing an image, and on opening, confirming and cancelling a flash, are on
-  `State.add_image`, `State.start_flash`, `State.record_change` and `State.cancel_flash`. Only
-  src/state.stet can edit the tables, so no route can go round those, but a new method in that file
-  would need claims of its own.
-- A proof can't see through `database.read`, `database.write` or `request.compute`. It covers what a
-  handler asks for and what that call returns, but not that the handler then passes on that very
-  result. So it's only tested that the sectors, file and revision which are sent are those of the
-  flash that was saved, and that the piece which is stored is the one that was read from the file.
+  `State.add_image`, `State.start_flash`, `State.record_change` and `State.cancel_flash`, which
+  today's routes use. A new route could go round them, by a new method in src/state.stet or by
+  removing a bench and adding it back in one write. Only the rules for every route would then hold.
+- The proofs cover each step of a request, but not the handing of one step's result to the next
+  through `database.read`, `database.write` or `request.compute`. So it's only tested that the
+  sectors, file and revision which are sent are those of the flash that was saved, and that the piece
+  which is stored is the one that was read from the file.
 - What a file's lines mean is defined in src/file_meaning.stet. A checksum can't catch all damage:
-  an S-record's doesn't cover its type, and a file with no S5 or S6 doesn't show that a line is lost.
+  an S-record's doesn't cover its type. A lost line goes unnoticed in any Intel HEX file, and in an
+  S-record file with no S5 or S6.
 - The memory map's own numbers are taken as given.
 - The service never sees a bench. The proofs suppose that it held the image that it was registered
   with, that a confirmed flash was written in full, and that only the open flash is ever written.
@@ -235,18 +239,19 @@ Every route, including any that's added later:
 
 ### Only tested
 
-- That the routes pass on what the proved functions return, and its JSON. Bytes at the edges of every
-  area, and generated histories of a bench, are sent through them and compared with a plain model.
-  Generated flashes are also written to a simulated bench, in part, in whole or not at all, and
-  some are then cancelled.
+- Reading and writing JSON, including its addresses and base64, and that the routes pass on what the
+  proved functions return. Bytes at the edges of every area, and generated histories of a bench, are
+  sent through them and compared with a plain model. Generated flashes are also written to a
+  simulated bench, in part, in whole or not at all, and some are then cancelled.
 - Which files are accepted, and the `error`, `line` and `address` for the others. Generated and
   damaged files are compared with a plain model.
 - That a flash's file is in the format that was asked for, and the size, order and case of its records.
 - An image's `sha256`, the order and details of refusals, the lists, and the limits on names and sizes.
 - That a bench which is registered again never gets one of its old revisions.
-- That a retried write gets its first response, and isn't done twice.
+- That once a write to a piece, an image or a bench has succeeded, its retry gets the first response
+  and isn't done again. A retry of a refused write runs afresh, and may succeed (see REVIEWS.md).
 - Races, and that acknowledged writes survive crashes and disk faults.
 - The largest image, of 64 overlapping pieces that each fill the program area. Its report is 36 MB,
   and a request for it takes 0.2 to 0.3 s and about 200 MB. If such requests at once would pass the
-  server's memory limit, some get 500, 503 or 507, and can be retried. A flash that gets one of
-  those may still have been opened.
+  server's memory limit, some or all get 500, 503 or 507, and can be retried. A flash that gets one
+  of those may still have been opened.
