@@ -49,3 +49,48 @@ I saw each of these. All but the last are already named in README.md or NOTES.md
 - Eight kills during uploads, which kept all 531 acknowledged pieces, and a second server on the same
   folder, which didn't start. With each data file cut in half or one bit changed, the server refused to
   start, lost nothing, or gave 500 for the damaged piece. It never served wrong bytes.
+
+## 2027-01-09, a second look, of 9225ef9
+One small bug, in tokens. I found no wrong byte, no lost data and no panic. The code is the same as
+for the review above, so its bug and its questions are still open.
+
+### Bug, minor: after a crash, a login can end the token that was used last
+NOTES.md says that a team's 21st login ends its least recently used token.
+- **Input:** abs joins, and logs in 19 times. Two seconds later it registers a bench with its first
+  token. Ten seconds after that, the server gets `kill -9` and is started again, and abs logs in.
+- **Right answer:** the second token ends, since it was never used, and the first still works.
+- **What happened:** the first token got 401, and the second still worked.
+
+It was the same with the kill 1 or 40 seconds after the use, and right at 70 or 150 seconds, after a
+SIGTERM, and with no restart. It only costs a login, so the owner may rather add a word to NOTES.md.
+
+### For the owner to decide
+- **Should README.md's example stop when the flash's file can't be fetched?** Its
+  `curl -sf -o flash.hex` then prints nothing, and leaves the *previous* flash's file in place. Nothing
+  checks its exit code. I ran the example, opened a flash of `winter`, and made the fetch fail.
+  `flash.hex` was still `frost`'s, and confirming `winter` got 200. So a script that's copied from
+  the example can write the wrong tuning, and have the record say otherwise with nothing unsure.
+- **Is a rare 500 on a sound upload acceptable?** Of 9,370 whole programs, sent three at a time with
+  `STET_MEMORY=512M`, two got 500 `unsure`, for using over 250 ms of CPU time. README.md only warns
+  of a 500 for the largest images.
+- **Should README.md say how much disk to allow?** In that run, the store's log reached 6 GB beside
+  the pieces. The folder took 14 GB when it held 7 GB of pieces, and 19 GB when it held 16 GiB.
+
+### What I tried, on the built server unless it says otherwise
+- Upgrades: one data folder through the builds of 691227f, b3aa4e3 and today. Tokens, retries, odd
+  old team names and an open flash's file all carried over, and that flash could be cancelled. The
+  two older builds then refused to start on it, and lost nothing.
+- One idempotency key on another bench, image, route, team and token, and odd keys. Odd names and
+  passwords, the limit of 20 tokens, repeated JSON and query fields, HEAD, Range and a gzipped body.
+- README.md's examples as written. Uploads by `curl -d`, `-F` and `-T`, one that took 75 seconds,
+  bodies that stop early, 8 MiB of empty lines or empty records, and 6 MB of nested or empty JSON.
+- At 512M: the 16 GiB quota to its last byte, after which the team could still compose and flash;
+  400,000 pieces, listed in pages; and 10,000 images of 64 pieces, which kept to README.md's sizes.
+- With no memory limit: 32 requests at once on each of composing, reporting and flashing the largest
+  images, the largest conflict report (39 MB), and 25 races of a confirmation with take-overs of them.
+- Twelve kills or SIGTERMs while 9 GB was uploaded, one after writes had begun to fail for a limit on
+  file size. All 5,166 pieces read back exactly. None of those stops fell in a rewrite of the log.
+- A data folder that's reached through a link, moved or replaced while in use, or missing its tables.
+  The server worked, gave 503 or refused to start, and never acknowledged a write that it then lost.
+- In simulation: a retry just before and after its day ends, a token's 30 days, a flash left open for
+  over a year, the clock set back by that much, a full disk, and retries that race on a slow disk.
