@@ -41,6 +41,7 @@ class Proxy(http.server.BaseHTTPRequestHandler):
         else:
             status, body = send(self.command, self.path, sent, self.headers)
 
+        run.replies.append(body.decode())
         self.send_response(status)
         if fault != "cut unseen":
             self.send_header("Content-Length", len(body))
@@ -60,7 +61,8 @@ class Run:
     """Runs a script on a new server, where the request numbered `fault_at` meets `fault`."""
 
     def __init__(self, script, fault=None, fault_at=None):
-        self.fault, self.fault_at, self.paths, self.token = fault, fault_at, [], ""
+        self.fault, self.fault_at = fault, fault_at
+        self.paths, self.replies, self.token = [], [], ""
         with contextlib.ExitStack() as stack:
             folder = stack.enter_context(tempfile.TemporaryDirectory(dir="."))
             server = stack.enter_context(subprocess.Popen(
@@ -83,6 +85,10 @@ class Run:
             self.bench = json.loads(bench)
 
 
+def is_fetch(path):
+    return "/flash/file" in path
+
+
 def test_the_examples_work_as_shown():
     for count, image, unsure in [(1, "winter", []), (2, "frost", []), (3, "frost", ["0x1e0000"])]:
         run = Run("".join(EXAMPLES[:count]))
@@ -97,7 +103,7 @@ def test_a_failed_fetch_leaves_no_file_and_isnt_confirmed():
     sound = Run(script)
     assert sound.bench["image"] == "winter" and ":200000000103FF" in sound.files["flash.hex"]
 
-    fetch = max(i for i, path in enumerate(sound.paths) if "/flash/file" in path)
+    fetch = max(i for i, path in enumerate(sound.paths) if is_fetch(path))
     for fault in FAULTS:
         run = Run(script, fault, fetch)
         assert run.bench["image"] == "frost", (fault, run.bench)
@@ -107,5 +113,48 @@ def test_a_failed_fetch_leaves_no_file_and_isnt_confirmed():
         assert run.shell.stderr.split("again\n")[1], (fault, run.shell)
 
 
+def with_flasher(script, command):
+    """Puts a flasher of ours in place of the examples' stand-in."""
+    script, count = re.subn(r"(?m)^flasher\(\) \{.*\}$", f"flasher() {{ {command}; }}", script)
+    assert count == 1, "the examples have no flasher"
+    return script
+
+
+def test_only_a_flash_that_was_fetched_is_confirmed():
+    run = Run("".join(EXAMPLES))
+    for earlier, path in zip(run.paths, run.paths[1:]):
+        assert is_fetch(earlier) or not path.endswith("/confirm"), run.paths
+
+
+def test_nothing_is_written_or_confirmed_once_any_request_has_failed():
+    first = 0
+    for count in range(1, len(EXAMPLES) + 1):
+        script = with_flasher("".join(EXAMPLES[:count]), 'cat "$1" >> flashed')
+        sound = Run(script)
+        for at in range(first, len(sound.paths)):
+            if "conflicting_pieces" in sound.replies[at]:
+                continue  # The example shows this one being refused.
+
+            fetched = "".join(sound.replies[i] for i in range(at) if is_fetch(sound.paths[i]))
+            for fault in FAULTS if is_fetch(sound.paths[at]) else ["refused", "cut"]:
+                run = Run(script, fault, at)
+                case = (sound.paths[at], fault, run.shell)
+                assert run.files.get("flashed", "") == fetched, case
+                assert not any(path.endswith("/confirm") for path in run.paths[at + 1:]), case
+                assert run.shell.returncode != 0 and run.shell.stderr, case
+                if "/flash" in sound.paths[at] and any(map(is_fetch, sound.paths[at:])):
+                    assert set(run.files) <= {"flashed"}, case
+        first = len(sound.paths)
+
+
+def test_nothing_is_confirmed_if_the_flasher_fails():
+    run = Run(with_flasher(EXAMPLES[0] + EXAMPLES[1], "false"))
+    assert run.bench["image"] == "summer" and run.bench["unsure"] == ["0x1e0000"], run.bench
+    assert run.shell.returncode != 0 and run.shell.stderr, run.shell
+
+
 test_the_examples_work_as_shown()
+test_only_a_flash_that_was_fetched_is_confirmed()
+test_nothing_is_written_or_confirmed_once_any_request_has_failed()
+test_nothing_is_confirmed_if_the_flasher_fails()
 test_a_failed_fetch_leaves_no_file_and_isnt_confirmed()
