@@ -18,6 +18,7 @@ None.
 12. Only the team that has a bench's open flash can cancel it, and only at the bench's current revision.
 13. Cancelling never changes a bench's recorded image.
 14. A flash that has been cancelled can't be confirmed, or fetched as a file.
+15. README.md's example never writes or confirms a flash whose file it didn't fetch in full.
 
 ## Other rules
 - An image is only its chosen pieces, and every other address is erased (0xFF). So changing a bench to an image that leaves out its program erases that program.

@@ -27,42 +27,56 @@ change that would have to erase either is refused, so only the factory can put t
 
 ## An example
 
+Each step runs only if those before it worked, so keep the `&&`s in a script that you copy from this.
+
 ```sh
 url=http://127.0.0.1:8080
-field() { python3 -c "import json, sys; print(json.load(sys.stdin)['$1'])"; }
-token=$(curl -s $url/join --json '{"name": "abs-team", "password": "a long password"}' | field token)
-api() { path=$1; shift; curl -s -w '\n' -H "Authorization: Bearer $token" "$url$path" "$@"; }
+api() { route=$1; shift; curl -sS --fail-with-body -w '\n' -H "Authorization: Bearer $token" "$url$route" "$@"; }
+field() { python3 -c "import json, sys; reply = json.load(sys.stdin); print(reply.get('$1') or sys.exit(reply))"; }
+
+# Put your own flasher here. It has to exit with an error unless it wrote the whole file.
+flasher() { echo "This is where $1 is written to the bench."; }
+
+# `flash BENCH IMAGE` opens a flash, fetches all of its file, writes that, and then confirms it.
+flash() {
+  rm -f flash.hex &&
+    revision=$(api "/benches/$1/flash" --json "{\"image\": \"$2\"}" | field revision) &&
+    api "/benches/$1/flash/file?revision=$revision&format=hex" -o flash.part &&
+    [ "$(tail -n 1 flash.part)" = :00000001FF ] &&
+    mv flash.part flash.hex &&
+    flasher flash.hex &&
+    api "/benches/$1/confirm" --json "{\"image\": \"$2\", \"revision\": \"$revision\"}" &&
+    return
+  rm -f flash.hex flash.part
+  echo "Flashing $2 to $1 failed, and the flash may still be open." >&2
+  return 1
+}
+
+token=$(curl -sS $url/join --json '{"name": "abs-team", "password": "a long password"}' | field token) &&
 
 # Upload three pieces, whose bytes are in base64, and combine them into two images.
-api /pieces --json '{"name": "abs-2.1", "kind": "program", "segments": [{"address": "0x20000", "data": "3q2+7w=="}]}'
-api /pieces --json '{"name": "dry", "kind": "tuning", "segments": [{"address": "0x1e0000", "data": "AQI="}]}'
-api /pieces --json '{"name": "wet", "kind": "tuning", "segments": [{"address": "0x1e0000", "data": "AQM="}]}'
-api /images --json '{"name": "summer", "pieces": ["abs-2.1", "dry"]}'
-api /images --json '{"name": "winter", "pieces": ["abs-2.1", "wet"]}'
+api /pieces --json '{"name": "abs-2.1", "kind": "program", "segments": [{"address": "0x20000", "data": "3q2+7w=="}]}' &&
+api /pieces --json '{"name": "dry", "kind": "tuning", "segments": [{"address": "0x1e0000", "data": "AQI="}]}' &&
+api /pieces --json '{"name": "wet", "kind": "tuning", "segments": [{"address": "0x1e0000", "data": "AQM="}]}' &&
+api /images --json '{"name": "summer", "pieces": ["abs-2.1", "dry"]}' &&
+api /images --json '{"name": "winter", "pieces": ["abs-2.1", "wet"]}' &&
 
 # This is refused, since the two pieces differ at 0x1e0001.
-api /images --json '{"name": "both", "pieces": ["dry", "wet"]}'
+! api /images --json '{"name": "both", "pieces": ["dry", "wet"]}' &&
 
-# Going from summer to winter takes one sector. Preview it, flash it, and confirm once it's written.
-api /benches --json '{"name": "rig-1", "image": "summer"}'
-api '/benches/rig-1/change?image=winter'
-revision=$(api /benches/rig-1/flash --json '{"image": "winter"}' | field revision)
-api /benches/rig-1/confirm --json "{\"image\": \"winter\", \"revision\": \"$revision\"}"
+# Going from summer to winter takes one sector. Preview it, and flash it.
+api /benches --json '{"name": "rig-1", "image": "summer"}' &&
+api '/benches/rig-1/change?image=winter' &&
+flash rig-1 winter
 ```
 
-To go on from there with files, as a build tool writes them and a flasher reads them:
+To go on from there with a file, as a build tool writes it:
 
 ```sh
-printf '%s\n' :02000004001EDC :020000000104F9 :00000001FF > ice.hex
-api '/pieces/ice/file?kind=tuning' --data-binary @ice.hex
-api /images --json '{"name": "frost", "pieces": ["abs-2.1", "ice"]}'
-
-revision=$(api /benches/rig-1/flash --json '{"image": "frost"}' | field revision)
-curl -sf -H "Authorization: Bearer $token" -o flash.hex \
-  "$url/benches/rig-1/flash/file?revision=$revision&format=hex"
-
-# Write flash.hex to the bench with your flasher, and then confirm it.
-api /benches/rig-1/confirm --json "{\"image\": \"frost\", \"revision\": \"$revision\"}"
+printf '%s\n' :02000004001EDC :020000000104F9 :00000001FF > ice.hex &&
+api '/pieces/ice/file?kind=tuning' --data-binary @ice.hex &&
+api /images --json '{"name": "frost", "pieces": ["abs-2.1", "ice"]}' &&
+flash rig-1 frost
 ```
 
 ## Flashing a bench
@@ -78,7 +92,7 @@ another. Any other team has to send `"take_over": true`.
 flash the bench without `take_over`:
 
 ```sh
-revision=$(api /benches/rig-1/flash --json '{"image": "summer"}' | field revision)
+revision=$(api /benches/rig-1/flash --json '{"image": "summer"}' | field revision) &&
 api /benches/rig-1/cancel --json "{\"revision\": \"$revision\"}"
 ```
 
@@ -250,6 +264,8 @@ Every route, including any that's added later:
 - That a bench which is registered again never gets one of its old revisions.
 - That once a write to a piece, an image or a bench has succeeded, its retry gets the first response
   and isn't done again. A retry of a refused write runs afresh, and may succeed (see REVIEWS.md).
+- That the examples above write and confirm a flash only if every step before has worked. Each of
+  their requests is made to fail in turn, and so is the flasher.
 - Races, and that acknowledged writes survive crashes and disk faults.
 - The largest image, of 64 overlapping pieces that each fill the program area. Its report is 36 MB,
   and a request for it takes 0.2 to 0.3 s and about 200 MB. If such requests at once would pass the
