@@ -1070,6 +1070,82 @@ test "a composition that races with its own retry gets the same response" {
   })
 }
 
+fn with_key(team: TestClient, key: Str) -> TestClient { team.with_header("idempotency-key", key) }
+
+fn expect_same(again: Reply, first: Reply) {
+  expect (again.status(), again.body) == (first.status(), first.body)
+}
+
+test "a late copy of a refused removal leaves the bench and its flash alone, even after a kill" {
+  with_server(() => {
+    (abs, lab) = (sign_up("abs"), sign_up("lab"))
+    first = with_key(lab, "early").delete("/benches/rig")
+    expect first.status() == 404
+    _ = set_up_seasons(lab)
+    revision = open_flash(abs, "winter")
+    bench = lab.get("/benches/rig")
+
+    kill()
+    start([])
+    expect_same(with_key(lab, "early").delete("/benches/rig"), first)
+    expect_same(lab.get("/benches/rig"), bench)
+    expect confirm(abs, "winter", revision).status() == 200
+    expect with_key(lab, "new").delete("/benches/rig").status() == 204
+  })
+}
+
+test "a refused flash or cancellation gets the same refusal once the bench is free" {
+  with_server(() => {
+    (abs, esc) = (sign_up("abs"), sign_up("esc"))
+    _ = set_up_seasons(sign_up("lab"))
+    revision = open_flash(abs, "winter")
+    busy = flash(with_key(esc, "flash"), "winter")
+    expect_conflict(busy, "bench_busy")
+    expect busy.text_at("team") == "abs"
+    unserved = cancel(with_key(esc, "cancel"), revision)
+    expect_conflict(unserved, "not_served")
+
+    freed = cancel(abs, revision)
+    expect_same(flash(with_key(esc, "flash"), "winter"), busy)
+    expect_same(cancel(with_key(esc, "cancel"), revision), unserved)
+    expect abs.get("/benches/rig").body == freed.body and freed.json_at("flashing") == "null"
+    expect sectors_of(flash(with_key(esc, "new"), "winter"))
+      == [(0x1E_0000, [u8(1), 3] + List.filled(4094, u8(0xFF)))]
+  })
+}
+
+test "a write that named something unknown is still refused once that's stored" {
+  with_server(() => {
+    abs = sign_up("abs")
+    bench = set_up_seasons(sign_up("lab"))
+    composed = compose(with_key(abs, "compose"), "frost", ["ice"])
+    expect composed.text_at("error") == "unknown_piece"
+    flashed = flash(with_key(abs, "flash"), "frost")
+    registered = register(with_key(abs, "register"), "other", "frost")
+    for refused in [flashed, registered] { expect refused.text_at("error") == "unknown_image" }
+
+    expect upload(abs, "ice", "tuning", [(0x1E_0000, [1, 4])]).status() == 201
+    expect_same(compose(with_key(abs, "compose"), "frost", ["ice"]), composed)
+    expect abs.get("/images/frost").status() == 404
+
+    expect compose(abs, "frost", ["ice"]).status() == 201
+    expect_same(flash(with_key(abs, "flash"), "frost"), flashed)
+    expect_same(register(with_key(abs, "register"), "other", "frost"), registered)
+    expect abs.get("/benches/rig").body == bench.body and abs.get("/benches/other").status() == 404
+  })
+}
+
+test "a different request may use a refused one's key" {
+  with_server(() => {
+    abs = with_key(sign_up("abs"), "once")
+    _ = set_up_seasons(sign_up("lab"))
+    expect register(abs, "other", "frost").text_at("error") == "unknown_image"
+    registered = register(abs, "other", "summer")
+    expect registered.status() == 201
+    expect_same(register(abs, "other", "summer"), registered)
+  })
+}
+
 type Season = summer | winter
 
 type Write =
