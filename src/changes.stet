@@ -86,6 +86,9 @@ fn flash(caller: SignedIn<Text>, request: Request, name: Str, new: NewFlash) -> 
   claim before plan_ahead(_, bench, image) { bench == name and image == new.image }
   claim before State.start_flash(_, _, take_over, _) { take_over == new.take_over }
 
+  // It's never refused before the write, which is what remembers a refusal for a retry.
+  claim saved_state.Database.write called
+
   // No sectors are cut until the store has saved the flash.
   claim before served_for(_, _) {
     any saved_state.Database.write returned saved { saved.status == 200 }
@@ -189,6 +192,9 @@ data Flashed is Json { image: Name, revision: Text }
 fn confirm(caller: SignedIn<Text>, request: Request, name: Str, flashed: Flashed) -> Response {
   claim before planning.plan(_, bench, image) { bench == name and image == flashed.image }
   claim before State.record_change(_, _, revision, _) { revision == flashed.revision }
+
+  // It's never refused before the write, which is what remembers a refusal for a retry.
+  claim saved_state.Database.write called
 
   planned = plan_ahead(request, name, flashed.image)
   database.write(request, caller, (state, tx) => {

@@ -3,6 +3,7 @@ import error
 import format
 import json { Json }
 import server/http { Created, Reply, Request, Response, SignedIn }
+import server/saved_state
 import server/verbs { Verbs }
 import ./composition
 import ./report { Report }
@@ -77,6 +78,9 @@ data ConflictRefusal is Json { error: Text, message: Text, report: format.Flat<R
 fn compose(caller: SignedIn<Text>, request: Request, new: NewImage) -> Response {
   claim before composition.combine(_, names) { names == new.pieces }
   claim before State.add_image(_, name, _, _) { name == new.name }
+
+  // It's never refused before the write, which is what remembers a refusal for a retry.
+  claim saved_state.Database.write called
 
   (combined, report) = database.read(request, state => {
     check_names(state, new.pieces)

@@ -1146,28 +1146,37 @@ test "a different request may use a refused one's key" {
   })
 }
 
-type Season = summer | winter
+// The image "frost" and its piece "ice" aren't stored at first.
+type Season = summer | winter | frost
+
+// `beside` is another piece to compose "ice" with. "summer" conflicts with it.
+type Beside = nothing | ice | summer
 
 type Write =
   | upload
   | upload_file
+  | upload_ice(fits: Bool)
   | compose
-  | register
+  | compose_frost(Beside)
+  | register(Season)
   | flash(Season)
   | confirm(Season)
   | cancel
   | remove
 
-type Writes = List<Write> where it.size <= 8
+type Writes = List<(Team, Write)> where it.size <= 8
 
-// Each `number` has its own idempotency key, and names its own piece or image.
-fn send_write(lab: TestClient, number: Int, write: Write, revision: Str) -> Reply {
-  team = lab.with_header("idempotency-key", "key-{number}")
+// Each `number` has its own idempotency key, and names its own new piece or image.
+fn send_write(client: TestClient, number: Int, write: Write, revision: Str) -> Reply {
+  team = with_key(client, "key-{number}")
   match write {
     :upload => upload(team, "new-{number}", "tuning", [(0x1E_0000, "n")])
     :upload_file => upload_file(team, "new-{number}", file_of(file_a))
+    :upload_ice(fits) => upload(team, "ice", "tuning", [(if fits { 0x1E_0000 } else { 0 }, "i")])
     :compose => compose(team, "new-{number}", ["brakes"])
-    :register => register(team, "rig", "summer")
+    :compose_frost(:nothing) => compose(team, "frost", ["ice"])
+    :compose_frost(beside) => compose(team, "frost", ["ice", beside.name])
+    :register(season) => register(team, "rig", season.name)
     :flash(season) => flash(team, season.name)
     :confirm(season) => confirm(team, season.name, revision)
     :cancel => cancel(team, revision)
@@ -1175,26 +1184,123 @@ fn send_write(lab: TestClient, number: Int, write: Write, revision: Str) -> Repl
   }
 }
 
-data Saved { number: Int, write: Write, revision: Text, reply: Reply }
+// These take away the reason for nearly any refusal, so every history ends with them.
+const last_writes: List<(Team, Write)> = [
+  (:abs, :upload_ice(true)),
+  (:abs, :compose_frost(:nothing)),
+  (:abs, :remove),
+  (:esc, :remove),
+  (:esc, :register(:summer)),
+]
+
+data Sent { team: TestClient, write: Write, revision: Text, reply: Reply }
+
+fn everything_stored(team: TestClient) -> List<Text> {
+  ["/pieces", "/images", "/benches"].map(path => team.get(path).body)
+}
+
+// Sends each write, and after it sends all of those so far again.
+fn expect_retries_match(writes: [(Team, Write)]) {
+  with_server(() => {
+    teams = Team.all.map(team => sign_up(team.name))
+    _ = set_up_rig(teams[0])
+    var revision = open_flash(teams[0], "winter"), sent = List<Sent>()
+    for (by, write) in writes + last_writes {
+      team = teams[Int(by)]
+      reply = send_write(team, sent.size, write, revision)
+      sent.push(Sent { team, write, revision, reply })
+      bench = team.get("/benches/rig")
+      if bench.status() == 200 { revision = bench.text_at("revision") }
+
+      stored = everything_stored(team)
+      for number, first in sent {
+        again = send_write(first.team, number, first.write, first.revision)
+        expect_same(again, first.reply)
+        if again.status() < 300 { expect again.header("x-already-done") == "1" }
+      }
+
+      expect everything_stored(team) == stored
+    }
+  })
+}
 
 test "a retry gets its first response and changes nothing, whatever came between" (writes: Writes) {
   set_time_limit(120s)
+  expect_retries_match(writes)
+}
+
+test "each kind of refusal outlasts its reason" {
+  set_time_limit(120s)
+  expect_retries_match([
+    (:esc, :remove),
+    (:esc, :register(:summer)),
+    (:esc, :flash(:summer)),
+    (:esc, :confirm(:winter)),
+    (:esc, :cancel),
+    (:abs, :flash(:frost)),
+    (:abs, :confirm(:frost)),
+    (:abs, :compose_frost(:ice)),
+    (:abs, :compose_frost(:summer)),
+    (:abs, :upload_ice(true)),
+    (:abs, :compose_frost(:summer)),
+    (:abs, :remove),
+    (:abs, :flash(:winter)),
+    (:abs, :register(:frost)),
+  ])
+}
+
+test "a removal that races with its own retry and a registration gets one answer, which is true" {
   with_server(() => {
     lab = sign_up("lab")
-    _ = set_up_rig(lab)
-    var revision = open_flash(lab, "winter"), saved = List<Saved>()
-    for number, write in writes {
-      reply = send_write(lab, number, write, revision)
-      if reply.status() < 300 { saved.push(Saved { number, write, revision, reply }) }
-      bench = lab.get("/benches/rig")
-      if bench.status() == 200 { revision = bench.text_at("revision") }
-
-      for first in saved {
-        again = send_write(lab, first.number, first.write, first.revision)
-        expect (again.status(), again.body) == (first.reply.status(), first.reply.body)
-        expect again.header("x-already-done") == "1"
+    _ = set_up_seasons(lab)
+    replies = simulate(only: [], () => tasks.map_index(3, i => {
+      if i == 0 {
+        register(lab, "other", "summer")
+      } else {
+        with_key(lab, "once").delete("/benches/other")
       }
+    }))
 
+    expect replies[0].status() == 201 and replies[1].status() is 204 | 404
+    expect_same(replies[2], replies[1])
+    expect_same(with_key(lab, "once").delete("/benches/other"), replies[1])
+    expect lab.get("/benches/other").status() == if replies[1].status() == 204 { 404 } else { 200 }
+  })
+}
+
+test "a composition that races with its own retry and its piece gets one answer, which is true" {
+  with_server(() => {
+    lab = sign_up("lab")
+    _ = set_up_seasons(lab)
+    (beside, status) = each((Beside.nothing, 201), (:summer, 409))
+    replies = simulate(only: [], () => tasks.map_index(3, i => {
+      send_write(
+        lab,
+        min(i, 1),
+        if i == 0 { :upload_ice(true) } else { :compose_frost(beside) },
+        "",
+      )
+    }))
+
+    expect replies[0].status() == 201 and [422, status].has(replies[1].status())
+    expect_same(replies[2], replies[1])
+    expect_same(send_write(lab, 1, :compose_frost(beside), ""), replies[1])
+    expect lab.get("/images/frost").status() == if replies[1].status() == 201 { 200 } else { 404 }
+  })
+}
+
+test "a refusal that was sent outlasts a crash or a power loss at any point" {
+  set_time_limit(120s)
+  with_server(() => {
+    lab = sign_up("lab")
+    first =
+      simulate(only: [:crash, :power_loss], () => with_key(lab, "early").delete("/benches/rig"))
+    power_loss()
+    start([])
+    bench = set_up_seasons(lab)
+    if first.end is :status(_) {
+      expect first.status() == 404
+      expect_same(with_key(lab, "early").delete("/benches/rig"), first)
       expect lab.get("/benches/rig").body == bench.body
     }
   })
