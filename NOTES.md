@@ -1,7 +1,7 @@
 # Notes
 
 ## Open questions
-None.
+- Is it enough that a key remembers only its latest refusal, and none while the server is short of room? README.md gives those limits under "Retrying". They're the store's, so lifting them would take a table of refusals of our own.
 
 ## Rules that must always hold
 1. Pieces that put different bytes at one address are never combined.
@@ -19,6 +19,7 @@ None.
 13. Cancelling never changes a bench's recorded image.
 14. A flash that has been cancelled can't be confirmed, or fetched as a file.
 15. README.md's example never writes or confirms a flash whose file it didn't fetch in full.
+16. A late copy of a write that was refused changes nothing, within the limits that README.md gives under "Retrying".
 
 ## Other rules
 - An image is only its chosen pieces, and every other address is erased (0xFF). So changing a bench to an image that leaves out its program erases that program.
@@ -42,4 +43,5 @@ None.
 - A flash is refused for the first of these that applies: 404, `unknown_image`, `bench_busy`, `erases_protected`. For a confirmation it's 404, `unknown_image`, `stale_revision`, `erases_protected`, `not_served`. For a cancellation it's 400, 404, `stale_revision`, `not_served`, even for the team that registered the bench. A refused request changes nothing.
 - A flash's file is refused for the first of these that applies: 400, 404, `stale_revision`, `not_served`. So unlike a late retry, it's never sent once the flash has been replaced, confirmed or cancelled.
 - A bench that was programmed some other way, as at the factory, is removed and registered again. It then has no open flash and nothing unsure, and its old revisions stay stale.
-- For a day, a retry under the same idempotency key gets its first response, whatever has happened to the bench since. A flash's retry gets its sectors even if it has been replaced, confirmed or cancelled, but doesn't open it again. The exception is a request labeled `multipart/form-data`, whose retry gets 409 `already_done`.
+- For a day, a retry of a write to a piece, an image or a bench gets its first success or refusal, whatever has happened since, within rule 16's limits. A flash's retry gets its sectors even if it has been replaced, confirmed or cancelled, but doesn't open it again. If a request labeled `multipart/form-data` succeeded, its retry gets 409 `already_done`.
+- A 400, or a 422 for an upload's own bytes, comes before its key is looked at. A refusal that depends on what's stored comes after, so a different request under a success's key gets `key_reused` instead.

@@ -160,7 +160,28 @@ A refusal has an `error` and a `message`. A malformed request gets 400, and thes
 | 409 | `bench_busy`, with the `team` that has the open flash |
 | 409 | `name_taken`, `stale_revision` or `not_served` |
 
-To retry a write safely, send it with an `Idempotency-Key` header.
+## Retrying
+
+Send each write to a piece, an image or a bench with an `Idempotency-Key` header of its own, and
+retry it unchanged, under that key. For a day, even if the server is killed:
+
+| If the write got | Its retry |
+|-|-|
+| A success | Gets the same response, and isn't done again. A different request under that key gets 409 `key_reused` |
+| 403, 404, 409 or 422 | Gets the same refusal and changes nothing, even once the reason has gone. A fresh attempt needs a new key, or none. A different request may use the key |
+| 401, 429, a 5xx or no answer | May still be carried out, but the write is done once at most |
+
+**A refusal can't always be remembered.** In these cases its retry runs afresh, and may be carried out:
+
+- **A different request has since been refused under the same key,** which remembers only its latest.
+  If that request succeeded instead, the retry gets `key_reused` and changes nothing. That answer,
+  like `already_done`, ends a day after the success. So don't reuse a key while a copy may still come.
+- **The server was short of room:** its memory was half full, or its disk was low on space or failing.
+- **The team had used 50,000 keys in the last day,** counting those of refusals. At 100,000, a new
+  key gets 429.
+- **The request was labeled `multipart/form-data`.**
+- **It was 422 `over_cpu`,** which says that the server stopped the write for taking too long. Treat
+  that as a 5xx.
 
 ## What's proved, and what isn't
 
@@ -262,8 +283,9 @@ Every route, including any that's added later:
 - That a flash's file is in the format that was asked for, and the size, order and case of its records.
 - An image's `sha256`, the order and details of refusals, the lists, and the limits on names and sizes.
 - That a bench which is registered again never gets one of its old revisions.
-- That once a write to a piece, an image or a bench has succeeded, its retry gets the first response
-  and isn't done again. A retry of a refused write runs afresh, and may succeed (see REVIEWS.md).
+- That a retry of a write to a piece, an image or a bench gets the first response and changes nothing,
+  whether that was a success or a refusal. Every write in generated histories is sent again after
+  each later one. The limits on remembering a refusal are the store's, and have no tests here.
 - That the examples above write and confirm a flash only if every step before has worked. Each of
   their requests is made to fail in turn, and so is the flasher.
 - Races, and that acknowledged writes survive crashes and disk faults.

@@ -1,7 +1,7 @@
 // The routes that serve the sectors for a bench, and confirm or cancel their flash.
 import error
 import json { Json }
-import server/http { Request, Response, SignedIn }
+import server/http { Attempt, Request, Response, SignedIn }
 import server/saved_state
 import server/verbs { Verbs }
 import ./benches
@@ -96,7 +96,7 @@ fn flash(caller: SignedIn<Text>, request: Request, name: Str, new: NewFlash) -> 
 
   planned = plan_ahead(request, name, new.image)
   saved = database.write(request, caller, (state, tx) => {
-    change = planned else fail error.not_found()
+    change = planned.to_response()
     bench = state.start_flash(change, new.take_over, edit tx) catch Refusal(reason) {
       return refuse(reason)
     }
@@ -198,7 +198,7 @@ fn confirm(caller: SignedIn<Text>, request: Request, name: Str, flashed: Flashed
 
   planned = plan_ahead(request, name, flashed.image)
   database.write(request, caller, (state, tx) => {
-    change = planned else fail error.not_found()
+    change = planned.to_response()
     changed = state.record_change(change, flashed.revision, edit tx) catch reason {
       return refuse(reason)
     }
@@ -225,13 +225,15 @@ fn cancel(caller: SignedIn<Text>, request: Request, name: Str, unwanted: Unwante
 }
 
 // A change is planned before its write, so as not to hold up other writers. It's only refused
-// inside the write, even for a missing bench, so that a retry gets its first response.
-fn plan_ahead(request: Request, name: Str, image: Str) -> Change? {
+// inside the write, even for a missing bench or image, so that a retry gets its first response.
+fn plan_ahead(request: Request, name: Str, image: Str) -> Attempt<Change> {
   claim before planning.plan(_, bench, to) { bench == name and to == image }
 
-  database.read(request, state => {
-    if state.benches.has(name) { some(planning.plan(state, name, image)) } else { none }
-  })
+  change = database.read(request, state => planning.plan(state, name, image)) catch refusal {
+    return :refused(refusal)
+  }
+
+  :passed(change)
 }
 
 fn refuse(reason: Refusal) -> Response {

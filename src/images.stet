@@ -2,10 +2,10 @@
 import error
 import format
 import json { Json }
-import server/http { Created, Reply, Request, Response, SignedIn }
+import server/http { Attempt, Created, Reply, Request, Response, SignedIn }
 import server/saved_state
 import server/verbs { Verbs }
-import ./composition
+import ./composition { Composition }
 import ./report { Report }
 import ./state { database, Image, Name, Stamp, State }
 import ./wire { Paging }
@@ -74,7 +74,8 @@ data NewImage is Json { name: Name, pieces: PieceNames }
 data ConflictRefusal is Json { error: Text, message: Text, report: format.Flat<Report> }
 
 // Pieces never change and are never removed, so they can be combined before the write, where the
-// work doesn't hold up other writers.
+// work doesn't hold up other writers. They're only refused inside the write, so that a retry gets
+// its first response.
 fn compose(caller: SignedIn<Text>, request: Request, new: NewImage) -> Response {
   claim before composition.combine(_, names) { names == new.pieces }
   claim before State.add_image(_, name, _, _) { name == new.name }
@@ -82,23 +83,38 @@ fn compose(caller: SignedIn<Text>, request: Request, new: NewImage) -> Response 
   // It's never refused before the write, which is what remembers a refusal for a retry.
   claim saved_state.Database.write called
 
-  (combined, report) = database.read(request, state => {
-    check_names(state, new.pieces)
-    composition.combine(state, new.pieces)
-  })
-
-  made = combined else return refuse(report)
+  (combined, early_report) = combine_ahead(request, new.pieces)
   saved = database.write(request, caller, (state, tx) => {
+    made = combined.to_response() else return http.empty(409)
     if state.images.has(new.name) { fail wire.name_taken() }
     _ = state.add_image(new.name, made, Stamp.of(tx))
     http.empty(204)
   })
 
-  // A report can be too large for the store to keep for a retry. An image never changes, so its
-  // response is the same each time that it's built here.
-  image = database.state().images.get(new.name) else panic("an image is never removed")
-  response = Created(whole_image(new.name, image, report)).respond()
+  // A report can be too large for the store to keep for a retry. Pieces and images never change, so
+  // the response is the same each time that it's built here. There's no report yet if a piece was
+  // missing, but a later copy of this request found it and reached the write first.
+  report =
+    take early_report else database.read(request, state => composition.report_on(state, new.pieces))
+  response = if saved.status == 409 {
+    refuse(report)
+  } else {
+    image = database.state().images.get(new.name) else panic("an image is never removed")
+    Created(whole_image(new.name, image, report)).respond()
+  }
+
   if saved.is_repeat { response.as_repeat() } else { response }
+}
+
+fn combine_ahead(request: Request, names: [Text]) -> (Attempt<Composition?>, Report?) {
+  (combined, report) = database.read(request, state => {
+    check_names(state, names)
+    composition.combine(state, names)
+  }) catch refusal {
+    return (:refused(refusal), none)
+  }
+
+  (:passed(combined), report)
 }
 
 fn check_names(state: State, names: [Text]) {

@@ -40,7 +40,10 @@ fn main() {
 
   // Check the settings first, since opening the data may upgrade it, and that can't be undone.
   http_config.validate(host)
-  with saved_state.Store = saved_state_disk.open(database) {
+
+  // A refusal lasts as long as a success does, so that a late copy of a refused write isn't done.
+  options = saved_state.Options { keep_rejections_for: 24h }
+  with saved_state.Store = saved_state_disk.open(database, options) {
     cores.each(config.core_count(port), _ => {
       http.serve(
         host,

@@ -1143,6 +1143,44 @@ test "a different request may use a refused one's key" {
     registered = register(abs, "other", "summer")
     expect registered.status() == 201
     expect_same(register(abs, "other", "summer"), registered)
+    expect_conflict(register(abs, "other", "frost"), "key_reused")
+  })
+}
+
+test "a refusal lasts for a day" {
+  with_server(() => {
+    lab = sign_up("lab")
+    first = with_key(lab, "early").delete("/benches/rig")
+    _ = set_up_seasons(lab)
+    wait(24h - 1m)
+    expect_same(with_key(lab, "early").delete("/benches/rig"), first)
+    wait(2m)
+    expect with_key(lab, "early").delete("/benches/rig").status() == 204
+  })
+}
+
+test "a conflict whose report is too large to keep is the same when it's retried" {
+  with_server(() => {
+    lab = sign_up("lab")
+    for name in ["a", "b"] {
+      _ = upload(lab, name, "tuning", List.filled_by(32, i => (0x1E_0000 + 2 * i, name)))
+    }
+
+    first = compose(with_key(lab, "once"), "v1", ["a", "b"])
+    expect_conflict(first, "conflicting_pieces")
+    expect first.body.size > 2000
+    expect_same(compose(with_key(lab, "once"), "v1", ["a", "b"]), first)
+    expect compose(with_key(lab, "once"), "v1", ["a"]).status() == 201
+  })
+}
+
+test "a composition under a name that's taken is refused again when it's retried" {
+  with_server(() => {
+    lab = sign_up("lab")
+    _ = set_up_seasons(lab)
+    for _ in 0..2 {
+      expect_conflict(compose(with_key(lab, "once"), "summer", ["winter"]), "name_taken")
+    }
   })
 }
 
@@ -1838,17 +1876,15 @@ test "when two files and some JSON are sent under one name at once, just one is 
   })
 }
 
-// Stops before confirming if it wasn't sent the sectors.
+// Stops at the first step that isn't acknowledged, since the next might be refused for good.
 fn deliver(team: TestClient) -> List<Reply> {
-  replies: List<Reply> = [
-    upload(team.with_header("idempotency-key", "piece"), "wet", "tuning", [(0x1E_0000, "wet")]),
-    compose(team.with_header("idempotency-key", "image"), "wet", ["brakes", "wet"]),
-    flash(team.with_header("idempotency-key", "flash"), "wet"),
-  ]
-
-  if replies[2].end is not :status(200) { return replies }
-  revision = replies[2].text_at("revision")
-  replies + [confirm(team.with_header("idempotency-key", "confirm"), "wet", revision)]
+  piece = upload(with_key(team, "piece"), "wet", "tuning", [(0x1E_0000, "wet")])
+  if piece.end is not :status(201) { return [piece] }
+  image = compose(with_key(team, "image"), "wet", ["brakes", "wet"])
+  if image.end is not :status(201) { return [piece, image] }
+  served = flash(with_key(team, "flash"), "wet")
+  if served.end is not :status(200) { return [piece, image, served] }
+  [piece, image, served, confirm(with_key(team, "confirm"), "wet", served.text_at("revision"))]
 }
 
 // This runs many times, each with a different fault: a crash, a power loss, a full disk or a failed
@@ -1863,8 +1899,11 @@ test "whatever fails, what was acknowledged is kept, and retries finish the deli
       expect lab.get("/pieces/wet").text_at("segments.0.data") == "d2V0"
     }
 
-    if replies[1].end is :status(201) { expect lab.get("/images/wet").body == replies[1].body }
-    if replies[2].end is :status(200) {
+    if replies.get(1)?.end is some(:status(201)) {
+      expect lab.get("/images/wet").body == replies[1].body
+    }
+
+    if replies.get(2)?.end is some(:status(200)) {
       bench = lab.get("/benches/rig")
       expect bench.text_at("revision") == replies[2].text_at("revision")
         or bench.text_at("image") == "wet"
