@@ -5,6 +5,7 @@ import codec
 import exec
 import json { Json }
 import settings
+import tasks
 import web
 
 data Login is Json { name: Text, password: Text }
@@ -24,6 +25,7 @@ const program_start = 0x2_0000
 const program_size = 0x1C_0000
 const most_pieces = 64
 const most_segments = 1024
+const most_benches = 100_000
 const longest_file = 8 << 20
 
 // Starts the server, and waits until it says that it's ready.
@@ -192,6 +194,32 @@ fn round_trip_files(api: web.Client, edit server: exec.Child) {
   }
 }
 
+fn blank_bench(name: Str) -> Text { "\{\"name\":\"{name}\",\"image\":null}" }
+
+// Registers a bench under an idempotency key, and returns the response's status and body.
+fn register(api: web.Client, name: Str, key: Str) -> (Int, Text) {
+  headers = [("idempotency-key", key)]
+  request = web.Request { method: "POST", headers, body: :json(blank_bench(name)) }
+  :response(response) = api.send("/benches", request) else panic("there was no response")
+  (response.status, response.body.utf8_lossy())
+}
+
+// A new team registers as many benches as it may. One more is refused, even once there's room.
+fn retry_past_quota(url: Url) {
+  var api = web.Client { site: web.site(url) }
+  login = Login { name: "hoarder", password: "a long password" }
+  api.auth = web.bearer_from_secret(api.post_json<Joined>("/join", json.encode(login)).token, url)
+  _ = tasks.map_index(50, task => {
+    for i in task..most_benches by 50 { _ = api.post("/benches", :json(blank_bench("b{i}"))) }
+  })
+
+  refusal = (409, `{"error":"conflict","message":"Your team has stored as much as it may."}`)
+  if register(api, "extra", "first") != refusal { panic("the quota wasn't kept") }
+  _ = api.request("/benches/b0", web.Request { method: "DELETE" })
+  if register(api, "extra", "first") != refusal { panic("a refused write was carried out") }
+  if register(api, "extra", "second").0 != 201 { panic("a fresh attempt was refused") }
+}
+
 fn main() {
   url = settings.url("URL") else panic("URL isn't set")
   var api = web.Client { site: web.site(url) }, server = start()
@@ -257,5 +285,6 @@ fn main() {
     panic("the change wasn't recorded")
   }
 
+  retry_past_quota(url)
   if exec.stop(server, :term, 10s) is not :exited(0) { panic("the server didn't stop cleanly") }
 }
