@@ -285,7 +285,8 @@ Every route, including any that's added later:
 - That a bench which is registered again never gets one of its old revisions.
 - That a retry of a write to a piece, an image or a bench gets the first response and changes nothing,
   whether that was a success or a refusal. Every write in generated histories is sent again after
-  each later one. The limits on remembering a refusal are the store's, and have no tests here.
+  each later one, and so is a registration that was over its team's quota.
+  The limits on remembering a refusal are the store's, and have no tests here.
 - That the examples above write and confirm a flash only if every step before has worked. Each of
   their requests is made to fail in turn, and so is the flasher.
 - Races, and that acknowledged writes survive crashes and disk faults.

@@ -88,6 +88,7 @@ fn compose(caller: SignedIn<Text>, request: Request, new: NewImage) -> Response 
     made = combined.to_response() else return http.empty(409)
     if state.images.has(new.name) { fail wire.name_taken() }
     _ = state.add_image(new.name, made, Stamp.of(tx))
+    state.check_quotas(tx.user_id)
     http.empty(204)
   })
 

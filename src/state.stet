@@ -1,4 +1,5 @@
 // The stored data, and the rules that every change to it follows.
+import error
 import server/saved_state { Tx }
 import server/store
 import ./composition { Composition }
@@ -349,6 +350,13 @@ fn State.is_within_quotas(self, team_id: Str) -> Bool {
     and @benches.count_by(it => it.team, team_id) <= max_rows_per_team
 }
 
+// A write calls this once it has added a row.
+pub fn State.check_quotas(self, team_id: Str) {
+  if not @is_within_quotas(team_id) {
+    fail error.conflict("Your team has stored as much as it may.")
+  }
+}
+
 // Whether this edit records the open flash's image and closes it, and is made by that flash's team.
 fn is_confirmation(was: Bench, now: Bench, team_id: Str) -> Bool {
   flash = was.flashing else return false
@@ -358,7 +366,8 @@ fn is_confirmation(was: Bench, now: Bench, team_id: Str) -> Bool {
 pub State is saved_state.Stored {
   keeps_members = true
 
-  // This runs after every change. If a rule is broken, nothing is saved.
+  // This runs after every change. If a rule is broken, nothing is saved, and the client gets 500.
+  // No rule has a `message`, since that would make it a 409 that isn't remembered for a retry.
   fn rules(before: State, after: State, edit tx: Tx) {
     // A new table won't compile until it's listed here.
     State { pieces, contents, images, benches } = after
@@ -444,12 +453,7 @@ pub State is saved_state.Stored {
       tx.keeps_rule("only its own team registers or removes a bench", true_registrant)
     proved require kept_true_registrant
 
-    // A request may break this rule. It has a message, so that gets 409 and not 500.
-    tx.guard_rule(
-      "a team keeps within its quotas",
-      after.is_within_quotas(tx.user_id),
-      message: "Your team has stored as much as it may.",
-    )
+    tx.guard_rule("a team keeps within its quotas", after.is_within_quotas(tx.user_id))
 
     if not tx.skips_proof {
       proved require after.keeps_all_of(before)
