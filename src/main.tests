@@ -347,6 +347,48 @@ test "a record carries on past offset 0xFFFF, except under a type 02 base" {
   })
 }
 
+// This puts 01 02 at offset 0.
+const data_line = ":020000000102FB"
+const end_line = ":00000001FF"
+
+test "data under one kind of base is refused unless the other kind is zero" {
+  with_server(() => {
+    abs = sign_up("abs")
+    (linear, segment) = (":020000040002F8", ":020000024000BC")
+    for (first, second) in [(linear, segment), (segment, linear), (linear, ":020000020000FC")] {
+      expect_refused(abs, [first, second, data_line, end_line], "bad_record", 3, kind: "program")
+    }
+
+    late: List<Text> = [":02000002F0000C", data_line, ":020000040010EA", data_line, end_line]
+    expect_refused(abs, late, "bad_record", 4, kind: "program")
+    expect upload_file(abs, "p", file_of(late), "program")
+      .text_at("message")
+      .contains("tools disagree")
+    damaged: List<Text> = [linear, segment, ":020000000102FC", end_line]
+    expect_refused(abs, damaged, "bad_checksum", 3, kind: "program")
+  })
+}
+
+test "a file may have both kinds of base, if one is zero wherever it has bytes" {
+  with_server(() => {
+    abs = sign_up("abs")
+    files: List<(List<Text>, List<Text>)> = [
+      (
+        [":02000002F0000C", data_line, ":020000020000FC", ":020000040010EA", data_line],
+        ["0x0f0000", "0x100000"],
+      ),
+      ([":020000040000FA", ":020000024000BC", data_line], ["0x040000"]),
+      ([":020000024000BC", data_line, ":020000040002F8", ":0000000000"], ["0x040000"]),
+    ]
+
+    for i, (lines, addresses) in files {
+      expect upload_file(abs, "p{i}", file_of(lines + [end_line]), "program").status() == 201
+      segments = addresses.map(at => json.object().put("address", at).put("data", "AQI=").finish())
+      expect abs.get("/pieces/p{i}").json_at("segments") == "[{segments.join(",")}]"
+    }
+  })
+}
+
 test "a file's name and kind are checked first, and whether the name is taken last" {
   with_server(() => {
     abs = sign_up("abs")
