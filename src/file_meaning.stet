@@ -60,6 +60,23 @@ pub spec fn base_after(lines: [List<u8>]) -> Int {
   base_in(last) else base_after(lines[..lines.size - 1])
 }
 
+// The base that the latest record of type `code` gave.
+pub spec fn base_of_type(lines: [List<u8>], code: u8) -> Int {
+  last = lines.last() else return 0
+  if base_in(last) is some(base) and fields_of(last)[3] == code { return base }
+  base_of_type(lines[..lines.size - 1], code)
+}
+
+// Some tools use only the latest base, and others add the latest of each type. This says whether
+// both put every byte at the same address.
+pub spec fn is_unambiguous(lines: [List<u8>]) -> Bool {
+  last = lines.last() else return true
+  earlier = lines[..lines.size - 1]
+  is_unambiguous(earlier) and if data_in(last) is some(found) and not found.bytes.is_empty() {
+    base_after(earlier) == base_of_type(earlier, 2) + base_of_type(earlier, 4)
+  }
+}
+
 pub spec fn line_puts(line: [u8], base: Int, address: Int, byte: u8) -> Bool {
   data_in(line) is some(found) and found.bytes.get(address - base - found.offset) == byte
 }

@@ -48,6 +48,7 @@ fn fields_of(line: Str, mark: u8) -> Fields? {
 
 pub fn reading_of(file: Str) -> Reading {
   var given = List<Given>(), last_tag = "", base_tag = "", base = 0, count = 0
+  var last_02 = 0, last_04 = 0
   lines = file.replace("\r\n", "\n").split('\n').list()
   for i, text in lines {
     if text.is_empty() { continue }
@@ -60,7 +61,11 @@ pub fn reading_of(file: Str) -> Reading {
       (":01" | "S7" | "S8" | "S9", _) => false
       ("S5" | "S6", tag) => tag is "S7" | "S8" | "S9"
       (_, "S5" | "S6") => fields.address == count
-      (_, ":00") => base_tag != ":02" or fields.address + fields.payload.size - 1 <= 0xFFFF
+      (_, ":00") => fields.payload.is_empty() or match base_tag[..] {
+        ":02" => last_04 == 0 and fields.address + fields.payload.size - 1 <= 0xFFFF
+        ":04" => last_02 == 0
+        else => true
+      }
       else => true
     }
 
@@ -69,6 +74,7 @@ pub fn reading_of(file: Str) -> Reading {
     if last_tag is ":02" | ":04" {
       base_tag = last_tag
       base = number(text[9..13]) * if last_tag == ":02" { 16 } else { 65_536 }
+      if last_tag == ":02" { last_02 = base } else { last_04 = base }
     } else if last_tag is ":00" | "S1" | "S2" | "S3" {
       count += 1
       given.push(Given { line: i + 1, address: base + fields.address, bytes: fields.payload })

@@ -2,7 +2,8 @@
 import ./contents { Contents, Misfit, Segment, max_segments }
 import ./draft { Draft }
 import ./file_meaning {
-  base_after, base_in, data_in, is_complete, is_ending, is_intact, is_whole, line_puts, lines_put,
+  base_after, base_in, data_in, is_complete, is_ending, is_intact, is_unambiguous, is_whole,
+  line_puts, lines_put,
 }
 import ./memory { piece_puts }
 import ./memory_map { Area }
@@ -29,6 +30,7 @@ spec fn is_piece_of(piece: Contents, file: [u8]) -> Bool {
 pub fn read(kind: Area, file: [u8]) -> Contents {
   claim if succeeds { result.kind == kind and is_piece_of(result, file) }
   claim if succeeds { 1 <= result.segments.size <= 1024 }
+  claim if succeeds { is_unambiguous(file.line_list()) }
 
   // The lines are taken one at a time, since a list of them could be 16 times the file's size.
   var reader = Reader { draft: Draft(kind) }, rest = file, number = 0

@@ -174,6 +174,7 @@ const edge_lines: List<Line> = [
   :high(11, [6, 7], 2),
   :base(true, 0),
   :base(true, 1),
+  :base(false, 0),
   :base(false, 1),
   :count(0),
   :count(2),
@@ -191,6 +192,13 @@ test "the reader agrees with a plain model, on every three of the lines at the e
       }
     }
   }
+}
+
+test "the reader agrees with a plain model, on data after every four bases" {
+  bases = edge_lines.filter(line => line is :base(..))
+  lines = [each(bases), each(bases), each(bases), each(bases), :low(1, [2], 0), :end(0)]
+  file = file_of(texts_for(:hex, lines))
+  expect verdict_of(file) == verdict_on(file)
 }
 
 test "the reader agrees with a plain model, on a file and on damaged copies" (
