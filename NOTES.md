@@ -20,6 +20,7 @@
 14. A flash that has been cancelled can't be confirmed, or fetched as a file.
 15. README.md's example never writes or confirms a flash whose file it didn't fetch in full.
 16. A late copy of a write that was refused changes nothing, within the limits that README.md gives under "Retrying".
+17. No byte of an Intel HEX file is stored at an address that depends on whether its two kinds of base are added.
 
 ## Other rules
 - An image is only its chosen pieces, and every other address is erased (0xFF). So changing a bench to an image that leaves out its program erases that program.
@@ -27,7 +28,7 @@
 - Sign-up is open, and every team can read everything, since this runs on a private network. A password can't be changed.
 - A name is 1 to 64 of a-z, 0-9, `.`, `_` and `-`, and starts with a letter or a digit. That goes for a new team's too, though an account that already has another kind of name still works. All teams share one set of names for pieces, one for images and one for benches.
 - A piece has 1 to 1,024 segments, in any order, and its JSON may take 6 MiB. An image has 1 to 64 pieces, of any kinds, and their order doesn't affect its bytes.
-- A file's record is checked for its form, then its checksum, then its place in the file, and then its addresses. So a wrong checksum is `bad_checksum` even on a wrong count or after the end, but `bad_record` on an unknown type, a wrong length or a record of the other format.
+- A file's record is checked for its form, then its checksum, then its place in the file, which includes the bases before it, and then its addresses. So a wrong checksum is `bad_checksum` even on a wrong count or after the end, but `bad_record` on an unknown type, a wrong length or a record of the other format.
 - In a file, a space, a byte order mark, a lower-case `s` and a CR with no LF after it are all stray characters.
 - An Intel HEX record that isn't data may have any offset, which is ignored. An S0 may come anywhere before the count or the end, and an S5 or S6 counts empty data records too.
 - An upload of a file is refused for the first of these that applies: 413, 400 for its name or `kind`, its first faulty line, `incomplete_file`, `no_data`, `too_many_segments`, `name_taken`.

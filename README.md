@@ -114,6 +114,10 @@ addresses and empty data records are checked, and supply nothing.
 
 - Intel HEX has types 00 to 05, and ends with 01. A data record may run past offset 0xFFFF, except
   under a type 02 base.
+- If a file has bases of both type 02 and type 04, some tools use the latest, and others, such as GNU
+  binutils, add the two. The file can't settle which is meant. So a data record that has bytes is
+  `bad_record` unless the other type of base than the latest is zero, as both are at the start. Zero
+  one base before you set the other. Pieces that were stored before this check are unchanged.
 - S1, S2 and S3 may be mixed, and the file ends with one of S5 to S9. An S5 or S6 has to count the
   data records, and only an S7, S8 or S9 may follow it.
 
@@ -195,6 +199,8 @@ Pieces:
   segments that pass that check. A file is only accepted if each record has the right length and
   checksum, and it has an ending with no data after it. So one that's cut short before its last
   data is refused. That a sound file is accepted is only tested.
+- A file is only accepted if each of its bytes has the same address, whether its two types of base
+  are added or just the latest is used.
 
 Images:
 - Pieces are combined if and only if no two put different bytes at one address. The result holds

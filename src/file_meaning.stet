@@ -72,9 +72,10 @@ pub spec fn base_of_type(lines: [List<u8>], code: u8) -> Int {
 pub spec fn is_unambiguous(lines: [List<u8>]) -> Bool {
   last = lines.last() else return true
   earlier = lines[..lines.size - 1]
-  is_unambiguous(earlier) and if data_in(last) is some(found) and not found.bytes.is_empty() {
-    base_after(earlier) == base_of_type(earlier, 2) + base_of_type(earlier, 4)
-  }
+  is_unambiguous(earlier)
+    and if data_in(last) is some(found) and not found.bytes.is_empty() {
+      base_after(earlier) == base_of_type(earlier, 2) + base_of_type(earlier, 4)
+    }
 }
 
 pub spec fn line_puts(line: [u8], base: Int, address: Int, byte: u8) -> Bool {

@@ -338,9 +338,10 @@ test "a record carries on past offset 0xFFFF, except under a type 02 base" {
   with_server(() => {
     abs = sign_up("abs")
     lines: List<Text> = [
-      ":020000022000DC", ":01000000AA55", ":020000040003F7", ":02FFFF00BBCC79", ":00000001FF",
+      ":020000022000DC", ":01000000AA55", ":020000020000FC", ":020000040003F7", ":02FFFF00BBCC79",
+      ":00000001FF",
     ]
-    expect_refused(abs, lines[..1] + lines[3..], "bad_record", 2, kind: "program")
+    expect_refused(abs, lines[..1] + lines[4..], "bad_record", 2, kind: "program")
     expect upload_file(abs, "p", file_of(lines), "program").status() == 201
     expect abs.get("/pieces/p").json_at("segments")
       == `[{"address":"0x020000","data":"qg=="},{"address":"0x03ffff","data":"u8w="}]`

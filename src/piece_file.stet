@@ -2,15 +2,15 @@
 import ./contents { Contents, Misfit, Segment, max_segments }
 import ./draft { Draft }
 import ./file_meaning {
-  base_after, base_in, data_in, is_complete, is_ending, is_intact, is_unambiguous, is_whole,
-  line_puts, lines_put,
+  base_after, base_in, base_of_type, data_in, fields_of, is_complete, is_ending, is_intact,
+  is_unambiguous, is_whole, line_puts, lines_put,
 }
 import ./memory { piece_puts }
 import ./memory_map { Area }
 import ./records { Base, Flaw, Format, Record }
 
 // Why a record can't come where it does, though it's well formed and has the right checksum.
-pub type Misplaced = after_end | wrong_count | past_segment_end
+pub type Misplaced = after_end | wrong_count | past_segment_end | two_bases
 
 pub type Fault = flawed(Flaw) | misplaced(Misplaced) | misfit(Misfit)
 
@@ -69,16 +69,25 @@ fn first_line(text: [u8]) -> ([u8], [u8]) {
 // A file may stop once it's `counted`, by an S5 or an S6, and has to once it has `ended`.
 type Stage = open | counted | ended
 
+// `other_base` is the latest of the type that `base` isn't.
 type Reader {
   draft: Draft,
   format: Format? = none,
   base: Base = Base { address: 0, is_segment: false },
+  other_base: u32 = 0,
   data_records: Int = 0,
   stage: Stage = :open,
 }
 
+spec fn Reader.base_of_type(self, code: u8) -> Int {
+  if @base.is_segment == (code == 2) { @base.address } else { @other_base }
+}
+
 spec fn Reader.has_read(self, lines: [List<u8>]) -> Bool {
   @base.address == base_after(lines)
+    and @base_of_type(2) == base_of_type(lines, 2)
+    and @base_of_type(4) == base_of_type(lines, 4)
+    and is_unambiguous(lines)
     and every line in lines { line.is_empty() or is_intact(line) }
     and (if @stage is :open {
       every line in lines { not is_ending(line) }
@@ -110,6 +119,21 @@ fn Reader.read_line(edit self, line: [u8]) {
     }
   }
 
+  claim if succeeds {
+    every code in [u8(2), 4] {
+      @base_of_type(code)
+        == if base_in(line) is some(base) and fields_of(line)[3] == code {
+          base
+        } else {
+          (old self).base_of_type(code)
+        }
+    }
+  }
+
+  claim if succeeds and data_in(line) is some(found) and not found.bytes.is_empty() {
+    old @other_base == 0
+  }
+
   if line.is_empty() { return }
   format = @format else records.format_of(line) else fail Flaw.malformed
   @format = format
@@ -117,7 +141,10 @@ fn Reader.read_line(edit self, line: [u8]) {
   if not may_follow(@stage, record) { fail Misplaced.after_end }
   match record {
     :data(offset, bytes) => @add_data(offset, bytes)
-    :base(base) => @base = base
+    :base(base) => {
+      if base.is_segment != @base.is_segment { @other_base = @base.address }
+      @base = base
+    }
     :count(count) => {
       if count != @data_records { fail Misplaced.wrong_count }
       @stage = :counted
@@ -137,6 +164,7 @@ fn Reader.add_data(edit self, offset: u32, bytes: [u8]) {
   if @base.is_segment and Int(offset) + bytes.size > 0x1_0000 { fail Misplaced.past_segment_end }
   @data_records += 1
   if not bytes.is_empty() {
+    if @other_base != 0 { fail Misplaced.two_bases }
     @draft.add(Segment { address: @base.address + offset, bytes })
   }
 }

@@ -176,6 +176,10 @@ fn fault_view(fault: Fault, kind: Area) -> RefusalView {
     :misplaced(:after_end) => ("bad_record", "comes after the end of the file's data")
     :misplaced(:wrong_count) => ("bad_record", "doesn't give the number of data records before it")
     :misplaced(:past_segment_end) => ("bad_record", "runs past offset 0xffff under a type 02 base")
+    :misplaced(:two_bases) => (
+      "bad_record",
+      "comes after both a type 02 and a type 04 base, and tools disagree on whether to add them",
+    )
   }
 
   RefusalView { error: code, message: "The record {problem}." }

@@ -1,6 +1,6 @@
 // One line of an Intel HEX or S-record file.
 import codec
-import ./file_meaning { base_in, data_in, is_ending, is_intact, is_one_line }
+import ./file_meaning { base_in, data_in, fields_of, is_ending, is_intact, is_one_line }
 
 pub type Format = hex | srec
 
@@ -23,6 +23,7 @@ pub spec fn Record.is_meant_by(self, line: [u8]) -> Bool {
     }
     and match self {
       :base(base) => base_in(line) == Int(base.address)
+        and fields_of(line)[3] == if base.is_segment { 2 } else { 4 }
       else => base_in(line) is none
     }
 }
