@@ -33,7 +33,8 @@
 - An Intel HEX record that isn't data may have any offset, which is ignored. An S0 may come anywhere before the count or the end, and an S5 or S6 counts empty data records too.
 - An upload of a file is refused for the first of these that applies: 413, 400 for its name or `kind`, its first faulty line, `incomplete_file`, `no_data`, `too_many_segments`, `name_taken`.
 - A team may store 16 GiB of pieces, and 100,000 each of pieces, images and benches. Past that, a write gets 409. Pieces, images and accounts can't be removed.
-- A token lasts 30 days. A team has at most 20, and a further login ends the one that was least recently used.
+- A token lasts 30 days. A team has at most 20, and a further login ends the one that was least recently used. A use can take about a minute to be saved, so after a crash a login may end a token that was used just before it.
+- An idempotency key does nothing for an account. A retry of a successful join gets 409 `taken`, a login's makes another token, and a logout's gets 401.
 - A list whose `from` isn't one of its `next` values starts again at the first page.
 - A 0xFF that a piece supplies is a byte like any other, so it conflicts with a different one.
 - A report has one range for each segment, by address. Where three or more pieces share an address, each is named in some overlap there, but not every pair is listed.

@@ -175,6 +175,9 @@ retry it unchanged, under that key. For a day, even if the server is killed:
 | 403, 404, 409 or 422 | Gets the same refusal and changes nothing, even once the reason has gone. A fresh attempt needs a new key, or none. A different request may use the key |
 | 401, 429, a 5xx or no answer | May still be carried out, but the write is done once at most |
 
+Keys do nothing for `/join`, `/login` or `/logout`. **If your join's answer was lost, log in** with
+the same name and password. If the account was made, joining again only gets 409 `taken`.
+
 **A refusal can't always be remembered.** In these cases its retry runs afresh, and may be carried out:
 
 - **A different request has since been refused under the same key,** which remembers only its latest.
