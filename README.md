@@ -12,6 +12,22 @@ Anyone who can reach it can make an account and read everything, so keep it on a
 If you limit its memory with `STET_MEMORY`, give it at least 512M, and 0.4 to 6 KB more for each
 stored image, depending on how many pieces that names.
 
+**Allow disk for three times the pieces' bytes, plus 1 GB, plus 20 KB for each piece and image.**
+That's about 55 GB for a team that stores its full 16 GiB as whole programs. Nothing but benches can
+be removed, so the need only grows. The folder is largest during a bulk upload, while the store's
+log holds a second copy. It was measured at up to twice the pieces' bytes plus 0.5 GB, so the rest
+is a margin:
+
+| Uploaded, three at a time | The pieces' bytes | The folder at its largest | At rest |
+|-|-|-|-|
+| Whole programs, partway | 3.7 GB | 6.8 GB | |
+| 9,360 whole programs | 17.2 GB | 18.6 GB | 18.3 GB |
+| 60,000 pieces of 64 KiB | 3.9 GB | 4.4 GB | 4.2 GB |
+| 20,000 pieces of 1,024 one-byte segments | 0.02 GB | 0.4 GB | 0.3 GB |
+
+An image of 64 pieces took about 7 KB, and a bench under 1 KB. Once the disk is full, a write that
+adds data gets 507.
+
 ## The memory map
 
 The flash is 2 MiB, and an erased byte is 0xFF. A piece has to lie within the area for its kind.
