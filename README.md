@@ -191,6 +191,11 @@ retry it unchanged, under that key. For a day, even if the server is killed:
 | 403, 404, 409 or 422 | Gets the same refusal and changes nothing, even once the reason has gone. A fresh attempt needs a new key, or none. A different request may use the key |
 | 401, 429, a 5xx or no answer | May still be carried out, but the write is done once at most |
 
+**Any large request may get 500, 503, 504 or 507 when the server is busy,** even if it's sound: an
+upload, a composition, a report, a preview, a flash, its file or a confirmation. Wait for any
+`Retry-After`, or else a few seconds and longer each time, and send it again, with fewer at once.
+Send a write under the same key, since it may have been saved. A flash may have been opened.
+
 Keys do nothing for `/join`, `/login` or `/logout`. **If your join's answer was lost, log in** with
 the same name and password. If the account was made, joining again only gets 409 `taken`.
 
@@ -317,5 +322,4 @@ Every route, including any that's added later:
 - Races, and that acknowledged writes survive crashes and disk faults.
 - The largest image, of 64 overlapping pieces that each fill the program area. Its report is 36 MB,
   and a request for it takes 0.2 to 0.3 s and about 200 MB. If such requests at once would pass the
-  server's memory limit, some or all get 500, 503 or 507, and can be retried. A flash that gets one
-  of those may still have been opened.
+  server's memory limit, some or all get a 5xx (see [Retrying](#retrying)).
