@@ -8,75 +8,21 @@ import server/request_search
 import server/scenarios {
   Reply, TestClient, anonymous, as_user, kill, move_clock, power_loss, set_disk_fault, start, wait,
 }
-import ./file_model { reading_of }
 import ./flash_model {
   Dot, Spot, Value, changed_sectors, have_conflict, sector_around, sector_bytes,
 }
 import ./sample_files { file_a, file_b, file_of, intel, s_record, without_line }
+import ./scenes/replies {
+  apply, apply_file, expect_conflict, expect_same, expect_sectors, sectors_in, sectors_of,
+}
+import ./scenes/requests {
+  cancel, compose, confirm, fetch_file, flash, log_in, open_flash, preview, register, sign_up,
+  take_over, try_join, upload, upload_file, with_key,
+}
 
 with scenarios
 
 fn with_server(scenario: fn()) { scenarios.run(main, scenario) }
-
-fn sign_up(name: Str) -> TestClient {
-  as_user(name).with_login(anonymous().post("/join", "name={name}&password={name}+password", :form))
-}
-
-fn try_join(name: Str) -> Reply {
-  anonymous().post("/join", json.object().put("name", name).put("password", "a password!").finish())
-}
-
-// Uploads a piece. Each segment is an address and its bytes.
-fn upload(team: TestClient, name: Str, kind: Str, segments: [(Int, [u8])]) -> Reply {
-  items = segments.map(((address, bytes)) => {
-    json.object().put("address", "0x{address.hex(1)}").put("data", copy bytes).finish()
-  })
-
-  team.post(
-    "/pieces",
-    "\{\"name\":\"{name}\",\"kind\":\"{kind}\",\"segments\":[{items.join(",")}]}",
-  )
-}
-
-fn upload_file(team: TestClient, name: Str, file: [u8], kind: Str = "tuning") -> Reply {
-  team.call_with_bytes("POST", "/pieces/{name}/file?kind={kind}", file)
-}
-
-fn compose(team: TestClient, name: Str, pieces: List<Text>) -> Reply {
-  team.post("/images", json.object().put("name", name).put("pieces", pieces).finish())
-}
-
-fn register(team: TestClient, name: Str, image: Str) -> Reply {
-  team.post("/benches", json.object().put("name", name).put("image", image).finish())
-}
-
-fn preview(team: TestClient, image: Str) -> Reply { team.get("/benches/rig/change?image={image}") }
-
-fn flash(team: TestClient, image: Str) -> Reply {
-  team.post("/benches/rig/flash", json.object().put("image", image).finish())
-}
-
-fn take_over(team: TestClient, image: Str) -> Reply {
-  team.post("/benches/rig/flash", json.object().put("image", image).put("take_over", true).finish())
-}
-
-// Returns the revision that confirms the flash.
-fn open_flash(team: TestClient, image: Str) -> Text { flash(team, image).text_at("revision") }
-
-fn fetch_file(team: TestClient, revision: Str, format: Str) -> Reply {
-  team.get("/benches/rig/flash/file?revision={revision}&format={format}")
-}
-
-fn confirm(team: TestClient, image: Str, revision: Str) -> Reply {
-  team.post(
-    "/benches/rig/confirm",
-    json.object().put("image", image).put("revision", revision).finish(),
-  )
-}
-
-fn cancel(team: TestClient, revision: Str) -> Reply {
-  team.post("/benches/rig/cancel", json.object().put("revision", revision).finish())
-}
 
 // Stores three images that share a program, and returns the revision of the bench "rig", which
 // holds "summer". "winter" has another tuning value, and "rekeyed" has one in a protected sector.
@@ -106,57 +52,6 @@ fn set_up_base(team: TestClient) -> Text {
   register(team, "rig", "base").text_at("revision")
 }
 
-// Each served sector's address and bytes.
-fn sectors_of(change: Reply) -> List<(Int, List<u8>)> {
-  List.filled_by(change.int_at("sectors.size"), i => {
-    address =
-      change.text_at("sectors.{i}.address")[2..].parse_digits(16) else panic("not hexadecimal")
-    bytes = codec.from_base64(change.text_at("sectors.{i}.data")) else panic("not base64")
-    expect bytes.size == change.int_at("sectors.{i}.size")
-    (Int(address), bytes)
-  })
-}
-
-// Does what a bench would with a served change.
-fn apply(take held: List<u8>, change: Reply) -> List<u8> {
-  for (address, bytes) in sectors_of(change) {
-    held[address..address + bytes.size].copy_from(bytes)
-  }
-
-  held
-}
-
-// Does what a flasher would. It erases each sector that the file touches, and then writes the file.
-fn apply_file(take held: List<u8>, file: Reply) -> List<u8> {
-  records = reading_of(file.body).given
-  touched = records.flat_map(given => {
-    [sector_around(given.address), sector_around(given.address + given.bytes.size - 1)]
-  })
-
-  for (start, size) in Set.of(touched) {
-    expect start != 0 and start + size != 2 << 20  // Those sectors have the protected addresses.
-    held[start..start + size].fill(0xFF)
-  }
-
-  for given in records {
-    for i, byte in given.bytes { held[given.address + i] &= byte }
-  }
-
-  held
-}
-
-// The sectors of a flash's file, in the form that `sectors_of` gives. A byte that the file leaves
-// out of a sector fails the test.
-fn sectors_in(file: Reply) -> List<(Int, List<u8>)> {
-  reading = reading_of(file.body)
-  expect file.status() == 200 and reading.fault is none and reading.has_ending
-  reading.given.chunks_by(given => sector_around(given.address)).map(records => {
-    (start, size) = sector_around(records[0].address)
-    expect records.map(given => given.address) == List.filled_by(size / 32, i => start + 32 * i)
-    (start, records.flat_map(given => given.bytes))
-  })
-}
-
 test "a team can't join under a name that looks just like another's" {
   with_server(() => {
     expect try_join("abs-lab").status() == 200
@@ -166,10 +61,6 @@ test "a team can't join under a name that looks just like another's" {
       expect try_join(name).status() == 400
     }
   })
-}
-
-fn log_in(name: Str) -> Reply {
-  anonymous().post("/login", "name={name}&password={name}+password", :form)
 }
 
 test "a team whose join's answer was lost can't join again, but can log in" {
@@ -667,15 +558,6 @@ test "a flash opens under a new revision, even with no sectors, and leaves the r
   })
 }
 
-// Expects just these 4 KiB sectors. Each is an address and a first byte, and the rest is erased.
-fn expect_sectors(served: Reply, sectors: [(Str, u8)]) {
-  expect served.int_at("sectors.size") == sectors.size
-  for i, (address, first) in sectors {
-    expect served.text_at("sectors.{i}.address") == address
-    expect served.text_at("sectors.{i}.data") == codec.base64([first] + List.filled(4095, u8(0xFF)))
-  }
-}
-
 test "a flash that's cut short is undone by the next, even after a crash" {
   with_server(() => {
     abs = sign_up("abs")
@@ -761,10 +643,6 @@ fn set_up_seasons(team: TestClient) -> Reply {
   }
 
   register(team, "rig", "summer")
-}
-
-fn expect_conflict(refused: Reply, error: Str) {
-  expect refused.status() == 409 and refused.text_at("error") == error
 }
 
 test "a cancellation frees the bench for any team, keeps its record, and survives a crash" {
@@ -1139,12 +1017,6 @@ test "a composition that races with its own retry gets the same response" {
       expect reply.status() == 201 and reply.body == retrying.get("/images/v1").body
     }
   })
-}
-
-fn with_key(team: TestClient, key: Str) -> TestClient { team.with_header("idempotency-key", key) }
-
-fn expect_same(again: Reply, first: Reply) {
-  expect (again.status(), again.body) == (first.status(), first.body)
 }
 
 test "a late copy of a refused removal leaves the bench and its flash alone, even after a kill" {
