@@ -19,38 +19,11 @@ import ./scenes/requests {
   cancel, compose, confirm, fetch_file, flash, log_in, open_flash, preview, register, sign_up,
   take_over, try_join, upload, upload_file, with_key,
 }
+import ./scenes/samples { set_up_rig }
 
 with scenarios
 
 fn with_server(scenario: fn()) { scenarios.run(main, scenario) }
-
-// Stores three images that share a program, and returns the revision of the bench "rig", which
-// holds "summer". "winter" has another tuning value, and "rekeyed" has one in a protected sector.
-fn set_up_rig(team: TestClient) -> Text {
-  _ = upload(team, "brakes", "program", [(0x3_FFFF, "go")])
-  _ = upload(team, "curve", "tuning", [(0x1E_0800, "kept")])
-  for (name, address, value) in [
-    ("summer", 0x1E_0000, "s"),
-    ("winter", 0x1E_0000, "w"),
-    ("rekeyed", 0x1F_F000, "r"),
-  ] {
-    _ = upload(team, name, "tuning", [(address, value)])
-    expect compose(team, name, ["brakes", "curve", name]).status() == 201
-  }
-
-  register(team, "rig", "summer").text_at("revision")
-}
-
-// Stores three tuning images, which have a byte in each of two sectors, and returns the revision of
-// the bench "rig", which holds "base".
-fn set_up_base(team: TestClient) -> Text {
-  for (name, first, second) in [("base", u8(1), u8(1)), ("wet", 2, 1), ("ice", 1, 3)] {
-    _ = upload(team, name, "tuning", [(0x1E_0000, [first]), (0x1E_1000, [second])])
-    expect compose(team, name, [name]).status() == 201
-  }
-
-  register(team, "rig", "base").text_at("revision")
-}
 
 test "a team can't join under a name that looks just like another's" {
   with_server(() => {
@@ -380,17 +353,17 @@ test "an image holds its pieces, and reports their suppliers and overlaps" {
     (abs, tuners) = (sign_up("abs"), sign_up("tuners"))
     _ = upload(abs, "defaults", "tuning", [(0x1E_0000, "abcd")])
     _ = upload(abs, "boot", "startup", [(0x1000, "go")])
-    _ = upload(tuners, "winter", "tuning", [(0x1E_0002, "cdef")])
-    made = compose(tuners, "v1", ["winter", "defaults", "boot"])
+    _ = upload(tuners, "custom", "tuning", [(0x1E_0002, "cdef")])
+    made = compose(tuners, "v1", ["custom", "defaults", "boot"])
     expect made.status() == 201 and made.text_at("composed_by") == "tuners"
     expect made.int_at("ranges.size") == 3 and made.int_at("overlaps.size") == 1
     expect made.json_at("ranges.0")
       == `{"address":"0x001000","size":2,"piece":"boot","supplier":"abs"}`
     expect made.json_at("ranges.2")
-      == `{"address":"0x1e0002","size":4,"piece":"winter","supplier":"tuners"}`
+      == `{"address":"0x1e0002","size":4,"piece":"custom","supplier":"tuners"}`
     expect made.text_at("overlaps.0.address") == "0x1e0002" and made.int_at("overlaps.0.size") == 2
     expect made.json_at("overlaps.0.sources")
-      == `[{"piece":"defaults","supplier":"abs"},{"piece":"winter","supplier":"tuners"}]`
+      == `[{"piece":"defaults","supplier":"abs"},{"piece":"custom","supplier":"tuners"}]`
     expect made.json_at("overlaps.0.conflict") == "null"
 
     kill()
@@ -411,8 +384,8 @@ test "pieces that disagree aren't combined, and the refusal says where" {
   with_server(() => {
     (abs, tuners) = (sign_up("abs"), sign_up("tuners"))
     _ = upload(abs, "defaults", "tuning", [(0x1E_0000, "abcd")])
-    _ = upload(tuners, "winter", "tuning", [(0x1E_0002, "cXef")])
-    refused = compose(abs, "v1", ["winter", "defaults"])
+    _ = upload(tuners, "custom", "tuning", [(0x1E_0002, "cXef")])
+    refused = compose(abs, "v1", ["custom", "defaults"])
     expect refused.status() == 409 and refused.text_at("error") == "conflicting_pieces"
     expect refused.text_at("overlaps.0.sources.1.supplier") == "tuners"
     expect refused.json_at("overlaps.0.conflict") == `{"address":"0x1e0003","bytes":[100,88]}`
@@ -452,43 +425,43 @@ test "a bench is registered with the image that it holds, and only its team remo
 test "a bench gets just the sector that changed, and its record moves once that's confirmed" {
   with_server(() => {
     (lab, tuners) = (sign_up("lab"), sign_up("tuners"))
-    _ = set_up_rig(lab)
-    change = flash(tuners, "winter")
+    _ = set_up_rig(lab, ["road", "track"])
+    change = flash(tuners, "track")
     revision = lab.get("/benches/rig").text_at("revision")
-    expect change.text_at("from") == "summer" and change.text_at("to") == "winter"
+    expect change.text_at("from") == "road" and change.text_at("to") == "track"
     expect change.text_at("revision") == revision and change.int_at("sectors.size") == 1
     expect change.text_at("sectors.0.address") == "0x1e0000"
       and change.int_at("sectors.0.size") == 4096
-    expect apply(lab.get("/images/summer/memory").bytes(), change)
-      == lab.get("/images/winter/memory").bytes()
-    expect lab.get("/benches/rig").text_at("image") == "summer"
+    expect apply(lab.get("/images/road/memory").bytes(), change)
+      == lab.get("/images/track/memory").bytes()
+    expect lab.get("/benches/rig").text_at("image") == "road"
 
-    expect confirm(tuners, "winter", revision).status() == 200
+    expect confirm(tuners, "track", revision).status() == 200
     kill()
     start([])
     bench = lab.get("/benches/rig")
-    expect bench.text_at("image") == "winter" and bench.text_at("revision") != revision
+    expect bench.text_at("image") == "track" and bench.text_at("revision") != revision
     expect bench.text_at("recorded_by") == "tuners" and bench.text_at("registered_by") == "lab"
-    expect lab.get("/benches/rig/change?image=winter").int_at("sectors.size") == 0
+    expect lab.get("/benches/rig/change?image=track").int_at("sectors.size") == 0
   })
 }
 
 test "a blank bench gets every sector that the image uses" {
   with_server(() => {
     lab = sign_up("lab")
-    _ = set_up_rig(lab)
+    _ = set_up_rig(lab, ["road"])
     _ = lab.post("/benches", `{"name":"new","image":null}`)
-    expect lab.get("/benches/new/change?image=summer").json_at("from") == "null"
-    change = lab.post("/benches/new/flash", `{"image":"summer"}`)
+    expect lab.get("/benches/new/change?image=road").json_at("from") == "null"
+    change = lab.post("/benches/new/flash", `{"image":"road"}`)
     expect change.json_at("from") == "null" and change.int_at("sectors.size") == 3
-    expect apply(List.filled(2 << 20, u8(0xFF)), change) == lab.get("/images/summer/memory").bytes()
+    expect apply(List.filled(2 << 20, u8(0xFF)), change) == lab.get("/images/road/memory").bytes()
   })
 }
 
 test "a change that would erase a protected address is neither served nor recorded" {
   with_server(() => {
     lab = sign_up("lab")
-    revision = set_up_rig(lab)
+    revision = set_up_rig(lab, ["road", "rekeyed"]).text_at("revision")
     for refused in [
       lab.get("/benches/rig/change?image=rekeyed"),
       flash(lab, "rekeyed"),
@@ -506,8 +479,8 @@ test "a change that would erase a protected address is neither served nor record
 test "a change needs a stored bench and image" {
   with_server(() => {
     lab = sign_up("lab")
-    revision = set_up_rig(lab)
-    expect lab.get("/benches/other/change?image=winter").status() == 404
+    revision = set_up_rig(lab, ["road", "track"]).text_at("revision")
+    expect lab.get("/benches/other/change?image=track").status() == 404
     expect lab.get("/benches/rig/change?image=other").text_at("error") == "unknown_image"
     expect lab.get("/benches/rig/change").status() == 400
     expect lab.post("/benches/other/flash", `{"image":"other"}`).status() == 404
@@ -520,7 +493,7 @@ test "a change needs a stored bench and image" {
 test "a change that was never served can't be confirmed" {
   with_server(() => {
     (abs, esc) = (sign_up("abs"), sign_up("esc"))
-    _ = set_up_base(abs)
+    _ = set_up_rig(abs, ["base", "wet", "snow"])
     previewed = preview(abs, "wet")
     expect previewed.json_at("sectors") == `[{"address":"0x1e0000","size":4096}]`
     unserved = confirm(abs, "wet", previewed.text_at("revision"))
@@ -528,7 +501,7 @@ test "a change that was never served can't be confirmed" {
 
     revision = open_flash(abs, "wet")
     expect confirm(esc, "wet", revision).text_at("error") == "not_served"
-    expect confirm(abs, "ice", revision).text_at("error") == "not_served"
+    expect confirm(abs, "snow", revision).text_at("error") == "not_served"
     expect abs.get("/benches/rig").text_at("image") == "base"
     expect confirm(abs, "wet", revision).status() == 200
   })
@@ -537,7 +510,7 @@ test "a change that was never served can't be confirmed" {
 test "a flash opens under a new revision, even with no sectors, and leaves the record as it was" {
   with_server(() => {
     (abs, esc) = (sign_up("abs"), sign_up("esc"))
-    _ = set_up_base(abs)
+    _ = set_up_rig(abs, ["base"])
     before = abs.get("/benches/rig")
     expect before.json_at("flashing") == "null"
 
@@ -561,7 +534,7 @@ test "a flash opens under a new revision, even with no sectors, and leaves the r
 test "a flash that's cut short is undone by the next, even after a crash" {
   with_server(() => {
     abs = sign_up("abs")
-    _ = set_up_base(abs)
+    _ = set_up_rig(abs, ["base", "wet"])
     wet = flash(abs, "wet")
     expect_sectors(wet, [("0x1e0000", 2)])
     kill()
@@ -583,14 +556,14 @@ test "a flash that's cut short is undone by the next, even after a crash" {
 test "a flash that takes over also undoes the one that it crossed" {
   with_server(() => {
     (abs, esc) = (sign_up("abs"), sign_up("esc"))
-    _ = set_up_base(abs)
+    _ = set_up_rig(abs, ["base", "wet", "snow"])
     revision = open_flash(abs, "wet")
-    busy = flash(esc, "ice")
+    busy = flash(esc, "snow")
     expect busy.text_at("error") == "bench_busy" and busy.text_at("team") == "abs"
-    ice = take_over(esc, "ice")
-    expect_sectors(ice, [("0x1e0000", 1), ("0x1e1000", 3)])
+    snow = take_over(esc, "snow")
+    expect_sectors(snow, [("0x1e0000", 1), ("0x1e1000", 3)])
     expect confirm(abs, "wet", revision).text_at("error") == "stale_revision"
-    expect confirm(esc, "ice", ice.text_at("revision")).status() == 200
+    expect confirm(esc, "snow", snow.text_at("revision")).status() == 200
     expect preview(esc, "base").json_at("sectors") == `[{"address":"0x1e1000","size":4096}]`
   })
 }
@@ -598,8 +571,8 @@ test "a flash that takes over also undoes the one that it crossed" {
 test "a flash undoes every one since the last confirmation" {
   with_server(() => {
     (abs, esc) = (sign_up("abs"), sign_up("esc"))
-    _ = set_up_base(abs)
-    for image in ["wet", "ice"] { expect flash(abs, image).status() == 200 }
+    _ = set_up_rig(abs, ["base", "wet", "snow"])
+    for image in ["wet", "snow"] { expect flash(abs, image).status() == 200 }
     expect preview(esc, "base").json_at("sectors")
       == `[{"address":"0x1e0000","size":4096},{"address":"0x1e1000","size":4096}]`
     expect_sectors(flash(abs, "base"), [("0x1e0000", 1), ("0x1e1000", 1)])
@@ -609,7 +582,7 @@ test "a flash undoes every one since the last confirmation" {
 test "another team's flash is refused while one is open, and a refusal changes nothing" {
   with_server(() => {
     (abs, esc) = (sign_up("abs"), sign_up("esc"))
-    _ = set_up_base(abs)
+    _ = set_up_rig(abs, ["base", "wet", "snow"])
     _ = upload(abs, "last", "tuning", [(0x1F_F000, [0])])
     _ = compose(abs, "last", ["last"])
     revision = open_flash(abs, "wet")
@@ -619,7 +592,7 @@ test "another team's flash is refused while one is open, and a refusal changes n
     for busy in [
       flash(esc, "last"),
       flash(esc, "wet"),
-      esc.post("/benches/rig/flash", `{"image":"ice","take_over":false}`),
+      esc.post("/benches/rig/flash", `{"image":"snow","take_over":false}`),
     ] {
       expect busy.status() == 409 and busy.text_at("error") == "bench_busy"
       expect busy.text_at("team") == "abs"
@@ -627,28 +600,17 @@ test "another team's flash is refused while one is open, and a refusal changes n
 
     expect take_over(esc, "last").text_at("error") == "erases_protected"
     expect flash(abs, "last").text_at("error") == "erases_protected"
-    expect preview(esc, "ice").text_at("revision") == revision
+    expect preview(esc, "snow").text_at("revision") == revision
     expect abs.get("/benches/rig").body == bench.body
     expect confirm(abs, "wet", revision).status() == 200
-    expect flash(esc, "ice").status() == 200
+    expect flash(esc, "snow").status() == 200
   })
-}
-
-// Stores "summer" and "winter", which differ in one byte, and returns the record of the bench
-// "rig", which holds "summer".
-fn set_up_seasons(team: TestClient) -> Reply {
-  for (name, second) in [("summer", u8(2)), ("winter", 3)] {
-    _ = upload(team, name, "tuning", [(0x1E_0000, [1, second])])
-    expect compose(team, name, [name]).status() == 201
-  }
-
-  register(team, "rig", "summer")
 }
 
 test "a cancellation frees the bench for any team, keeps its record, and survives a crash" {
   with_server(() => {
     (abs, esc, lab) = (sign_up("abs"), sign_up("esc"), sign_up("lab"))
-    registered = set_up_seasons(lab)
+    registered = set_up_rig(lab, ["summer", "winter"])
     revision = open_flash(abs, "winter")
     expect_conflict(flash(esc, "winter"), "bench_busy")
 
@@ -671,7 +633,7 @@ test "a cancellation frees the bench for any team, keeps its record, and survive
 test "a cancelled flash can't be confirmed, fetched as a file or cancelled again" {
   with_server(() => {
     abs = sign_up("abs")
-    _ = set_up_seasons(sign_up("lab"))
+    _ = set_up_rig(sign_up("lab"), ["summer", "winter"])
     served = open_flash(abs, "winter")
     freed = cancel(abs, served)
     latest = freed.text_at("revision")
@@ -688,7 +650,7 @@ test "a cancelled flash can't be confirmed, fetched as a file or cancelled again
 test "a cancellation needs the flash's team and revision, and a refusal changes nothing" {
   with_server(() => {
     (abs, esc, lab) = (sign_up("abs"), sign_up("esc"), sign_up("lab"))
-    earlier = set_up_seasons(lab).text_at("revision")
+    earlier = set_up_rig(lab, ["summer", "winter"]).text_at("revision")
     revision = open_flash(abs, "winter")
     bench = lab.get("/benches/rig")
     for (team, sent, error) in [
@@ -721,7 +683,7 @@ test "a cancellation needs the flash's team and revision, and a refusal changes 
 test "a flash can't be cancelled once it's been taken over or confirmed" {
   with_server(() => {
     (abs, esc) = (sign_up("abs"), sign_up("esc"))
-    _ = set_up_seasons(sign_up("lab"))
+    _ = set_up_rig(sign_up("lab"), ["summer", "winter"])
     first = open_flash(abs, "winter")
     second = take_over(esc, "winter").text_at("revision")
     expect_conflict(cancel(abs, first), "stale_revision")
@@ -735,7 +697,7 @@ test "a flash can't be cancelled once it's been taken over or confirmed" {
 test "a retried cancellation gets its first response, and leaves a later flash open" {
   with_server(() => {
     abs = sign_up("abs")
-    _ = set_up_seasons(sign_up("lab"))
+    _ = set_up_rig(sign_up("lab"), ["summer", "winter"])
     summer = flash(abs, "summer")
     expect_sectors(summer, [])
     retrying = abs.with_header("idempotency-key", "once")
@@ -755,7 +717,7 @@ test "a retried cancellation gets its first response, and leaves a later flash o
 test "when a flash is confirmed and cancelled at once, just one of those happens" {
   with_server(() => {
     abs = sign_up("abs")
-    _ = set_up_seasons(sign_up("lab"))
+    _ = set_up_rig(sign_up("lab"), ["summer", "winter"])
     revision = open_flash(abs, "winter")
     replies = simulate(only: [], () => tasks.map_index(2, i => {
       if i == 0 { confirm(abs, "winter", revision) } else { cancel(abs, revision) }
@@ -774,7 +736,7 @@ test "when a flash is confirmed and cancelled at once, just one of those happens
 test "a cancelled flash's sectors stay unsure, and are served until a confirmation" {
   with_server(() => {
     (abs, esc) = (sign_up("abs"), sign_up("esc"))
-    _ = set_up_base(abs)
+    _ = set_up_rig(abs, ["base", "wet", "snow"])
     for image in ["wet", "base"] {
       expect cancel(abs, open_flash(abs, image)).json_at("unsure") == `["0x1e0000"]`
     }
@@ -782,27 +744,19 @@ test "a cancelled flash's sectors stay unsure, and are served until a confirmati
     kill()
     start([])
     expect preview(esc, "base").json_at("sectors") == `[{"address":"0x1e0000","size":4096}]`
-    ice = flash(esc, "ice")
-    expect_sectors(ice, [("0x1e0000", 1), ("0x1e1000", 3)])
-    expect sectors_in(fetch_file(esc, ice.text_at("revision"), "hex")) == sectors_of(ice)
-    expect confirm(esc, "ice", ice.text_at("revision")).json_at("unsure") == "[]"
-    expect_sectors(flash(abs, "ice"), [])
+    snow = flash(esc, "snow")
+    expect_sectors(snow, [("0x1e0000", 1), ("0x1e1000", 3)])
+    expect sectors_in(fetch_file(esc, snow.text_at("revision"), "hex")) == sectors_of(snow)
+    expect confirm(esc, "snow", snow.text_at("revision")).json_at("unsure") == "[]"
+    expect_sectors(flash(abs, "snow"), [])
   })
-}
-
-// The bench "rig" holds "five", and the team opens a flash of "a". Returns that flash's revision.
-fn set_up_file_flash(team: TestClient) -> Text {
-  _ = upload(team, "five", "tuning", [(0x1E_1000, [5])])
-  _ = upload_file(team, "a", file_of(file_a))
-  for name in ["five", "a"] { _ = compose(team, name, [name]) }
-  _ = register(team, "rig", "five")
-  open_flash(team, "a")
 }
 
 test "a flash's file has its sectors in full, is the same after a crash, and changes nothing" {
   with_server(() => {
     abs = sign_up("abs")
-    revision = set_up_file_flash(abs)
+    _ = set_up_rig(abs, ["five", "file-a"])
+    revision = open_flash(abs, "file-a")
     bench = abs.get("/benches/rig")
     for _ in 0..2 {
       for (format, size, hash) in [
@@ -828,7 +782,8 @@ test "a flash's file has its sectors in full, is the same after a crash, and cha
 test "a flash's file goes only to its team while it's open, and has the unsure sectors" {
   with_server(() => {
     (abs, esc) = (sign_up("abs"), sign_up("esc"))
-    first = set_up_file_flash(abs)
+    _ = set_up_rig(abs, ["five", "file-a"])
+    first = open_flash(abs, "file-a")
     format = each("hex", "srec")
     unserved = fetch_file(esc, first, format)
     expect unserved.status() == 409 and unserved.text_at("error") == "not_served"
@@ -854,7 +809,8 @@ test "a flash's file goes only to its team while it's open, and has the unsure s
 test "a flash's file needs a revision and a format, and then a bench" {
   with_server(() => {
     abs = sign_up("abs")
-    revision = set_up_file_flash(abs)
+    _ = set_up_rig(abs, ["five", "file-a"])
+    revision = open_flash(abs, "file-a")
     for query in [
       "format=hex",
       "revision={revision}",
@@ -876,7 +832,8 @@ test "a flash's file needs a revision and a format, and then a bench" {
 test "a file that's fetched during a take-over is its own revision's, or is refused" {
   with_server(() => {
     (abs, esc) = (sign_up("abs"), sign_up("esc"))
-    revision = set_up_file_flash(abs)
+    _ = set_up_rig(abs, ["five", "file-a"])
+    revision = open_flash(abs, "file-a")
     file = fetch_file(abs, revision, "hex")
     replies = simulate(only: [], () => tasks.map_index(2, i => {
       if i == 0 { fetch_file(abs, revision, "hex") } else { take_over(esc, "five") }
@@ -891,7 +848,7 @@ test "when eight teams flash at once, one is served, and the others are told whi
   set_time_limit(120s)
   with_server(() => {
     teams = List.filled_by(8, i => sign_up("team-{i}"))
-    _ = set_up_base(teams[0])
+    _ = set_up_rig(teams[0], ["base", "wet"])
     replies = simulate(only: [], () => tasks.map_index(8, i => flash(teams[i], "wet")))
     winner = replies.find_where(reply => reply.status() == 200) else panic("nobody was served")
     for i, reply in replies {
@@ -906,20 +863,20 @@ test "when eight teams flash at once, one is served, and the others are told whi
 test "a bench that's removed during a flash starts afresh when it's registered again" {
   with_server(() => {
     (abs, esc) = (sign_up("abs"), sign_up("esc"))
-    _ = set_up_base(abs)
+    _ = set_up_rig(abs, ["base", "wet", "snow"])
     revision = open_flash(esc, "wet")
     expect esc.delete("/benches/rig").status() == 403 and abs.delete("/benches/rig").status() == 204
     bench = register(abs, "rig", "base")
     expect bench.json_at("flashing") == "null" and bench.json_at("unsure") == "[]"
     expect confirm(esc, "wet", revision).text_at("error") == "stale_revision"
-    expect_sectors(flash(abs, "ice"), [("0x1e1000", 3)])
+    expect_sectors(flash(abs, "snow"), [("0x1e1000", 3)])
   })
 }
 
 test "a flash that can't be saved sends no sectors" {
   with_server(() => {
     abs = sign_up("abs")
-    revision = set_up_base(abs)
+    revision = set_up_rig(abs, ["base", "wet"]).text_at("revision")
     set_disk_fault(:full)
     refused = flash(abs, "wet")
     expect refused.status() == 507 and not refused.body.contains("sectors")
@@ -930,32 +887,32 @@ test "a flash that can't be saved sends no sectors" {
 test "an old revision is refused, even if the bench is back on its image or was registered again" {
   with_server(() => {
     lab = sign_up("lab")
-    _ = set_up_rig(lab)
-    first = open_flash(lab, "winter")
-    expect confirm(lab, "winter", first).status() == 200
-    expect confirm(lab, "summer", open_flash(lab, "summer")).status() == 200
-    expect confirm(lab, "winter", first).text_at("error") == "stale_revision"
+    _ = set_up_rig(lab, ["road", "track"])
+    first = open_flash(lab, "track")
+    expect confirm(lab, "track", first).status() == 200
+    expect confirm(lab, "road", open_flash(lab, "road")).status() == 200
+    expect confirm(lab, "track", first).text_at("error") == "stale_revision"
 
     _ = lab.delete("/benches/rig")
-    expect register(lab, "rig", "summer").status() == 201
-    expect confirm(lab, "winter", first).text_at("error") == "stale_revision"
+    expect register(lab, "rig", "road").status() == 201
+    expect confirm(lab, "track", first).text_at("error") == "stale_revision"
   })
 }
 
 test "a retried confirmation gets its first response, even once the bench is removed" {
   with_server(() => {
     lab = sign_up("lab")
-    _ = set_up_rig(lab)
-    revision = open_flash(lab, "winter")
+    _ = set_up_rig(lab, ["road", "track"])
+    revision = open_flash(lab, "track")
     retrying = lab.with_header("idempotency-key", "once")
-    first = confirm(retrying, "winter", revision)
-    expect confirm(lab, "summer", open_flash(lab, "summer")).status() == 200
-    expect confirm(retrying, "winter", revision).body == first.body
-    expect lab.get("/benches/rig").text_at("image") == "summer"
+    first = confirm(retrying, "track", revision)
+    expect confirm(lab, "road", open_flash(lab, "road")).status() == 200
+    expect confirm(retrying, "track", revision).body == first.body
+    expect lab.get("/benches/rig").text_at("image") == "road"
 
     expect lab.delete("/benches/rig").status() == 204
-    expect confirm(retrying, "winter", revision).body == first.body
-    expect confirm(lab, "winter", revision).status() == 404
+    expect confirm(retrying, "track", revision).body == first.body
+    expect confirm(lab, "track", revision).status() == 404
   })
 }
 
@@ -963,7 +920,7 @@ test "a retried flash gets the same sectors and revision, even if they're over a
   set_time_limit(120s)
   with_server(() => {
     abs = sign_up("abs")
-    _ = set_up_base(abs)
+    _ = set_up_rig(abs, ["base", "wet"])
     _ = upload(abs, "zeros", "program", [(0x2_0000, List.filled(0x1C_0000, u8(0)))])
     _ = compose(abs, "full", ["base", "zeros"])
     retrying = abs.with_header("idempotency-key", "once")
@@ -1001,7 +958,7 @@ test "a retried composition gets its report, even if that's over a megabyte" {
 test "an idempotency key can't be used for another composition, even under the same name" {
   with_server(() => {
     lab = sign_up("lab")
-    _ = set_up_rig(lab)
+    _ = set_up_rig(lab, ["road"])
     retrying = lab.with_header("idempotency-key", "once")
     expect compose(retrying, "v1", ["brakes"]).status() == 201
     expect compose(retrying, each("v1", "v2"), ["curve"]).text_at("error") == "key_reused"
@@ -1024,7 +981,7 @@ test "a late copy of a refused removal leaves the bench and its flash alone, eve
     (abs, lab) = (sign_up("abs"), sign_up("lab"))
     first = with_key(lab, "early").delete("/benches/rig")
     expect first.status() == 404
-    _ = set_up_seasons(lab)
+    _ = set_up_rig(lab, ["summer", "winter"])
     revision = open_flash(abs, "winter")
     bench = lab.get("/benches/rig")
 
@@ -1040,7 +997,7 @@ test "a late copy of a refused removal leaves the bench and its flash alone, eve
 test "a refused flash or cancellation gets the same refusal once the bench is free" {
   with_server(() => {
     (abs, esc) = (sign_up("abs"), sign_up("esc"))
-    _ = set_up_seasons(sign_up("lab"))
+    _ = set_up_rig(sign_up("lab"), ["summer", "winter"])
     revision = open_flash(abs, "winter")
     busy = flash(with_key(esc, "flash"), "winter")
     expect_conflict(busy, "bench_busy")
@@ -1060,20 +1017,20 @@ test "a refused flash or cancellation gets the same refusal once the bench is fr
 test "a write that named something unknown is still refused once that's stored" {
   with_server(() => {
     abs = sign_up("abs")
-    bench = set_up_seasons(sign_up("lab"))
-    composed = compose(with_key(abs, "compose"), "frost", ["ice"])
+    bench = set_up_rig(sign_up("lab"), ["summer"])
+    composed = compose(with_key(abs, "compose"), "spring", ["thaw"])
     expect composed.text_at("error") == "unknown_piece"
-    flashed = flash(with_key(abs, "flash"), "frost")
-    registered = register(with_key(abs, "register"), "other", "frost")
+    flashed = flash(with_key(abs, "flash"), "spring")
+    registered = register(with_key(abs, "register"), "other", "spring")
     for refused in [flashed, registered] { expect refused.text_at("error") == "unknown_image" }
 
-    expect upload(abs, "ice", "tuning", [(0x1E_0000, [1, 4])]).status() == 201
-    expect_same(compose(with_key(abs, "compose"), "frost", ["ice"]), composed)
-    expect abs.get("/images/frost").status() == 404
+    expect upload(abs, "thaw", "tuning", [(0x1E_0000, [1, 4])]).status() == 201
+    expect_same(compose(with_key(abs, "compose"), "spring", ["thaw"]), composed)
+    expect abs.get("/images/spring").status() == 404
 
-    expect compose(abs, "frost", ["ice"]).status() == 201
-    expect_same(flash(with_key(abs, "flash"), "frost"), flashed)
-    expect_same(register(with_key(abs, "register"), "other", "frost"), registered)
+    expect compose(abs, "spring", ["thaw"]).status() == 201
+    expect_same(flash(with_key(abs, "flash"), "spring"), flashed)
+    expect_same(register(with_key(abs, "register"), "other", "spring"), registered)
     expect abs.get("/benches/rig").body == bench.body and abs.get("/benches/other").status() == 404
   })
 }
@@ -1081,12 +1038,12 @@ test "a write that named something unknown is still refused once that's stored" 
 test "a different request may use a refused one's key" {
   with_server(() => {
     abs = with_key(sign_up("abs"), "once")
-    _ = set_up_seasons(sign_up("lab"))
-    expect register(abs, "other", "frost").text_at("error") == "unknown_image"
+    _ = set_up_rig(sign_up("lab"), ["summer"])
+    expect register(abs, "other", "spring").text_at("error") == "unknown_image"
     registered = register(abs, "other", "summer")
     expect registered.status() == 201
     expect_same(register(abs, "other", "summer"), registered)
-    expect_conflict(register(abs, "other", "frost"), "key_reused")
+    expect_conflict(register(abs, "other", "spring"), "key_reused")
   })
 }
 
@@ -1094,7 +1051,7 @@ test "a refusal lasts for a day" {
   with_server(() => {
     lab = sign_up("lab")
     first = with_key(lab, "early").delete("/benches/rig")
-    _ = set_up_seasons(lab)
+    _ = set_up_rig(lab, ["summer"])
     wait(24h - 1m)
     expect_same(with_key(lab, "early").delete("/benches/rig"), first)
     wait(2m)
@@ -1120,25 +1077,25 @@ test "a conflict whose report is too large to keep is the same when it's retried
 test "a composition under a name that's taken is refused again when it's retried" {
   with_server(() => {
     lab = sign_up("lab")
-    _ = set_up_seasons(lab)
+    _ = set_up_rig(lab, ["summer", "winter"])
     for _ in 0..2 {
       expect_conflict(compose(with_key(lab, "once"), "summer", ["winter"]), "name_taken")
     }
   })
 }
 
-// The image "frost" and its piece "ice" aren't stored at first.
-type Season = summer | winter | frost
+// The image "spring" and its piece "thaw" aren't stored at first.
+type Season = summer | winter | spring
 
-// `beside` is another piece to compose "ice" with. "summer" conflicts with it.
-type Beside = nothing | ice | summer
+// `beside` is another piece to compose "thaw" with. "summer" conflicts with it.
+type Beside = nothing | thaw | summer
 
 type Write =
   | upload
   | upload_file
-  | upload_ice(fits: Bool)
+  | upload_thaw(fits: Bool)
   | compose
-  | compose_frost(Beside)
+  | compose_spring(Beside)
   | register(Season)
   | flash(Season)
   | confirm(Season)
@@ -1153,10 +1110,10 @@ fn send_write(client: TestClient, number: Int, write: Write, revision: Str) -> R
   match write {
     :upload => upload(team, "new-{number}", "tuning", [(0x1E_0000, "n")])
     :upload_file => upload_file(team, "new-{number}", file_of(file_a))
-    :upload_ice(fits) => upload(team, "ice", "tuning", [(if fits { 0x1E_0000 } else { 0 }, "i")])
-    :compose => compose(team, "new-{number}", ["brakes"])
-    :compose_frost(:nothing) => compose(team, "frost", ["ice"])
-    :compose_frost(beside) => compose(team, "frost", ["ice", beside.name])
+    :upload_thaw(fits) => upload(team, "thaw", "tuning", [(if fits { 0x1E_0000 } else { 0 }, "i")])
+    :compose => compose(team, "new-{number}", ["summer"])
+    :compose_spring(:nothing) => compose(team, "spring", ["thaw"])
+    :compose_spring(beside) => compose(team, "spring", ["thaw", beside.name])
     :register(season) => register(team, "rig", season.name)
     :flash(season) => flash(team, season.name)
     :confirm(season) => confirm(team, season.name, revision)
@@ -1167,8 +1124,8 @@ fn send_write(client: TestClient, number: Int, write: Write, revision: Str) -> R
 
 // These take away the reason for nearly any refusal, so every history ends with them.
 const last_writes: List<(Team, Write)> = [
-  (:abs, :upload_ice(true)),
-  (:abs, :compose_frost(:nothing)),
+  (:abs, :upload_thaw(true)),
+  (:abs, :compose_spring(:nothing)),
   (:abs, :remove),
   (:esc, :remove),
   (:esc, :register(:summer)),
@@ -1184,7 +1141,7 @@ fn everything_stored(team: TestClient) -> List<Text> {
 fn expect_retries_match(writes: [(Team, Write)]) {
   with_server(() => {
     teams = Team.all.map(team => sign_up(team.name))
-    _ = set_up_rig(teams[0])
+    _ = set_up_rig(teams[0], ["summer", "winter"])
     var revision = open_flash(teams[0], "winter"), sent = List<Sent>()
     for (by, write) in writes + last_writes {
       team = teams[Int(by)]
@@ -1218,22 +1175,22 @@ test "each kind of refusal outlasts its reason" {
     (:esc, :flash(:summer)),
     (:esc, :confirm(:winter)),
     (:esc, :cancel),
-    (:abs, :flash(:frost)),
-    (:abs, :confirm(:frost)),
-    (:abs, :compose_frost(:ice)),
-    (:abs, :compose_frost(:summer)),
-    (:abs, :upload_ice(true)),
-    (:abs, :compose_frost(:summer)),
+    (:abs, :flash(:spring)),
+    (:abs, :confirm(:spring)),
+    (:abs, :compose_spring(:thaw)),
+    (:abs, :compose_spring(:summer)),
+    (:abs, :upload_thaw(true)),
+    (:abs, :compose_spring(:summer)),
     (:abs, :remove),
     (:abs, :flash(:winter)),
-    (:abs, :register(:frost)),
+    (:abs, :register(:spring)),
   ])
 }
 
 test "a removal that races with its own retry and a registration gets one answer, which is true" {
   with_server(() => {
     lab = sign_up("lab")
-    _ = set_up_seasons(lab)
+    _ = set_up_rig(lab, ["summer"])
     replies = simulate(only: [], () => tasks.map_index(3, i => {
       if i == 0 {
         register(lab, "other", "summer")
@@ -1252,21 +1209,21 @@ test "a removal that races with its own retry and a registration gets one answer
 test "a composition that races with its own retry and its piece gets one answer, which is true" {
   with_server(() => {
     lab = sign_up("lab")
-    _ = set_up_seasons(lab)
+    _ = set_up_rig(lab, ["summer"])
     (beside, status) = each((Beside.nothing, 201), (:summer, 409))
     replies = simulate(only: [], () => tasks.map_index(3, i => {
       send_write(
         lab,
         min(i, 1),
-        if i == 0 { :upload_ice(true) } else { :compose_frost(beside) },
+        if i == 0 { :upload_thaw(true) } else { :compose_spring(beside) },
         "",
       )
     }))
 
     expect replies[0].status() == 201 and [422, status].has(replies[1].status())
     expect_same(replies[2], replies[1])
-    expect_same(send_write(lab, 1, :compose_frost(beside), ""), replies[1])
-    expect lab.get("/images/frost").status() == if replies[1].status() == 201 { 200 } else { 404 }
+    expect_same(send_write(lab, 1, :compose_spring(beside), ""), replies[1])
+    expect lab.get("/images/spring").status() == if replies[1].status() == 201 { 200 } else { 404 }
   })
 }
 
@@ -1278,7 +1235,7 @@ test "a refusal that was sent outlasts a crash or a power loss at any point" {
       simulate(only: [:crash, :power_loss], () => with_key(lab, "early").delete("/benches/rig"))
     power_loss()
     start([])
-    bench = set_up_seasons(lab)
+    bench = set_up_rig(lab, ["summer"])
     if first.end is :status(_) {
       expect first.status() == 404
       expect_same(with_key(lab, "early").delete("/benches/rig"), first)
@@ -1291,8 +1248,8 @@ test "a change is still recorded after the clock is set back" {
   with_server(() => {
     lab = sign_up("lab")
     move_clock(48h)
-    _ = set_up_rig(lab)
-    revision = open_flash(lab, "winter")
+    _ = set_up_rig(lab, ["road", "track"])
+    revision = open_flash(lab, "track")
     if each(false, true) {
       power_loss()
       move_clock(-24h)
@@ -1301,8 +1258,8 @@ test "a change is still recorded after the clock is set back" {
       move_clock(-24h)
     }
 
-    expect confirm(lab, "winter", revision).status() == 200
-    expect flash(lab, "summer").status() == 200
+    expect confirm(lab, "track", revision).status() == 200
+    expect flash(lab, "road").status() == 200
   })
 }
 
@@ -1547,7 +1504,7 @@ test "the server agrees with a plain model of a bench" (images: [Dots; 3], steps
   })
 }
 
-type Tuning = base | wet | ice
+type Tuning = base | wet | snow
 type Act = fetch(Team, Tuning) | confirm(Team, Tuning) | cancel(Team) | crash
 type Acts = List<Act> where it.size <= 16
 
@@ -1558,7 +1515,7 @@ test "a bench's record only moves to what was last served, when that team confir
   set_time_limit(120s)
   with_server(() => {
     teams = Team.all.map(team => sign_up(team.name))
-    _ = set_up_base(teams[0])
+    _ = set_up_rig(teams[0], Tuning.all.map(image => image.name))
     var recorded = Tuning.base, served: (Team, Tuning)? = none
     for act in acts {
       match act {
@@ -1665,9 +1622,9 @@ test "whatever earlier flashes left on a bench, writing the open one gives its i
 test "when two teams confirm changes from one revision, only one is recorded" {
   with_server(() => {
     teams = [sign_up("lab"), sign_up("tuners")]
-    _ = set_up_rig(teams[0])
+    _ = set_up_rig(teams[0], ["road", "track"])
     _ = compose(teams[0], "untuned", ["brakes"])
-    images = ["winter", "untuned"]
+    images = ["track", "untuned"]
     holder = each(0, 1)
     revision = open_flash(teams[holder], images[holder])
     statuses = simulate(
@@ -1682,8 +1639,8 @@ test "when two teams confirm changes from one revision, only one is recorded" {
 test "when two teams take over at once, the later flash undoes the earlier" {
   with_server(() => {
     teams = [sign_up("abs"), sign_up("esc")]
-    _ = set_up_base(teams[0])
-    images = ["wet", "ice"]
+    _ = set_up_rig(teams[0], ["base", "wet", "snow"])
+    images = ["wet", "snow"]
     replies = simulate(only: [], () => tasks.map_index(2, i => take_over(teams[i], images[i])))
     bench = teams[0].get("/benches/rig")
     later = if bench.text_at("revision") == replies[0].text_at("revision") { 0 } else { 1 }
@@ -1697,7 +1654,7 @@ test "when two teams take over at once, the later flash undoes the earlier" {
 test "a flash that races with a confirmation starts from whichever record it finds" {
   with_server(() => {
     (abs, esc) = (sign_up("abs"), sign_up("esc"))
-    _ = set_up_base(abs)
+    _ = set_up_rig(abs, ["base", "wet"])
     revision = open_flash(abs, "wet")
     replies = simulate(only: [], () => tasks.map_index(2, i => {
       if i == 0 { confirm(abs, "wet", revision) } else { take_over(esc, "wet") }
@@ -1719,22 +1676,22 @@ test "a flash that races with a confirmation starts from whichever record it fin
 test "a take-over that races with a cancellation stays open, and undoes the other flash" {
   with_server(() => {
     (abs, esc) = (sign_up("abs"), sign_up("esc"))
-    _ = set_up_base(abs)
+    _ = set_up_rig(abs, ["base", "wet", "snow"])
     revision = open_flash(abs, "wet")
     replies = simulate(only: [], () => tasks.map_index(2, i => {
-      if i == 0 { cancel(abs, revision) } else { take_over(esc, "ice") }
+      if i == 0 { cancel(abs, revision) } else { take_over(esc, "snow") }
     }))
 
     expect replies[0].status() == 200 or replies[0].text_at("error") == "stale_revision"
     expect_sectors(replies[1], [("0x1e0000", 1), ("0x1e1000", 3)])
-    expect confirm(esc, "ice", replies[1].text_at("revision")).status() == 200
+    expect confirm(esc, "snow", replies[1].text_at("revision")).status() == 200
   })
 }
 
 test "a flash that races with its own retry is opened once" {
   with_server(() => {
     abs = sign_up("abs")
-    _ = set_up_base(abs)
+    _ = set_up_rig(abs, ["base", "wet"])
     retrying = abs.with_header("idempotency-key", "once")
     replies = simulate(only: [], () => tasks.map_index(2, _ => flash(retrying, "wet")))
     expect replies[0].body == replies[1].body
@@ -1745,17 +1702,12 @@ test "a flash that races with its own retry is opened once" {
 test "a confirmation that races with registering the bench again never lands on the new record" {
   with_server(() => {
     lab = sign_up("lab")
-    for value in ["a", "b"] {
-      _ = upload(lab, value, "tuning", [(0x1E_0000, value)])
-      _ = compose(lab, value, [value])
-    }
-
-    _ = register(lab, "rig", "a")
-    revision = open_flash(lab, "b")
+    _ = set_up_rig(lab, ["summer", "winter"])
+    revision = open_flash(lab, "winter")
     replies = simulate(only: [], () => tasks.map_index(2, i => {
-      if i == 0 { return confirm(lab, "b", revision) }
+      if i == 0 { return confirm(lab, "winter", revision) }
       expect lab.delete("/benches/rig").status() == 204
-      register(lab, "rig", "a")
+      register(lab, "rig", "summer")
     }))
 
     expect replies[0].status() is 200 | 404 or replies[0].text_at("error") == "stale_revision"
@@ -1766,13 +1718,13 @@ test "a confirmation that races with registering the bench again never lands on 
 test "a change that's previewed during a confirmation starts from the revision that it names" {
   with_server(() => {
     lab = sign_up("lab")
-    _ = set_up_rig(lab)
-    revision = open_flash(lab, "winter")
+    _ = set_up_rig(lab, ["road", "track"])
+    revision = open_flash(lab, "track")
     replies = simulate(only: [], () => tasks.map_index(2, i => {
       if i == 0 {
-        confirm(lab, "winter", revision)
+        confirm(lab, "track", revision)
       } else {
-        lab.get("/benches/rig/change?image=winter")
+        lab.get("/benches/rig/change?image=track")
       }
     }))
 
@@ -1821,13 +1773,18 @@ test "when two files and some JSON are sent under one name at once, just one is 
 
 // Stops at the first step that isn't acknowledged, since the next might be refused for good.
 fn deliver(team: TestClient) -> List<Reply> {
-  piece = upload(with_key(team, "piece"), "wet", "tuning", [(0x1E_0000, "wet")])
+  piece = upload(with_key(team, "piece"), "delivered", "tuning", [(0x1E_0000, "wet")])
   if piece.end is not :status(201) { return [piece] }
-  image = compose(with_key(team, "image"), "wet", ["brakes", "wet"])
+  image = compose(with_key(team, "image"), "delivered", ["brakes", "delivered"])
   if image.end is not :status(201) { return [piece, image] }
-  served = flash(with_key(team, "flash"), "wet")
+  served = flash(with_key(team, "flash"), "delivered")
   if served.end is not :status(200) { return [piece, image, served] }
-  [piece, image, served, confirm(with_key(team, "confirm"), "wet", served.text_at("revision"))]
+  [
+    piece,
+    image,
+    served,
+    confirm(with_key(team, "confirm"), "delivered", served.text_at("revision")),
+  ]
 }
 
 // This runs many times, each with a different fault: a crash, a power loss, a full disk or a failed
@@ -1836,26 +1793,26 @@ test "whatever fails, what was acknowledged is kept, and retries finish the deli
   set_time_limit(120s)
   with_server(() => {
     lab = sign_up("lab")
-    _ = set_up_rig(lab)
+    _ = set_up_rig(lab, ["road"])
     replies = simulate(() => deliver(lab))
     if replies[0].end is :status(201) {
-      expect lab.get("/pieces/wet").text_at("segments.0.data") == "d2V0"
+      expect lab.get("/pieces/delivered").text_at("segments.0.data") == "d2V0"
     }
 
     if replies.get(1)?.end is some(:status(201)) {
-      expect lab.get("/images/wet").body == replies[1].body
+      expect lab.get("/images/delivered").body == replies[1].body
     }
 
     if replies.get(2)?.end is some(:status(200)) {
       bench = lab.get("/benches/rig")
       expect bench.text_at("revision") == replies[2].text_at("revision")
-        or bench.text_at("image") == "wet"
+        or bench.text_at("image") == "delivered"
       if replies[3].end is :status(200) { expect bench.body == replies[3].body }
     }
 
     expect deliver(lab).map(reply => reply.status()) == [201, 201, 200, 200]
-    expect lab.get("/benches/rig").text_at("image") == "wet"
-    expect lab.get("/benches/rig/change?image=summer").int_at("sectors.size") == 1
+    expect lab.get("/benches/rig").text_at("image") == "delivered"
+    expect lab.get("/benches/rig/change?image=road").int_at("sectors.size") == 1
   })
 }
 
@@ -1863,7 +1820,7 @@ test "whatever fails, an acknowledged cancellation is kept, and its sectors stay
   set_time_limit(120s)
   with_server(() => {
     abs = sign_up("abs")
-    _ = set_up_base(abs)
+    _ = set_up_rig(abs, ["base", "wet"])
     revision = open_flash(abs, "wet")
     retrying = abs.with_header("idempotency-key", "once")
     first = simulate(() => cancel(retrying, revision))
@@ -1878,11 +1835,11 @@ test "whatever fails, an acknowledged cancellation is kept, and its sectors stay
 
 test "nothing is shown or changed for someone who isn't signed in" {
   with_server(() => {
-    revision = set_up_rig(sign_up("lab"))
+    revision = set_up_rig(sign_up("lab"), ["road", "track"]).text_at("revision")
     guest = anonymous()
     for path in [
-      "/map", "/pieces", "/pieces/brakes", "/images", "/images/summer", "/images/summer/memory",
-      "/benches", "/benches/rig", "/benches/rig/change?image=winter",
+      "/map", "/pieces", "/pieces/brakes", "/images", "/images/road", "/images/road/memory",
+      "/benches", "/benches/rig", "/benches/rig/change?image=track",
     ] {
       expect guest.get(path).status() == 401
     }
@@ -1890,9 +1847,9 @@ test "nothing is shown or changed for someone who isn't signed in" {
     expect upload(guest, "boot", "startup", [(0x1000, "go")]).status() == 401
     expect upload_file(guest, "a", file_of(file_a)).status() == 401
     expect compose(guest, "v1", ["brakes"]).status() == 401
-    expect flash(guest, "winter").status() == 401
+    expect flash(guest, "track").status() == 401
     expect fetch_file(guest, revision, "hex").status() == 401
-    expect confirm(guest, "winter", revision).status() == 401
+    expect confirm(guest, "track", revision).status() == 401
     expect cancel(guest, revision).status() == 401
     expect guest.delete("/benches/rig").status() == 401
   })
