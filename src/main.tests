@@ -79,7 +79,7 @@ test "a bench survives a crash, and its name can't be used again" {
     expect lab.post("/benches", `{"name":"rig","image":null}`).text_at("registered_by") == "lab"
     kill()
     start([])
-    expect lab.post("/benches", `{"name":"rig","image":null}`).text_at("error") == "name_taken"
+    expect_conflict(lab.post("/benches", `{"name":"rig","image":null}`), "name_taken")
   })
 }
 
@@ -100,8 +100,7 @@ test "a piece survives a crash, shows its supplier to other teams, and can't be 
     expect upload(abs, "boot", "startup", [(0x2000, "def"), (0x1000, "abc")]).status() == 201
     kill()
     start([])
-    expect upload(each(abs, lab), "boot", "startup", [(0x1000, "x")]).text_at("error")
-      == "name_taken"
+    expect_conflict(upload(each(abs, lab), "boot", "startup", [(0x1000, "x")]), "name_taken")
 
     piece = lab.get("/pieces/boot")
     expect piece.text_at("supplier") == "abs" and piece.int_at("size") == 6
@@ -163,7 +162,7 @@ test "a file in either format is stored as an ordinary piece" {
     expect compose(abs, "all", ["a", "b", "json"]).text_at("sha256")
       == compose(abs, "one", ["a"]).text_at("sha256")
     _ = upload(abs, "five", "tuning", [(0x1E_1000, [5])])
-    expect compose(abs, "mixed", ["a", "five"]).text_at("error") == "conflicting_pieces"
+    expect_conflict(compose(abs, "mixed", ["a", "five"]), "conflicting_pieces")
   })
 }
 
@@ -297,8 +296,7 @@ test "a file's name and kind are checked first, and whether the name is taken la
 
     _ = upload(abs, "p", "tuning", [(0x1E_0000, "a")])
     expect upload_file(abs, "p", ":00000001FF").text_at("error") == "no_data"
-    taken = upload_file(abs, "p", file_of(file_a))
-    expect taken.status() == 409 and taken.text_at("error") == "name_taken"
+    expect_conflict(upload_file(abs, "p", file_of(file_a)), "name_taken")
   })
 }
 
@@ -314,11 +312,11 @@ test "a file is taken whatever its content type" {
       "nonsense",
       "",
     ] {
-      team = abs.with_header("content-type", content_type).with_header("idempotency-key", "{i}")
+      team = with_key(abs.with_header("content-type", content_type), "{i}")
       first = upload_file(team, "p{i}", file_of(file_a))
       expect first.status() == 201 and upload_file(team, "p{i}", file_of(file_a)).body == first.body
       expect upload_file(team, "other", [0xFF, 0xFE]).text_at("error") == "bad_record"
-      expect upload_file(team, "p{i}", file_of(file_b)).text_at("error") == "key_reused"
+      expect_conflict(upload_file(team, "p{i}", file_of(file_b)), "key_reused")
     }
   })
 }
@@ -327,12 +325,11 @@ test "a file is taken whatever its content type" {
 test "a file that's labeled as a multipart form is taken, and is retried as JSON would be" {
   with_server(() => {
     abs = sign_up("abs").with_header("content-type", "multipart/form-data; boundary=x")
-    (file, text) =
-      (abs.with_header("idempotency-key", "a"), abs.with_header("idempotency-key", "b"))
+    (file, text) = (with_key(abs, "a"), with_key(abs, "b"))
     expect upload_file(file, "a", file_of(file_a)).status() == 201
     expect upload(text, "b", "tuning", [(0x1E_0000, "b")]).status() == 201
     again = upload_file(file, "a", file_of(file_a))
-    expect again.status() == 409 and again.text_at("error") == "already_done"
+    expect_conflict(again, "already_done")
     expect upload(text, "b", "tuning", [(0x1E_0000, "b")]).body == again.body
   })
 }
@@ -370,7 +367,7 @@ test "an image holds its pieces, and reports their suppliers and overlaps" {
     start([])
     expect abs.get("/images/v1").body == made.body
     expect abs.get("/images").text_at("images.0.name") == "v1"
-    expect compose(abs, "v1", ["boot"]).text_at("error") == "name_taken"
+    expect_conflict(compose(abs, "v1", ["boot"]), "name_taken")
 
     var expected = List.filled(2 << 20, u8(0xFF))
     expected[0x1000..0x1002].copy_from("go")
@@ -386,7 +383,7 @@ test "pieces that disagree aren't combined, and the refusal says where" {
     _ = upload(abs, "defaults", "tuning", [(0x1E_0000, "abcd")])
     _ = upload(tuners, "custom", "tuning", [(0x1E_0002, "cXef")])
     refused = compose(abs, "v1", ["custom", "defaults"])
-    expect refused.status() == 409 and refused.text_at("error") == "conflicting_pieces"
+    expect_conflict(refused, "conflicting_pieces")
     expect refused.text_at("overlaps.0.sources.1.supplier") == "tuners"
     expect refused.json_at("overlaps.0.conflict") == `{"address":"0x1e0003","bytes":[100,88]}`
     expect abs.get("/images/v1").status() == 404 and abs.get("/images/v1/memory").status() == 404
@@ -467,7 +464,7 @@ test "a change that would erase a protected address is neither served nor record
       flash(lab, "rekeyed"),
       confirm(lab, "rekeyed", revision),
     ] {
-      expect refused.status() == 409 and refused.text_at("error") == "erases_protected"
+      expect_conflict(refused, "erases_protected")
       expect refused.text_at("sector") == "0x1ff000"
         and refused.text_at("protected") == "serial_and_keys"
     }
@@ -496,12 +493,11 @@ test "a change that was never served can't be confirmed" {
     _ = set_up_rig(abs, ["base", "wet", "snow"])
     previewed = preview(abs, "wet")
     expect previewed.json_at("sectors") == `[{"address":"0x1e0000","size":4096}]`
-    unserved = confirm(abs, "wet", previewed.text_at("revision"))
-    expect unserved.status() == 409 and unserved.text_at("error") == "not_served"
+    expect_conflict(confirm(abs, "wet", previewed.text_at("revision")), "not_served")
 
     revision = open_flash(abs, "wet")
-    expect confirm(esc, "wet", revision).text_at("error") == "not_served"
-    expect confirm(abs, "snow", revision).text_at("error") == "not_served"
+    expect_conflict(confirm(esc, "wet", revision), "not_served")
+    expect_conflict(confirm(abs, "snow", revision), "not_served")
     expect abs.get("/benches/rig").text_at("image") == "base"
     expect confirm(abs, "wet", revision).status() == 200
   })
@@ -546,7 +542,7 @@ test "a flash that's cut short is undone by the next, even after a crash" {
 
     base = flash(abs, "base")
     expect_sectors(base, [("0x1e0000", 1)])
-    expect confirm(abs, "wet", wet.text_at("revision")).text_at("error") == "stale_revision"
+    expect_conflict(confirm(abs, "wet", wet.text_at("revision")), "stale_revision")
     confirmed = confirm(abs, "base", base.text_at("revision"))
     expect confirmed.status() == 200 and confirmed.json_at("flashing") == "null"
     expect confirmed.json_at("unsure") == "[]"
@@ -559,10 +555,11 @@ test "a flash that takes over also undoes the one that it crossed" {
     _ = set_up_rig(abs, ["base", "wet", "snow"])
     revision = open_flash(abs, "wet")
     busy = flash(esc, "snow")
-    expect busy.text_at("error") == "bench_busy" and busy.text_at("team") == "abs"
+    expect_conflict(busy, "bench_busy")
+    expect busy.text_at("team") == "abs"
     snow = take_over(esc, "snow")
     expect_sectors(snow, [("0x1e0000", 1), ("0x1e1000", 3)])
-    expect confirm(abs, "wet", revision).text_at("error") == "stale_revision"
+    expect_conflict(confirm(abs, "wet", revision), "stale_revision")
     expect confirm(esc, "snow", snow.text_at("revision")).status() == 200
     expect preview(esc, "base").json_at("sectors") == `[{"address":"0x1e1000","size":4096}]`
   })
@@ -594,12 +591,12 @@ test "another team's flash is refused while one is open, and a refusal changes n
       flash(esc, "wet"),
       esc.post("/benches/rig/flash", `{"image":"snow","take_over":false}`),
     ] {
-      expect busy.status() == 409 and busy.text_at("error") == "bench_busy"
+      expect_conflict(busy, "bench_busy")
       expect busy.text_at("team") == "abs"
     }
 
-    expect take_over(esc, "last").text_at("error") == "erases_protected"
-    expect flash(abs, "last").text_at("error") == "erases_protected"
+    expect_conflict(take_over(esc, "last"), "erases_protected")
+    expect_conflict(flash(abs, "last"), "erases_protected")
     expect preview(esc, "snow").text_at("revision") == revision
     expect abs.get("/benches/rig").body == bench.body
     expect confirm(abs, "wet", revision).status() == 200
@@ -700,7 +697,7 @@ test "a retried cancellation gets its first response, and leaves a later flash o
     _ = set_up_rig(sign_up("lab"), ["summer", "winter"])
     summer = flash(abs, "summer")
     expect_sectors(summer, [])
-    retrying = abs.with_header("idempotency-key", "once")
+    retrying = with_key(abs, "once")
     first = cancel(retrying, summer.text_at("revision"))
     revision = open_flash(abs, "winter")
 
@@ -785,20 +782,18 @@ test "a flash's file goes only to its team while it's open, and has the unsure s
     _ = set_up_rig(abs, ["five", "file-a"])
     first = open_flash(abs, "file-a")
     format = each("hex", "srec")
-    unserved = fetch_file(esc, first, format)
-    expect unserved.status() == 409 and unserved.text_at("error") == "not_served"
+    expect_conflict(fetch_file(esc, first, format), "not_served")
 
     second = take_over(esc, "five").text_at("revision")
-    stale = fetch_file(abs, first, format)
-    expect stale.status() == 409 and stale.text_at("error") == "stale_revision"
-    expect fetch_file(abs, second, format).text_at("error") == "not_served"
+    expect_conflict(fetch_file(abs, first, format), "stale_revision")
+    expect_conflict(fetch_file(abs, second, format), "not_served")
     blank = List.filled(4096, u8(0xFF))
     expect sectors_in(fetch_file(esc, second, format))
       == [(0x1E_0000, blank), (0x1E_1000, [u8(5)] + blank[1..])]
 
     third = confirm(esc, "five", second).text_at("revision")
-    expect fetch_file(esc, second, format).text_at("error") == "stale_revision"
-    expect fetch_file(esc, third, format).text_at("error") == "not_served"
+    expect_conflict(fetch_file(esc, second, format), "stale_revision")
+    expect_conflict(fetch_file(esc, third, format), "not_served")
 
     fourth = open_flash(esc, "five")
     expect fetch_file(esc, fourth, "hex").body == ":00000001FF\n"
@@ -825,7 +820,7 @@ test "a flash's file needs a revision and a format, and then a bench" {
     expect abs.delete("/benches/rig").status() == 204
     expect fetch_file(abs, revision, "hex").status() == 404
     _ = register(abs, "rig", "five")
-    expect fetch_file(abs, revision, "hex").text_at("error") == "stale_revision"
+    expect_conflict(fetch_file(abs, revision, "hex"), "stale_revision")
   })
 }
 
@@ -853,7 +848,8 @@ test "when eight teams flash at once, one is served, and the others are told whi
     winner = replies.find_where(reply => reply.status() == 200) else panic("nobody was served")
     for i, reply in replies {
       if i == winner { continue }
-      expect reply.text_at("error") == "bench_busy" and reply.text_at("team") == "team-{winner}"
+      expect_conflict(reply, "bench_busy")
+      expect reply.text_at("team") == "team-{winner}"
     }
 
     expect confirm(teams[winner], "wet", replies[winner].text_at("revision")).status() == 200
@@ -868,7 +864,7 @@ test "a bench that's removed during a flash starts afresh when it's registered a
     expect esc.delete("/benches/rig").status() == 403 and abs.delete("/benches/rig").status() == 204
     bench = register(abs, "rig", "base")
     expect bench.json_at("flashing") == "null" and bench.json_at("unsure") == "[]"
-    expect confirm(esc, "wet", revision).text_at("error") == "stale_revision"
+    expect_conflict(confirm(esc, "wet", revision), "stale_revision")
     expect_sectors(flash(abs, "snow"), [("0x1e1000", 3)])
   })
 }
@@ -891,11 +887,11 @@ test "an old revision is refused, even if the bench is back on its image or was 
     first = open_flash(lab, "track")
     expect confirm(lab, "track", first).status() == 200
     expect confirm(lab, "road", open_flash(lab, "road")).status() == 200
-    expect confirm(lab, "track", first).text_at("error") == "stale_revision"
+    expect_conflict(confirm(lab, "track", first), "stale_revision")
 
     _ = lab.delete("/benches/rig")
     expect register(lab, "rig", "road").status() == 201
-    expect confirm(lab, "track", first).text_at("error") == "stale_revision"
+    expect_conflict(confirm(lab, "track", first), "stale_revision")
   })
 }
 
@@ -904,7 +900,7 @@ test "a retried confirmation gets its first response, even once the bench is rem
     lab = sign_up("lab")
     _ = set_up_rig(lab, ["road", "track"])
     revision = open_flash(lab, "track")
-    retrying = lab.with_header("idempotency-key", "once")
+    retrying = with_key(lab, "once")
     first = confirm(retrying, "track", revision)
     expect confirm(lab, "road", open_flash(lab, "road")).status() == 200
     expect confirm(retrying, "track", revision).body == first.body
@@ -923,7 +919,7 @@ test "a retried flash gets the same sectors and revision, even if they're over a
     _ = set_up_rig(abs, ["base", "wet"])
     _ = upload(abs, "zeros", "program", [(0x2_0000, List.filled(0x1C_0000, u8(0)))])
     _ = compose(abs, "full", ["base", "zeros"])
-    retrying = abs.with_header("idempotency-key", "once")
+    retrying = with_key(abs, "once")
     first = flash(retrying, "full")
     expect first.int_at("sectors.size") == 14
     expect apply(abs.get("/images/base/memory").bytes(), first)
@@ -933,7 +929,7 @@ test "a retried flash gets the same sectors and revision, even if they're over a
     start([])
     expect flash(retrying, "full").body == first.body
     expect abs.get("/benches/rig").text_at("revision") == first.text_at("revision")
-    expect flash(retrying, "wet").text_at("error") == "key_reused"
+    expect_conflict(flash(retrying, "wet"), "key_reused")
   })
 }
 
@@ -946,7 +942,7 @@ test "a retried composition gets its report, even if that's over a megabyte" {
       _ = upload(lab, name, "tuning", List.filled_by(1024, i => (0x1E_0000 + 2 * i, "a")))
     }
 
-    retrying = lab.with_header("idempotency-key", "once")
+    retrying = with_key(lab, "once")
     first = compose(retrying, "v1", pieces)
     expect first.status() == 201 and first.body.size > 1 << 20
     again = compose(retrying, "v1", pieces)
@@ -959,15 +955,15 @@ test "an idempotency key can't be used for another composition, even under the s
   with_server(() => {
     lab = sign_up("lab")
     _ = set_up_rig(lab, ["road"])
-    retrying = lab.with_header("idempotency-key", "once")
+    retrying = with_key(lab, "once")
     expect compose(retrying, "v1", ["brakes"]).status() == 201
-    expect compose(retrying, each("v1", "v2"), ["curve"]).text_at("error") == "key_reused"
+    expect_conflict(compose(retrying, each("v1", "v2"), ["curve"]), "key_reused")
   })
 }
 
 test "a composition that races with its own retry gets the same response" {
   with_server(() => {
-    retrying = sign_up("lab").with_header("idempotency-key", "once")
+    retrying = with_key(sign_up("lab"), "once")
     _ = upload(sign_up("abs"), "boot", "startup", [(0x1000, "go")])
     replies = simulate(only: [], () => tasks.map_index(2, _ => compose(retrying, "v1", ["boot"])))
     for reply in replies {
@@ -1278,7 +1274,7 @@ fn compose_dots(team: TestClient, name: Str, dots: [Dot]) -> Reply {
 // preview has no data.
 fn expect_change(change: Reply, sectors: [Spot], to: [Dot], has_data: Bool = true) -> Bool {
   if sectors.first_where(spot => spot.beside != "") is some(spot) {
-    expect change.status() == 409 and change.text_at("error") == "erases_protected"
+    expect_conflict(change, "erases_protected")
     expect change.text_at("protected") == spot.beside
     return false
   }
@@ -1375,7 +1371,8 @@ fn Rig.flash(
   }
 
   if @open is some((holder, _)) and holder != team and not takes_over {
-    expect served.text_at("error") == "bench_busy" and served.text_at("team") == holder.name
+    expect_conflict(served, "bench_busy")
+    expect served.text_at("team") == holder.name
   } else if expect_change(served, sectors, images[image]) {
     @open = (team, image)
     @unsure.extend(sectors)
@@ -1401,11 +1398,11 @@ fn Rig.confirm(
   if have_conflict(images[image]) {
     expect confirmed.status() == 422
   } else if revision != @revisions.last() {
-    expect confirmed.text_at("error") == "stale_revision"
+    expect_conflict(confirmed, "stale_revision")
   } else if @sectors_for(images, image).any(spot => spot.beside != "") {
-    expect confirmed.text_at("error") == "erases_protected"
+    expect_conflict(confirmed, "erases_protected")
   } else if @open != (team, image) {
-    expect confirmed.text_at("error") == "not_served"
+    expect_conflict(confirmed, "not_served")
   } else {
     expect confirmed.status() == 200
     self = Rig { held: image, revisions: @revisions + [confirmed.text_at("revision")] }
@@ -1446,12 +1443,12 @@ fn Rig.expect_file(self, client: TestClient, images: [Dots; 3], team: Team, form
   for revision in @revisions.last_items(2) {
     file = fetch_file(client, revision, format)
     if revision != @revisions.last() {
-      expect file.text_at("error") == "stale_revision"
+      expect_conflict(file, "stale_revision")
     } else if @open is some((holder, image)) and holder == team {
       expect sectors_in(file)
         == @sectors_for(images, image).map(spot => (spot.sector, sector_bytes(images[image], spot)))
     } else {
-      expect file.text_at("error") == "not_served"
+      expect_conflict(file, "not_served")
     }
   }
 }
@@ -1664,8 +1661,8 @@ test "a flash that races with a confirmation starts from whichever record it fin
       expect replies[1].text_at("from") == "wet"
       expect_sectors(replies[1], [])
     } else {
-      expect replies[0].text_at("error") == "stale_revision"
-        and replies[1].text_at("from") == "base"
+      expect_conflict(replies[0], "stale_revision")
+      expect replies[1].text_at("from") == "base"
       expect_sectors(replies[1], [("0x1e0000", 2)])
     }
 
@@ -1692,7 +1689,7 @@ test "a flash that races with its own retry is opened once" {
   with_server(() => {
     abs = sign_up("abs")
     _ = set_up_rig(abs, ["base", "wet"])
-    retrying = abs.with_header("idempotency-key", "once")
+    retrying = with_key(abs, "once")
     replies = simulate(only: [], () => tasks.map_index(2, _ => flash(retrying, "wet")))
     expect replies[0].body == replies[1].body
     expect confirm(abs, "wet", replies[0].text_at("revision")).status() == 200
@@ -1822,7 +1819,7 @@ test "whatever fails, an acknowledged cancellation is kept, and its sectors stay
     abs = sign_up("abs")
     _ = set_up_rig(abs, ["base", "wet"])
     revision = open_flash(abs, "wet")
-    retrying = abs.with_header("idempotency-key", "once")
+    retrying = with_key(abs, "once")
     first = simulate(() => cancel(retrying, revision))
     bench = abs.get("/benches/rig")
     expect bench.text_at("image") == "base" and bench.json_at("unsure") == `["0x1e0000"]`
