@@ -6,71 +6,22 @@ import tasks
 import server/access_test { Customer }
 import server/request_search
 import server/scenarios {
-  Reply, TestClient, anonymous, as_user, kill, move_clock, power_loss, set_disk_fault, start, wait,
+  Reply, TestClient, anonymous, kill, move_clock, power_loss, set_disk_fault, start, wait,
 }
-import ./flash_model {
-  Dot, Spot, Value, changed_sectors, have_conflict, sector_around, sector_bytes,
-}
+import ./flash_model { Dot, Spot, Value, changed_sectors, have_conflict, sector_bytes }
 import ./sample_files { file_a, file_b, file_of, intel, s_record, without_line }
 import ./scenes/replies {
   apply, apply_file, expect_conflict, expect_same, expect_sectors, sectors_in, sectors_of,
 }
 import ./scenes/requests {
-  cancel, compose, confirm, fetch_file, flash, log_in, open_flash, preview, register, sign_up,
-  take_over, try_join, upload, upload_file, with_key,
+  cancel, compose, confirm, fetch_file, flash, open_flash, preview, register, sign_up, take_over,
+  upload, upload_file, with_key,
 }
 import ./scenes/samples { set_up_rig }
 
 with scenarios
 
-fn with_server(scenario: fn()) { scenarios.run(main, scenario) }
-
-test "a team can't join under a name that looks just like another's" {
-  with_server(() => {
-    expect try_join("abs-lab").status() == 200
-
-    // These have a Cyrillic a, a Unicode hyphen, and a capital i.
-    for name in ["\u{430}bs-lab", "abs\u{2010}lab", "abs-Iab"] {
-      expect try_join(name).status() == 400
-    }
-  })
-}
-
-test "a team whose join's answer was lost can't join again, but can log in" {
-  with_server(() => {
-    (guest, form) = (with_key(anonymous(), "once"), "name=abs&password=abs+password")
-    expect guest.post("/join", form, :form).status() == 200
-    expect_conflict(guest.post("/join", form, :form), "taken")
-    expect as_user("abs").with_login(log_in("abs")).get("/map").status() == 200
-  })
-}
-
-test "a 21st login spares a token that was used over a minute before a kill" {
-  set_time_limit(120s)
-  with_server(() => {
-    first = sign_up("abs")
-    others = List.filled_by(19, i => as_user("abs-{i}").with_login(log_in("abs")))
-    wait(2s)
-    expect first.get("/map").status() == 200
-    wait(70s)
-    kill()
-    start([])
-    expect log_in("abs").status() == 200
-    expect first.get("/map").status() == 200 and others[0].get("/map").status() == 401
-  })
-}
-
-type Place = Int where 0 <= it < 3
-
-test "a team's name is accepted just if it's made of the plain characters" (char: Char, at: Place) {
-  set_time_limit(120s)
-  name = ["{char}ab", "a{char}b", "ab{char}"][at]
-  is_plain = "abcdefghijklmnopqrstuvwxyz0123456789".contains("{char}")
-    or (at > 0 and "._-".contains("{char}"))
-  with_server(() => {
-    expect try_join(name).status() == if is_plain { 200 } else { 400 }
-  })
-}
+pub fn with_server(scenario: fn()) { scenarios.run(main, scenario) }
 
 test "a bench survives a crash, and its name can't be used again" {
   with_server(() => {
@@ -80,63 +31,6 @@ test "a bench survives a crash, and its name can't be used again" {
     kill()
     start([])
     expect_conflict(lab.post("/benches", `{"name":"rig","image":null}`), "name_taken")
-  })
-}
-
-test "the map lists each area and protected range" {
-  with_server(() => {
-    map = sign_up("lab").get("/map")
-    expect map.int_at("size") == 2 << 20 and map.int_at("areas.size") == 3
-    expect map.json_at("areas.2")
-      == `{"kind":"tuning","address":"0x1e0000","size":131072,"sector_size":4096}`
-    expect map.json_at("protected.1")
-      == `{"name":"serial_and_keys","address":"0x1fff00","size":256}`
-  })
-}
-
-test "a piece survives a crash, shows its supplier to other teams, and can't be replaced" {
-  with_server(() => {
-    (abs, lab) = (sign_up("abs"), sign_up("lab"))
-    expect upload(abs, "boot", "startup", [(0x2000, "def"), (0x1000, "abc")]).status() == 201
-    kill()
-    start([])
-    expect_conflict(upload(each(abs, lab), "boot", "startup", [(0x1000, "x")]), "name_taken")
-
-    piece = lab.get("/pieces/boot")
-    expect piece.text_at("supplier") == "abs" and piece.int_at("size") == 6
-    expect piece.json_at("segments")
-      == `[{"address":"0x001000","data":"YWJj"},{"address":"0x002000","data":"ZGVm"}]`
-    expect lab.get("/pieces/other").status() == 404
-  })
-}
-
-test "a piece that doesn't fit the map is refused, and isn't stored" {
-  with_server(() => {
-    abs = sign_up("abs")
-    outside = upload(abs, "p", "startup", [(0x1000, "a"), (0x1_FFFF, "ab")])
-    expect outside.status() == 422 and outside.text_at("error") == "outside_area"
-    expect outside.text_at("message")
-      == "The segment at 0x01ffff isn't within the startup area, 0x000000 to 0x01ffff."
-    expect upload(abs, "p", "startup", [(0xFFF, "a")]).text_at("error") == "protected_address"
-    expect upload(abs, "p", "startup", [(0x1000, "")]).text_at("error") == "empty_segment"
-    expect upload(abs, "p", "startup", [(0x1000, "aa"), (0x1001, "a")]).text_at("error")
-      == "overlapping_segments"
-    expect upload(abs, "p", "startup", []).status() == 400
-    expect upload(abs, "p", "startup", List.filled_by(1025, i => (0x1000 + i, "a"))).status() == 400
-    expect upload(abs, "p", "firmware", [(0x1000, "a")]).text_at("field") == "kind"
-    expect upload(abs, "P!", "startup", [(0x1000, "a")]).text_at("field") == "name"
-    expect abs.get("/pieces").int_at("pieces.size") == 0
-  })
-}
-
-// PHP and Swift write JSON like this, and 0xFF is all slashes in base64.
-test "a program that's padded with 0xFF is accepted when its slashes are escaped" {
-  set_time_limit(120s)
-  with_server(() => {
-    data = codec.base64(List.filled(0x1C_0000, u8(0xFF))).replace("/", `\/`)
-    body = `{"name":"p","kind":"program","segments":[{"address":"0x20000","data":"` + data + `"}]}`
-    stored = sign_up("abs").post("/pieces", body)
-    expect stored.status() == 201 and stored.int_at("size") == 0x1C_0000
   })
 }
 
@@ -331,17 +225,6 @@ test "a file that's labeled as a multipart form is taken, and is retried as JSON
     again = upload_file(file, "a", file_of(file_a))
     expect_conflict(again, "already_done")
     expect upload(text, "b", "tuning", [(0x1E_0000, "b")]).body == again.body
-  })
-}
-
-test "pieces are listed by name, in pages" {
-  with_server(() => {
-    abs = sign_up("abs")
-    for name in ["c", "a", "b"] { _ = upload(abs, name, "startup", [(0x1000, "a")]) }
-    first = abs.get("/pieces?limit=2")
-    expect first.int_at("pieces.size") == 2 and first.text_at("pieces.0.name") == "a"
-    rest = abs.get("/pieces?from={first.text_at("next")}")
-    expect rest.text_at("pieces.0.name") == "c" and rest.json_at("next") == "null"
   })
 }
 

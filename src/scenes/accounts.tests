@@ -1,0 +1,54 @@
+// Joining, logging in and tokens.
+import server/scenarios { anonymous, as_user, kill, start, wait }
+import ../main { with_server }
+import ./replies { expect_conflict }
+import ./requests { log_in, sign_up, try_join, with_key }
+
+with scenarios
+
+test "a team can't join under a name that looks just like another's" {
+  with_server(() => {
+    expect try_join("abs-lab").status() == 200
+
+    // These have a Cyrillic a, a Unicode hyphen, and a capital i.
+    for name in ["\u{430}bs-lab", "abs\u{2010}lab", "abs-Iab"] {
+      expect try_join(name).status() == 400
+    }
+  })
+}
+
+type Place = Int where 0 <= it < 3
+
+test "a team's name is accepted just if it's made of the plain characters" (char: Char, at: Place) {
+  set_time_limit(120s)
+  name = ["{char}ab", "a{char}b", "ab{char}"][at]
+  is_plain = "abcdefghijklmnopqrstuvwxyz0123456789".contains("{char}")
+    or (at > 0 and "._-".contains("{char}"))
+  with_server(() => {
+    expect try_join(name).status() == if is_plain { 200 } else { 400 }
+  })
+}
+
+test "a team whose join's answer was lost can't join again, but can log in" {
+  with_server(() => {
+    (guest, form) = (with_key(anonymous(), "once"), "name=abs&password=abs+password")
+    expect guest.post("/join", form, :form).status() == 200
+    expect_conflict(guest.post("/join", form, :form), "taken")
+    expect as_user("abs").with_login(log_in("abs")).get("/map").status() == 200
+  })
+}
+
+test "a 21st login spares a token that was used over a minute before a kill" {
+  set_time_limit(120s)
+  with_server(() => {
+    first = sign_up("abs")
+    others = List.filled_by(19, i => as_user("abs-{i}").with_login(log_in("abs")))
+    wait(2s)
+    expect first.get("/map").status() == 200
+    wait(70s)
+    kill()
+    start([])
+    expect log_in("abs").status() == 200
+    expect first.get("/map").status() == 200 and others[0].get("/map").status() == 401
+  })
+}
