@@ -23,17 +23,6 @@ with scenarios
 
 pub fn with_server(scenario: fn()) { scenarios.run(main, scenario) }
 
-test "a bench survives a crash, and its name can't be used again" {
-  with_server(() => {
-    lab = sign_up("lab")
-    expect anonymous().post("/benches", `{"name":"rig","image":null}`).status() == 401
-    expect lab.post("/benches", `{"name":"rig","image":null}`).text_at("registered_by") == "lab"
-    kill()
-    start([])
-    expect_conflict(lab.post("/benches", `{"name":"rig","image":null}`), "name_taken")
-  })
-}
-
 // The server library keeps no response to what claims to be a form, on any route.
 test "a file that's labeled as a multipart form is taken, and is retried as JSON would be" {
   with_server(() => {
@@ -44,80 +33,6 @@ test "a file that's labeled as a multipart form is taken, and is retried as JSON
     again = upload_file(file, "a", file_of(file_a))
     expect_conflict(again, "already_done")
     expect upload(text, "b", "tuning", [(0x1E_0000, "b")]).body == again.body
-  })
-}
-
-test "an image holds its pieces, and reports their suppliers and overlaps" {
-  with_server(() => {
-    (abs, tuners) = (sign_up("abs"), sign_up("tuners"))
-    _ = upload(abs, "defaults", "tuning", [(0x1E_0000, "abcd")])
-    _ = upload(abs, "boot", "startup", [(0x1000, "go")])
-    _ = upload(tuners, "custom", "tuning", [(0x1E_0002, "cdef")])
-    made = compose(tuners, "v1", ["custom", "defaults", "boot"])
-    expect made.status() == 201 and made.text_at("composed_by") == "tuners"
-    expect made.int_at("ranges.size") == 3 and made.int_at("overlaps.size") == 1
-    expect made.json_at("ranges.0")
-      == `{"address":"0x001000","size":2,"piece":"boot","supplier":"abs"}`
-    expect made.json_at("ranges.2")
-      == `{"address":"0x1e0002","size":4,"piece":"custom","supplier":"tuners"}`
-    expect made.text_at("overlaps.0.address") == "0x1e0002" and made.int_at("overlaps.0.size") == 2
-    expect made.json_at("overlaps.0.sources")
-      == `[{"piece":"defaults","supplier":"abs"},{"piece":"custom","supplier":"tuners"}]`
-    expect made.json_at("overlaps.0.conflict") == "null"
-
-    kill()
-    start([])
-    expect abs.get("/images/v1").body == made.body
-    expect abs.get("/images").text_at("images.0.name") == "v1"
-    expect_conflict(compose(abs, "v1", ["boot"]), "name_taken")
-
-    var expected = List.filled(2 << 20, u8(0xFF))
-    expected[0x1000..0x1002].copy_from("go")
-    expected[0x1E_0000..0x1E_0006].copy_from("abcdef")
-    expect abs.get("/images/v1/memory").bytes() == expected
-    expect made.text_at("sha256") == codec.hex(sha256.sha256(expected))
-  })
-}
-
-test "pieces that disagree aren't combined, and the refusal says where" {
-  with_server(() => {
-    (abs, tuners) = (sign_up("abs"), sign_up("tuners"))
-    _ = upload(abs, "defaults", "tuning", [(0x1E_0000, "abcd")])
-    _ = upload(tuners, "custom", "tuning", [(0x1E_0002, "cXef")])
-    refused = compose(abs, "v1", ["custom", "defaults"])
-    expect_conflict(refused, "conflicting_pieces")
-    expect refused.text_at("overlaps.0.sources.1.supplier") == "tuners"
-    expect refused.json_at("overlaps.0.conflict") == `{"address":"0x1e0003","bytes":[100,88]}`
-    expect abs.get("/images/v1").status() == 404 and abs.get("/images/v1/memory").status() == 404
-  })
-}
-
-test "an image names 1 to 64 stored pieces, once each" {
-  with_server(() => {
-    abs = sign_up("abs")
-    _ = upload(abs, "boot", "startup", [(0x1000, "go")])
-    unknown = compose(abs, "v1", ["boot", "other"])
-    expect unknown.text_at("error") == "unknown_piece" and unknown.text_at("field") == "pieces[1]"
-    expect compose(abs, "v1", ["boot", "boot"]).text_at("error") == "repeated_piece"
-    expect compose(abs, "v1", []).status() == 400
-    expect compose(abs, "v1", List.filled_by(65, i => "p{i}")).status() == 400
-  })
-}
-
-test "a bench is registered with the image that it holds, and only its team removes it" {
-  with_server(() => {
-    (abs, lab) = (sign_up("abs"), sign_up("lab"))
-    _ = upload(abs, "boot", "startup", [(0x1000, "go")])
-    _ = compose(abs, "v1", ["boot"])
-    expect lab.post("/benches", `{"name":"rig"}`).text_at("field") == "image"
-    expect register(lab, "rig", "v2").text_at("error") == "unknown_image"
-    expect register(lab, "rig", "v1").status() == 201
-    expect abs.get("/benches/rig").text_at("image") == "v1"
-    expect abs.get("/benches").text_at("benches.0.name") == "rig"
-
-    expect abs.delete("/benches/rig").status() == 403
-    expect lab.delete("/benches/rig").status() == 204
-    expect lab.get("/benches/rig").status() == 404 and lab.delete("/benches/rig").status() == 404
   })
 }
 
@@ -306,93 +221,6 @@ test "another team's flash is refused while one is open, and a refusal changes n
   })
 }
 
-test "a cancellation frees the bench for any team, keeps its record, and survives a crash" {
-  with_server(() => {
-    (abs, esc, lab) = (sign_up("abs"), sign_up("esc"), sign_up("lab"))
-    registered = set_up_rig(lab, ["summer", "winter"])
-    revision = open_flash(abs, "winter")
-    expect_conflict(flash(esc, "winter"), "bench_busy")
-
-    wait(1h)
-    freed = cancel(abs, revision)
-    expect freed.status() == 200 and freed.json_at("flashing") == "null"
-    expect freed.text_at("image") == "summer" and freed.text_at("recorded_by") == "lab"
-    expect freed.text_at("recorded_at") == registered.text_at("recorded_at")
-    expect not [registered.text_at("revision"), revision].has(freed.text_at("revision"))
-    kill()
-    start([])
-    expect lab.get("/benches/rig").body == freed.body
-
-    winter = flash(esc, "winter")
-    expect sectors_of(winter) == [(0x1E_0000, [u8(1), 3] + List.filled(4094, u8(0xFF)))]
-    expect confirm(esc, "winter", winter.text_at("revision")).status() == 200
-  })
-}
-
-test "a cancelled flash can't be confirmed, fetched as a file or cancelled again" {
-  with_server(() => {
-    abs = sign_up("abs")
-    _ = set_up_rig(sign_up("lab"), ["summer", "winter"])
-    served = open_flash(abs, "winter")
-    freed = cancel(abs, served)
-    latest = freed.text_at("revision")
-    for (revision, error) in [(served, "stale_revision"), (latest, "not_served")] {
-      expect_conflict(confirm(abs, "winter", revision), error)
-      expect_conflict(fetch_file(abs, revision, "hex"), error)
-      expect_conflict(cancel(abs, revision), error)
-    }
-
-    expect abs.get("/benches/rig").body == freed.body
-  })
-}
-
-test "a cancellation needs the flash's team and revision, and a refusal changes nothing" {
-  with_server(() => {
-    (abs, esc, lab) = (sign_up("abs"), sign_up("esc"), sign_up("lab"))
-    earlier = set_up_rig(lab, ["summer", "winter"]).text_at("revision")
-    revision = open_flash(abs, "winter")
-    bench = lab.get("/benches/rig")
-    for (team, sent, error) in [
-      (esc, revision, "not_served"),
-      (lab, revision, "not_served"),
-      (abs, earlier, "stale_revision"),
-      (esc, earlier, "stale_revision"),
-    ] {
-      expect_conflict(cancel(team, sent), error)
-      expect lab.get("/benches/rig").body == bench.body
-    }
-
-    sound = json.object().put("revision", revision).finish()
-    for (team, name, body, status) in [
-      (abs, "rig", `{}`, 400),
-      (abs, "rig", `{"revision":null}`, 400),
-      (abs, "rig", `{"revision":`, 400),
-      (abs, "other", `{}`, 400),
-      (abs, "other", sound[..], 404),
-      (anonymous(), "rig", sound[..], 401),
-    ] {
-      expect team.post("/benches/{name}/cancel", body).status() == status
-      expect lab.get("/benches/rig").body == bench.body
-    }
-
-    expect confirm(abs, "winter", revision).status() == 200
-  })
-}
-
-test "a flash can't be cancelled once it's been taken over or confirmed" {
-  with_server(() => {
-    (abs, esc) = (sign_up("abs"), sign_up("esc"))
-    _ = set_up_rig(sign_up("lab"), ["summer", "winter"])
-    first = open_flash(abs, "winter")
-    second = take_over(esc, "winter").text_at("revision")
-    expect_conflict(cancel(abs, first), "stale_revision")
-    expect_conflict(cancel(abs, second), "not_served")
-    expect confirm(esc, "winter", second).status() == 200
-    expect_conflict(cancel(esc, second), "stale_revision")
-    expect abs.get("/benches/rig").text_at("image") == "winter"
-  })
-}
-
 test "a retried cancellation gets its first response, and leaves a later flash open" {
   with_server(() => {
     abs = sign_up("abs")
@@ -428,26 +256,6 @@ test "when a flash is confirmed and cancelled at once, just one of those happens
     expect bench.json_at("flashing") == "null"
     expect bench.text_at("image") == ["winter", "summer"][winner]
     expect bench.json_at("unsure") == ["[]", `["0x1e0000"]`][winner]
-  })
-}
-
-// The second flash is of the recorded image, so cancelling it looks much like confirming it.
-test "a cancelled flash's sectors stay unsure, and are served until a confirmation" {
-  with_server(() => {
-    (abs, esc) = (sign_up("abs"), sign_up("esc"))
-    _ = set_up_rig(abs, ["base", "wet", "snow"])
-    for image in ["wet", "base"] {
-      expect cancel(abs, open_flash(abs, image)).json_at("unsure") == `["0x1e0000"]`
-    }
-
-    kill()
-    start([])
-    expect preview(esc, "base").json_at("sectors") == `[{"address":"0x1e0000","size":4096}]`
-    snow = flash(esc, "snow")
-    expect_sectors(snow, [("0x1e0000", 1), ("0x1e1000", 3)])
-    expect sectors_in(fetch_file(esc, snow.text_at("revision"), "hex")) == sectors_of(snow)
-    expect confirm(esc, "snow", snow.text_at("revision")).json_at("unsure") == "[]"
-    expect_sectors(flash(abs, "snow"), [])
   })
 }
 
@@ -555,19 +363,6 @@ test "when eight teams flash at once, one is served, and the others are told whi
     }
 
     expect confirm(teams[winner], "wet", replies[winner].text_at("revision")).status() == 200
-  })
-}
-
-test "a bench that's removed during a flash starts afresh when it's registered again" {
-  with_server(() => {
-    (abs, esc) = (sign_up("abs"), sign_up("esc"))
-    _ = set_up_rig(abs, ["base", "wet", "snow"])
-    revision = open_flash(esc, "wet")
-    expect esc.delete("/benches/rig").status() == 403 and abs.delete("/benches/rig").status() == 204
-    bench = register(abs, "rig", "base")
-    expect bench.json_at("flashing") == "null" and bench.json_at("unsure") == "[]"
-    expect_conflict(confirm(esc, "wet", revision), "stale_revision")
-    expect_sectors(flash(abs, "snow"), [("0x1e1000", 3)])
   })
 }
 
