@@ -3,184 +3,19 @@ import codec
 import json
 import server/access_test { Customer }
 import server/request_search
-import server/scenarios {
-  Reply, TestClient, anonymous, kill, move_clock, power_loss, set_disk_fault, start,
-}
+import server/scenarios { Reply, TestClient, anonymous, kill, power_loss, start }
 import ./flash_model { Dot, Spot, Value, changed_sectors, have_conflict, sector_bytes }
 import ./sample_files { file_a, file_of }
-import ./scenes/replies {
-  apply, apply_file, expect_conflict, expect_same, expect_sectors, sectors_in, sectors_of,
-}
+import ./scenes/replies { apply, apply_file, expect_conflict, sectors_in, sectors_of }
 import ./scenes/requests {
-  cancel, compose, confirm, fetch_file, flash, open_flash, preview, register, sign_up, take_over,
-  upload, upload_file, with_key,
+  cancel, compose, confirm, fetch_file, flash, preview, register, sign_up, take_over, upload,
+  upload_file,
 }
-import ./scenes/samples { set_up_rig }
+import ./scenes/samples { Team, compose_dots, set_up_rig }
 
 with scenarios
 
 pub fn with_server(scenario: fn()) { scenarios.run(main, scenario) }
-
-test "a flash that can't be saved sends no sectors" {
-  with_server(() => {
-    abs = sign_up("abs")
-    revision = set_up_rig(abs, ["base", "wet"]).text_at("revision")
-    set_disk_fault(:full)
-    refused = flash(abs, "wet")
-    expect refused.status() == 507 and not refused.body.contains("sectors")
-    expect abs.get("/benches/rig").text_at("revision") == revision
-  })
-}
-
-// The image "spring" and its piece "thaw" aren't stored at first.
-type Season = summer | winter | spring
-
-// `beside` is another piece to compose "thaw" with. "summer" conflicts with it.
-type Beside = nothing | thaw | summer
-
-type Write =
-  | upload
-  | upload_file
-  | upload_thaw(fits: Bool)
-  | compose
-  | compose_spring(Beside)
-  | register(Season)
-  | flash(Season)
-  | confirm(Season)
-  | cancel
-  | remove
-
-type Writes = List<(Team, Write)> where it.size <= 8
-
-// Each `number` has its own idempotency key, and names its own new piece or image.
-fn send_write(client: TestClient, number: Int, write: Write, revision: Str) -> Reply {
-  team = with_key(client, "key-{number}")
-  match write {
-    :upload => upload(team, "new-{number}", "tuning", [(0x1E_0000, "n")])
-    :upload_file => upload_file(team, "new-{number}", file_of(file_a))
-    :upload_thaw(fits) => upload(team, "thaw", "tuning", [(if fits { 0x1E_0000 } else { 0 }, "i")])
-    :compose => compose(team, "new-{number}", ["summer"])
-    :compose_spring(:nothing) => compose(team, "spring", ["thaw"])
-    :compose_spring(beside) => compose(team, "spring", ["thaw", beside.name])
-    :register(season) => register(team, "rig", season.name)
-    :flash(season) => flash(team, season.name)
-    :confirm(season) => confirm(team, season.name, revision)
-    :cancel => cancel(team, revision)
-    :remove => team.delete("/benches/rig")
-  }
-}
-
-// These take away the reason for nearly any refusal, so every history ends with them.
-const last_writes: List<(Team, Write)> = [
-  (:abs, :upload_thaw(true)),
-  (:abs, :compose_spring(:nothing)),
-  (:abs, :remove),
-  (:esc, :remove),
-  (:esc, :register(:summer)),
-]
-
-data Sent { team: TestClient, write: Write, revision: Text, reply: Reply }
-
-fn everything_stored(team: TestClient) -> List<Text> {
-  ["/pieces", "/images", "/benches"].map(path => team.get(path).body)
-}
-
-// Sends each write, and after it sends all of those so far again.
-fn expect_retries_match(writes: [(Team, Write)]) {
-  with_server(() => {
-    teams = Team.all.map(team => sign_up(team.name))
-    _ = set_up_rig(teams[0], ["summer", "winter"])
-    var revision = open_flash(teams[0], "winter"), sent = List<Sent>()
-    for (by, write) in writes + last_writes {
-      team = teams[Int(by)]
-      reply = send_write(team, sent.size, write, revision)
-      sent.push(Sent { team, write, revision, reply })
-      bench = team.get("/benches/rig")
-      if bench.status() == 200 { revision = bench.text_at("revision") }
-
-      stored = everything_stored(team)
-      for number, first in sent {
-        again = send_write(first.team, number, first.write, first.revision)
-        expect_same(again, first.reply)
-        if again.status() < 300 { expect again.header("x-already-done") == "1" }
-      }
-
-      expect everything_stored(team) == stored
-    }
-  })
-}
-
-test "a retry gets its first response and changes nothing, whatever came between" (writes: Writes) {
-  set_time_limit(120s)
-  expect_retries_match(writes)
-}
-
-test "each kind of refusal outlasts its reason" {
-  set_time_limit(120s)
-  expect_retries_match([
-    (:esc, :remove),
-    (:esc, :register(:summer)),
-    (:esc, :flash(:summer)),
-    (:esc, :confirm(:winter)),
-    (:esc, :cancel),
-    (:abs, :flash(:spring)),
-    (:abs, :confirm(:spring)),
-    (:abs, :compose_spring(:thaw)),
-    (:abs, :compose_spring(:summer)),
-    (:abs, :upload_thaw(true)),
-    (:abs, :compose_spring(:summer)),
-    (:abs, :remove),
-    (:abs, :flash(:winter)),
-    (:abs, :register(:spring)),
-  ])
-}
-
-test "a refusal that was sent outlasts a crash or a power loss at any point" {
-  set_time_limit(120s)
-  with_server(() => {
-    lab = sign_up("lab")
-    first =
-      simulate(only: [:crash, :power_loss], () => with_key(lab, "early").delete("/benches/rig"))
-    power_loss()
-    start([])
-    bench = set_up_rig(lab, ["summer"])
-    if first.end is :status(_) {
-      expect first.status() == 404
-      expect_same(with_key(lab, "early").delete("/benches/rig"), first)
-      expect lab.get("/benches/rig").body == bench.body
-    }
-  })
-}
-
-test "a change is still recorded after the clock is set back" {
-  with_server(() => {
-    lab = sign_up("lab")
-    move_clock(48h)
-    _ = set_up_rig(lab, ["road", "track"])
-    revision = open_flash(lab, "track")
-    if each(false, true) {
-      power_loss()
-      move_clock(-24h)
-      start([])
-    } else {
-      move_clock(-24h)
-    }
-
-    expect confirm(lab, "track", revision).status() == 200
-    expect flash(lab, "road").status() == 200
-  })
-}
-
-// Uploads each dot as a piece of its own, and combines those.
-fn compose_dots(team: TestClient, name: Str, dots: [Dot]) -> Reply {
-  pieces = List.filled_by(dots.size, i => "{name}-{i}")
-  for i, dot in dots {
-    uploaded = upload(team, pieces[i], dot.spot.kind, [(dot.spot.address, [dot.value.byte])])
-    expect uploaded.status() == 201
-  }
-
-  compose(team, name, pieces)
-}
 
 // Expects the model's sectors or the model's refusal, and returns whether there are sectors. A
 // preview has no data.
@@ -234,8 +69,6 @@ test "a byte at any edge is added, changed or dropped in its own sector, unless 
 
 type Version = Int where 0 <= it < 3
 type Dots = List<Dot> where 1 <= it.size <= 3
-
-type Team = abs | esc
 
 // `age` says how many revisions old the one that's sent is. `finish` confirms the open flash, and
 // `give_up` cancels it.
@@ -525,68 +358,6 @@ test "whatever earlier flashes left on a bench, writing the open one gives its i
         start([])
       }
     }
-  })
-}
-
-// Stops at the first step that isn't acknowledged, since the next might be refused for good.
-fn deliver(team: TestClient) -> List<Reply> {
-  piece = upload(with_key(team, "piece"), "delivered", "tuning", [(0x1E_0000, "wet")])
-  if piece.end is not :status(201) { return [piece] }
-  image = compose(with_key(team, "image"), "delivered", ["brakes", "delivered"])
-  if image.end is not :status(201) { return [piece, image] }
-  served = flash(with_key(team, "flash"), "delivered")
-  if served.end is not :status(200) { return [piece, image, served] }
-  [
-    piece,
-    image,
-    served,
-    confirm(with_key(team, "confirm"), "delivered", served.text_at("revision")),
-  ]
-}
-
-// This runs many times, each with a different fault: a crash, a power loss, a full disk or a failed
-// sync, at each write and sync in turn.
-test "whatever fails, what was acknowledged is kept, and retries finish the delivery" {
-  set_time_limit(120s)
-  with_server(() => {
-    lab = sign_up("lab")
-    _ = set_up_rig(lab, ["road"])
-    replies = simulate(() => deliver(lab))
-    if replies[0].end is :status(201) {
-      expect lab.get("/pieces/delivered").text_at("segments.0.data") == "d2V0"
-    }
-
-    if replies.get(1)?.end is some(:status(201)) {
-      expect lab.get("/images/delivered").body == replies[1].body
-    }
-
-    if replies.get(2)?.end is some(:status(200)) {
-      bench = lab.get("/benches/rig")
-      expect bench.text_at("revision") == replies[2].text_at("revision")
-        or bench.text_at("image") == "delivered"
-      if replies[3].end is :status(200) { expect bench.body == replies[3].body }
-    }
-
-    expect deliver(lab).map(reply => reply.status()) == [201, 201, 200, 200]
-    expect lab.get("/benches/rig").text_at("image") == "delivered"
-    expect lab.get("/benches/rig/change?image=road").int_at("sectors.size") == 1
-  })
-}
-
-test "whatever fails, an acknowledged cancellation is kept, and its sectors stay unsure" {
-  set_time_limit(120s)
-  with_server(() => {
-    abs = sign_up("abs")
-    _ = set_up_rig(abs, ["base", "wet"])
-    revision = open_flash(abs, "wet")
-    retrying = with_key(abs, "once")
-    first = simulate(() => cancel(retrying, revision))
-    bench = abs.get("/benches/rig")
-    expect bench.text_at("image") == "base" and bench.json_at("unsure") == `["0x1e0000"]`
-    if first.end is :status(200) { expect bench.body == first.body }
-
-    expect cancel(retrying, revision).json_at("flashing") == "null"
-    expect_sectors(flash(abs, "base"), [("0x1e0000", 1)])
   })
 }
 

@@ -1,5 +1,6 @@
 // The sample pieces and images that scenes start from. A name means the same bytes in every scene.
 import server/scenarios { Reply, TestClient }
+import ../flash_model { Dot }
 import ../sample_files { file_a, file_of }
 import ./requests { compose, register, upload, upload_file }
 
@@ -51,3 +52,17 @@ pub fn set_up_rig(team: TestClient, images: [Str]) -> Reply {
 
   register(team, "rig", images[0])
 }
+
+// Uploads each dot as a piece of its own, and combines those.
+pub fn compose_dots(team: TestClient, name: Str, dots: [Dot]) -> Reply {
+  pieces = List.filled_by(dots.size, i => "{name}-{i}")
+  for i, dot in dots {
+    uploaded = upload(team, pieces[i], dot.spot.kind, [(dot.spot.address, [dot.value.byte])])
+    expect uploaded.status() == 201
+  }
+
+  compose(team, name, pieces)
+}
+
+// Who takes a step in a generated history.
+pub type Team = abs | esc
