@@ -1,8 +1,9 @@
-// Joining, logging in and tokens.
+// Joining, logging in and out, and tokens.
 import server/scenarios { anonymous, as_user, kill, start, wait }
 import ../main { with_server }
 import ./replies { expect_conflict }
-import ./requests { log_in, sign_up, try_join, with_key }
+import ./requests { confirm, log_in, open_flash, sign_up, try_join, with_key }
+import ./samples { set_up_rig }
 
 with scenarios
 
@@ -50,5 +51,17 @@ test "a 21st login spares a token that was used over a minute before a kill" {
     start([])
     expect log_in("abs").status() == 200
     expect first.get("/map").status() == 200 and others[0].get("/map").status() == 401
+  })
+}
+
+test "a logout ends just that token, and the team's flash is confirmed with another" {
+  with_server(() => {
+    first = sign_up("abs")
+    _ = set_up_rig(sign_up("lab"), ["summer", "winter", "frost"])
+    revision = open_flash(first, "winter")
+    second = as_user("abs-again").with_login(log_in("abs"))
+    expect first.post("/logout", "").status() == 204
+    expect confirm(first, "winter", revision).status() == 401
+    expect confirm(second, "winter", revision).status() == 200
   })
 }

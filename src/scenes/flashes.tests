@@ -3,7 +3,8 @@ import server/scenarios { kill, start, wait }
 import ../main { with_server }
 import ./replies { apply, expect_conflict, expect_sectors }
 import ./requests {
-  compose, confirm, flash, open_flash, preview, register, sign_up, take_over, upload,
+  cancel, compose, confirm, fetch_file, flash, open_flash, preview, register, sign_up, take_over,
+  upload,
 }
 import ./samples { set_up_rig }
 
@@ -116,6 +117,25 @@ test "a change that was never served can't be confirmed" {
     expect_conflict(confirm(abs, "snow", revision), "not_served")
     expect abs.get("/benches/rig").text_at("image") == "base"
     expect confirm(abs, "wet", revision).status() == 200
+  })
+}
+
+test "not_served speaks of the image only to a confirmation" {
+  with_server(() => {
+    (abs, esc) = (sign_up("abs"), sign_up("esc"))
+    _ = set_up_rig(sign_up("lab"), ["summer", "winter", "frost"])
+    revision = open_flash(abs, "winter")
+    for (refused, message) in [
+      (
+        confirm(esc, "winter", revision),
+        "Your team has no open flash of that image on this bench.",
+      ),
+      (cancel(esc, revision), "Your team has no open flash on this bench."),
+      (fetch_file(esc, revision, "hex"), "Your team has no open flash on this bench."),
+    ] {
+      expect_conflict(refused, "not_served")
+      expect refused.text_at("message") == message
+    }
   })
 }
 

@@ -5,6 +5,7 @@ import server/scenarios { kill, start }
 import ../main { with_server }
 import ./replies { expect_conflict }
 import ./requests { compose, sign_up, upload }
+import ./samples { set_up_rig }
 
 with scenarios
 
@@ -62,5 +63,18 @@ test "an image names 1 to 64 stored pieces, once each" {
     expect compose(abs, "v1", ["boot", "boot"]).text_at("error") == "repeated_piece"
     expect compose(abs, "v1", []).status() == 400
     expect compose(abs, "v1", List.filled_by(65, i => "p{i}")).status() == 400
+  })
+}
+
+test "a composition is refused for its first bad piece, or a conflict, before a taken name" {
+  with_server(() => {
+    abs = sign_up("abs")
+    _ = set_up_rig(sign_up("lab"), ["summer", "winter", "frost"])
+    expect_conflict(compose(abs, "summer", ["summer", "winter"]), "conflicting_pieces")
+    repeated = compose(abs, "summer", ["ice", "ice", "none"])
+    expect repeated.text_at("error") == "repeated_piece"
+      and repeated.text_at("field") == "pieces[1]"
+    unknown = compose(abs, "summer", ["none", "ice", "ice"])
+    expect unknown.text_at("error") == "unknown_piece" and unknown.text_at("field") == "pieces[0]"
   })
 }

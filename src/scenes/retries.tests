@@ -1,6 +1,6 @@
 // Writes that are sent again under their idempotency key. See also retry_histories.tests, and the
 // last scenes of races.tests.
-import server/scenarios { kill, start, wait }
+import server/scenarios { Reply, TestClient, kill, start, wait }
 import ../main { with_server }
 import ../sample_files { file_a, file_of }
 import ./replies { apply, expect_conflict, expect_same, expect_sectors, sectors_of }
@@ -221,5 +221,74 @@ test "a different request may use a refused one's key" {
     expect registered.status() == 201
     expect_same(register(abs, "other", "summer"), registered)
     expect_conflict(register(abs, "other", "spring"), "key_reused")
+  })
+}
+
+test "a success's key refuses its own team's other writes, unless their own bytes are at fault" {
+  with_server(() => {
+    (abs, esc) = (with_key(sign_up("abs"), "k"), with_key(sign_up("esc"), "k"))
+    _ = set_up_rig(sign_up("lab"), ["summer", "winter", "frost"])
+    expect compose(abs, "a", ["ice"]).status() == 201
+    expect_conflict(compose(abs, "b", ["none"]), "key_reused")
+    expect_conflict(compose(abs, "b", ["ice", "ice"]), "key_reused")
+    expect_conflict(compose(abs, "b", ["summer", "winter"]), "key_reused")
+    outside = upload(abs, "p", "program", [(0x1E_0000, [1])])
+    expect outside.status() == 422 and outside.text_at("error") == "outside_area"
+    expect compose(esc, "b", ["ice"]).status() == 201
+  })
+}
+
+test "a key remembers only its latest refusal" {
+  with_server(() => {
+    lab = sign_up("lab")
+    _ = set_up_rig(lab, ["summer", "winter", "frost"])
+    for name in ["x", "y"] {
+      expect with_key(lab, "k").delete("/benches/{name}").status() == 404
+    }
+
+    for name in ["x", "y"] { expect register(lab, name, "summer").status() == 201 }
+    expect with_key(lab, "k").delete("/benches/y").status() == 404
+    expect with_key(lab, "k").delete("/benches/x").status() == 204
+  })
+}
+
+// Successes and refusals together.
+
+// Sends a composition that works, two that are refused, and a flash, each under its own key.
+fn compose_and_flash(team: TestClient) -> List<Reply> {
+  [
+    compose(with_key(team, "a"), "a", ["ice"]),
+    compose(with_key(team, "b"), "b", ["summer", "winter"]),
+    compose(with_key(team, "c"), "c", ["none"]),
+    flash(with_key(team, "flash"), "winter"),
+  ]
+}
+
+test "retries after a kill get their first responses, and leave what's unsure as it was" {
+  is_flashed_again = each(true, false)
+  with_server(() => {
+    (abs, esc, lab) = (sign_up("abs"), sign_up("esc"), sign_up("lab"))
+    _ = set_up_rig(lab, ["summer", "winter", "frost"])
+    firsts = compose_and_flash(abs)
+    expect firsts.map(reply => reply.status()) == [201, 409, 422, 200]
+    expect cancel(abs, firsts[3].text_at("revision")).status() == 200
+    if is_flashed_again { expect flash(esc, "frost").status() == 200 }
+    expect upload(lab, "none", "tuning", [(0x1E_2000, [1])]).status() == 201
+
+    kill()
+    start([])
+    for i, again in compose_and_flash(abs) { expect_same(again, firsts[i]) }
+
+    bench = lab.get("/benches/rig")
+    blank = List.filled(4096, u8(0xFF))
+    restored = (0x1E_0000, [u8(1), 2] + blank[2..])
+    if is_flashed_again {
+      expect bench.text_at("flashing.team") == "esc" and bench.text_at("flashing.image") == "frost"
+      expect bench.json_at("unsure") == `["0x1e0000","0x1e1000"]`
+      expect sectors_of(flash(esc, "summer")) == [restored, (0x1E_1000, blank)]
+    } else {
+      expect bench.json_at("flashing") == "null" and bench.json_at("unsure") == `["0x1e0000"]`
+      expect sectors_of(flash(esc, "summer")) == [restored]
+    }
   })
 }

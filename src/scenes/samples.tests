@@ -16,8 +16,8 @@ fn upload_sample(team: TestClient, name: Str) -> Reply {
     "wet" => upload(team, name, "tuning", [(0x1E_0000, [2]), (0x1E_1000, [1])])
     "snow" => upload(team, name, "tuning", [(0x1E_0000, [1]), (0x1E_1000, [3])])
 
-    // "brakes" crosses into a second sector. "road" and "track" share theirs with "curve", and
-    // "rekeyed" shares its with a protected range.
+    // "brakes" crosses into a second sector. "road" and "track" are in the same sector as "curve",
+    // and "rekeyed" is in one that has a protected range.
     "brakes" => upload(team, name, "program", [(0x3_FFFF, "go")])
     "curve" => upload(team, name, "tuning", [(0x1E_0800, "kept")])
     "road" => upload(team, name, "tuning", [(0x1E_0000, "s")])
