@@ -1,18 +1,19 @@
 // The routes that serve the sectors for a bench, and confirm or cancel their flash.
 import error
 import json { Json }
-import server/http { Attempt, Request, Response, SignedIn }
+import server/http { Request, Response, SignedIn }
 import server/saved_state
 import server/verbs { Verbs }
 import ./benches
 import ./composition
 import ./flash_file { is_file_of }
+import ./long_write { in_place_of, work_ahead }
 import ./memory { byte_of }
 import ./memory_map { ErasableSector, sector_at }
 import ./planning { Change }
 import ./records { Format }
 import ./reflash { ErasesProtected }
-import ./state { database, Name, Refusal, State }
+import ./state { database, Bench, Name, Refusal, State }
 import ./wire { hex, HexAddress }
 
 pub fn add_routes(edit router: http.Router<Text>) {
@@ -77,13 +78,39 @@ spec fn is_preview_of(view: ChangeView<ListedSector>, change: Change) -> Bool {
 
 data NewFlash is Json { image: Name, take_over: Bool = false }
 
-// What the store keeps of a flash's response, for a retry. The sectors' bytes can be too large for
-// that, and can be cut from the image again, since it never changes.
-data Receipt { bench: Text, revision: Text, from: Text?, to: Text, sectors: List<ErasableSector> }
-Receipt is Json { is_saved = true }
+// What the store keeps of a flash's response, for a retry. It leaves out the sectors' bytes.
+data FlashReceipt {
+  bench: Text,
+  revision: Text,
+  from: Text?,
+  to: Text,
+  sectors: List<ErasableSector>,
+}
+
+FlashReceipt is Json { is_saved = true }
+
+fn FlashReceipt.of(name: Str, bench: Bench) -> FlashReceipt {
+  opened = bench.flashing else panic("a flash was just opened")
+  FlashReceipt {
+    bench: name,
+    revision: bench.revision,
+    from: bench.image,
+    to: opened.image,
+    sectors: opened.sectors,
+  }
+}
+
+fn FlashReceipt.to_saved(self) -> Response { http.json_of(200, self) }
+
+// Returns none if the flash was refused. A refusal is small, so it's saved whole.
+fn FlashReceipt.from_saved(saved: Response) -> FlashReceipt? {
+  if saved.status != 200 { return none }
+  body = saved.bytes() else panic("a receipt has no secrets")
+  json.decode_saved<FlashReceipt>(body) catch _ { panic("a receipt reads back") }
+}
 
 fn flash(caller: SignedIn<Text>, request: Request, name: Str, new: NewFlash) -> Response {
-  claim before plan_ahead(_, bench, image) { bench == name and image == new.image }
+  claim before planning.plan(_, bench, image) { bench == name and image == new.image }
   claim before State.start_flash(_, _, take_over, _) { take_over == new.take_over }
 
   // It's never refused before the write, which is what remembers a refusal for a retry.
@@ -94,35 +121,21 @@ fn flash(caller: SignedIn<Text>, request: Request, name: Str, new: NewFlash) -> 
     any saved_state.Database.write returned saved { saved.status == 200 }
   }
 
-  planned = plan_ahead(request, name, new.image)
+  planned = work_ahead(request, state => planning.plan(state, name, new.image))
   saved = database.write(request, caller, (state, tx) => {
-    change = planned.to_response()
-    bench = state.start_flash(change, new.take_over, edit tx) catch Refusal(reason) {
+    bench = state.start_flash(planned.result(), new.take_over, edit tx) catch Refusal(reason) {
       return refuse(reason)
     }
 
-    opened = bench.flashing else panic("a flash was just opened")
-    http.json_of(200, Receipt {
-      bench: name,
-      revision: bench.revision,
-      from: bench.image,
-      to: opened.image,
-      sectors: opened.sectors,
-    })
+    FlashReceipt.of(name, bench).to_saved()
   })
 
-  if saved.status != 200 { return saved }
-  receipt = json.decode_saved<Receipt>(
-    saved.bytes() else panic("a receipt has no secrets")
-  ) catch _ {
-    panic("a receipt reads back")
-  }
-
-  response = http.json_of(200, database.read(request, state => served_for(state, receipt)))
-  if saved.is_repeat { response.as_repeat() } else { response }
+  receipt = FlashReceipt.from_saved(saved) else return saved
+  full = http.json_of(200, database.read(request, state => served_for(state, receipt)))
+  in_place_of(saved, full)
 }
 
-fn served_for(state: State, receipt: Receipt) -> ChangeView<ServedSector> {
+fn served_for(state: State, receipt: FlashReceipt) -> ChangeView<ServedSector> {
   claim if succeeds {
     result.bench == receipt.bench
       and result.revision == receipt.revision
@@ -196,10 +209,13 @@ fn confirm(caller: SignedIn<Text>, request: Request, name: Str, flashed: Flashed
   // It's never refused before the write, which is what remembers a refusal for a retry.
   claim saved_state.Database.write called
 
-  planned = plan_ahead(request, name, flashed.image)
+  planned = work_ahead(request, state => planning.plan(state, name, flashed.image))
   database.write(request, caller, (state, tx) => {
-    change = planned.to_response()
-    changed = state.record_change(change, flashed.revision, edit tx) catch reason {
+    changed = state.record_change(
+      planned.result(),
+      flashed.revision,
+      edit tx,
+    ) catch Refusal(reason) {
       return refuse(reason)
     }
 
@@ -222,18 +238,6 @@ fn cancel(caller: SignedIn<Text>, request: Request, name: Str, unwanted: Unwante
 
     http.json_of(200, benches.bench_view(name, freed))
   })
-}
-
-// A change is planned before its write, so as not to hold up other writers. It's only refused
-// inside the write, even for a missing bench or image, so that a retry gets its first response.
-fn plan_ahead(request: Request, name: Str, image: Str) -> Attempt<Change> {
-  claim before planning.plan(_, bench, to) { bench == name and to == image }
-
-  change = database.read(request, state => planning.plan(state, name, image)) catch refusal {
-    return :refused(refusal)
-  }
-
-  :passed(change)
 }
 
 fn refuse(reason: Refusal) -> Response {

@@ -6,6 +6,6 @@ test "the largest receipt fits in 2,000 bytes" {
   sectors = List
     .filled_by(flash_size / 0x1000, i => i * 0x1000)
     .filter_map(address => ErasableSector.of(address))
-  receipt = Receipt { bench: name, revision: name, from: name, to: name, sectors }
+  receipt = FlashReceipt { bench: name, revision: name, from: name, to: name, sectors }
   expect sectors.size == 52 and json.encode(receipt).size <= 2000
 }

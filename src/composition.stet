@@ -16,17 +16,25 @@ pub type Composition {
 }
   claim @source.can_combine(@pieces)
 
-// Returns no Composition if the pieces disagree, and the report then says where.
-pub fn combine(state: State, names: [Text]) -> (Composition?, Report) {
-  claim (result.0 is not none) == state.can_combine(names)
-  claim if result.0 is some(made) { made.pieces == names and identical(made.source, state) }
-  claim is_report_on(result.1, state, names)
+pub type Agreement = agreed(Composition) | conflicting
+
+// What's found by trying to combine pieces. If they conflict, the report says where.
+pub data Findings { agreement: Agreement, report: Report }
+
+pub fn combine(state: State, names: [Text]) -> Findings {
+  claim (result.agreement is :agreed(_)) == state.can_combine(names)
+  claim if result.agreement is :agreed(made) {
+    made.pieces == names and identical(made.source, state)
+  }
+
+  claim is_report_on(result.report, state, names)
 
   pieces = load(state, names)
   digest = memory.combine(pieces).map(combined => codec.hex(sha256.sha256(combined.bytes)))
   report = Report.of(pieces, sources(state, names))
-  hash = digest else return (none, report)
-  (Composition { pieces: names, sha256: hash, source: proof_only(state) }, report)
+  hash = digest else return Findings { agreement: :conflicting, report }
+  made = Composition { pieces: names, sha256: hash, source: proof_only(state) }
+  Findings { agreement: :agreed(made), report }
 }
 
 pub fn report_on(state: State, names: [Text]) -> Report {

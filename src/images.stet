@@ -2,10 +2,11 @@
 import error
 import format
 import json { Json }
-import server/http { Attempt, Created, Reply, Request, Response, SignedIn }
+import server/http { Created, Reply, Request, Response, SignedIn }
 import server/saved_state
 import server/verbs { Verbs }
-import ./composition { Composition }
+import ./composition { Findings }
+import ./long_write { Ahead, in_place_of, work_ahead }
 import ./report { Report }
 import ./state { database, Image, Name, Stamp, State }
 import ./wire { Paging }
@@ -73,9 +74,20 @@ data NewImage is Json { name: Name, pieces: PieceNames }
 
 data ConflictRefusal is Json { error: Text, message: Text, report: format.Flat<Report> }
 
-// Pieces never change and are never removed, so they can be combined before the write, where the
-// work doesn't hold up other writers. They're only refused inside the write, so that a retry gets
-// its first response.
+// What the store keeps of a composition's response, for a retry. It leaves out the report, and is
+// saved as just its status. Data folders hold these statuses, so they can't change.
+table ImageReceipt | status: u16 {
+  stored           | 204
+  conflicting      | 409
+}
+
+fn ImageReceipt.to_saved(self) -> Response { http.empty(@status) }
+
+fn ImageReceipt.from_saved(saved: Response) -> ImageReceipt {
+  ImageReceipt.all.first_where(receipt => receipt.status == saved.status)
+    else panic("a receipt reads back")
+}
+
 fn compose(caller: SignedIn<Text>, request: Request, new: NewImage) -> Response {
   claim before composition.combine(_, names) { names == new.pieces }
   claim before State.add_image(_, name, _, _) { name == new.name }
@@ -83,39 +95,42 @@ fn compose(caller: SignedIn<Text>, request: Request, new: NewImage) -> Response 
   // It's never refused before the write, which is what remembers a refusal for a retry.
   claim saved_state.Database.write called
 
-  (combined, early_report) = combine_ahead(request, new.pieces)
+  combined = work_ahead(request, state => {
+    check_names(state, new.pieces)
+    composition.combine(state, new.pieces)
+  })
+
   saved = database.write(request, caller, (state, tx) => {
-    made = combined.to_response() else return http.empty(409)
+    :agreed(made) = combined.result().agreement else return ImageReceipt.conflicting.to_saved()
     if state.images.has(new.name) { fail wire.name_taken() }
     _ = state.add_image(new.name, made, Stamp.of(tx))
     state.check_quotas(tx.user_id)
-    http.empty(204)
+    ImageReceipt.stored.to_saved()
   })
 
-  // A report can be too large for the store to keep for a retry. Pieces and images never change, so
-  // the response is the same each time that it's built here. There's no report yet if a piece was
-  // missing, but a later copy of this request found it and reached the write first.
-  report =
-    take early_report else database.read(request, state => composition.report_on(state, new.pieces))
-  response = if saved.status == 409 {
-    refuse(report)
-  } else {
-    image = database.state().images.get(new.name) else panic("an image is never removed")
-    Created(whole_image(new.name, image, report)).respond()
+  report = report_for(request, new.pieces, combined)
+  full = match ImageReceipt.from_saved(saved) {
+    :stored => created(new.name, report)
+    :conflicting => refuse(report)
   }
 
-  if saved.is_repeat { response.as_repeat() } else { response }
+  in_place_of(saved, full)
 }
 
-fn combine_ahead(request: Request, names: [Text]) -> (Attempt<Composition?>, Report?) {
-  (combined, report) = database.read(request, state => {
-    check_names(state, names)
-    composition.combine(state, names)
-  }) catch refusal {
-    return (:refused(refusal), none)
-  }
+// The report for a composition that has a receipt.
+fn report_for(request: Request, names: [Text], take combined: Ahead<Findings>) -> Report {
+  match take combined {
+    :done(findings) => take findings.report
 
-  (:passed(combined), report)
+    // The receipt is then from another copy of this request, such as one that found a piece which
+    // this one missed, and reached the write first.
+    :refused(_) => database.read(request, state => composition.report_on(state, names))
+  }
+}
+
+fn created(name: Str, take report: Report) -> Response {
+  image = database.state().images.get(name) else panic("an image is never removed")
+  Created(whole_image(name, image, report)).respond()
 }
 
 fn check_names(state: State, names: [Text]) {
