@@ -1,10 +1,10 @@
 // Each team has an account. It can't be renamed or removed, so that the name on a piece always
 // means the same team.
-import error
 import server/http { Anyone, NoLimit, Request, Response, SignedIn }
 import server/members
 import server/verbs { Verbs }
-import ./state { database, is_name }
+import ./names { is_name }
+import ./state { database }
 
 pub fn add_routes(edit router: http.Router<Text>) {
   router.write("POST /logout", log_out)
@@ -22,13 +22,7 @@ fn join(_: Anyone<NoLimit>, request: Request) -> Response {
   claim before members.sign_up_and_log_in(_, sent, _, _) { is_name(sent.name) }
 
   login = members.login_in(request, "name")
-  if not is_name(login.name) {
-    fail error.bad_request(
-      "A team's name is 1 to 64 of a-z, 0-9, '.', '_' and '-', and starts with a letter or digit.",
-      code: "bad_name",
-    )
-  }
-
+  names.check_team_name(login.name)
   members.sign_up_and_log_in(request, login, database, (_, team) => team.to_member().to_response())
 }
 

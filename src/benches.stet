@@ -3,7 +3,8 @@ import error
 import json { Json }
 import server/http { Created, Reply, Request, Response, SignedIn }
 import server/verbs { Verbs }
-import ./state { database, Bench, Name, Stamp, State }
+import ./names { Name }
+import ./state { database, Bench, Stamp, State }
 import ./wire { hex, HexAddress, Paging }
 
 pub fn add_routes(edit router: http.Router<Text>) {

@@ -10,10 +10,11 @@ import ./flash_file { is_file_of }
 import ./long_write { in_place_of, work_ahead }
 import ./memory { byte_of }
 import ./memory_map { ErasableSector, sector_at }
+import ./names { Name }
 import ./planning { Change }
 import ./records { Format }
 import ./reflash { ErasesProtected }
-import ./state { database, Bench, Name, Refusal, State }
+import ./state { database, Bench, Refusal, State }
 import ./wire { hex, HexAddress }
 
 pub fn add_routes(edit router: http.Router<Text>) {

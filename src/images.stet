@@ -7,8 +7,9 @@ import server/saved_state
 import server/verbs { Verbs }
 import ./composition { Findings }
 import ./long_write { Ahead, in_place_of, work_ahead }
+import ./names { Name }
 import ./report { Report }
-import ./state { database, Image, Name, Stamp, State }
+import ./state { database, Image, Stamp, State }
 import ./wire { Paging }
 
 pub fn add_routes(edit router: http.Router<Text>) {

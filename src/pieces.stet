@@ -6,8 +6,9 @@ import server/http { Created, Reply, Request, Response, SignedIn }
 import server/verbs { Verbs }
 import ./contents { Contents, Misfit, Segment, all_apart, fits, max_segments }
 import ./memory_map { Area }
+import ./names { Name }
 import ./piece_file { Fault, Refusal }
-import ./state { database, Name, Piece, Stamp, State }
+import ./state { database, Piece, Stamp, State }
 import ./wire { hex, HexAddress, Paging }
 
 pub fn add_routes(edit router: http.Router<Text>) {
@@ -85,7 +86,6 @@ fn upload(caller: SignedIn<Text>, request: Request, new: NewPiece) -> Response {
 
 data FileKind is http.Query { kind: Area }
 
-// The name is checked here, since a path that doesn't fit its type would get 404 and not 400.
 fn upload_file(
   caller: SignedIn<Text>,
   request: Request,
@@ -96,12 +96,7 @@ fn upload_file(
   claim before piece_file.read(kind, bytes) { kind == sent.kind and bytes == file.bytes }
   claim before State.add_piece(_, stored_name, _, _) { stored_name == name }
 
-  new_name = error.check_field(
-    "name",
-    Name.of(name),
-    "must be 1 to 64 of a-z, 0-9, '.', '_' and '-', and start with a letter or digit",
-  )
-
+  new_name = names.from_path(name)
   outcome = request.compute(() => {
     FileOutcome.sound(piece_file.read(sent.kind, file.bytes)) catch refusal { :refused(refusal) }
   })

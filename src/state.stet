@@ -9,17 +9,6 @@ import ./memory_map { Area, ErasableSector }
 import ./planning { Change }
 import ./reflash { ErasesProtected, is_plan_for, must_erase_protected }
 
-// What a team, a piece, an image or a bench is called. It can go in a URL as it is.
-pub type Name = Text
-  where is_name(it),
-    "must be 1 to 64 of a-z, 0-9, '.', '_' and '-', and start with a letter or digit"
-
-pub fn is_name(text: Str) -> Bool {
-  text.size <= 64
-    and text.bytes.first() is some('a'..='z' | '0'..='9')
-    and text.bytes.all(byte => byte is 'a'..='z' | '0'..='9' | '.' | '_' | '-')
-}
-
 // Which team did something, and when.
 pub data Stamp { team_id: Text, team: Text, at: Moment }
 

@@ -18,6 +18,15 @@ test "a team can't join under a name that looks just like another's" {
   })
 }
 
+test "a team whose name is refused is told the rule" {
+  with_server(() => {
+    refused = try_join("Abs")
+    expect refused.text_at("error") == "bad_name"
+    expect refused.text_at("message")
+      == "A team's name is 1 to 64 of a-z, 0-9, '.', '_' and '-', and starts with a letter or digit."
+  })
+}
+
 type Place = Int where 0 <= it < 3
 
 test "a team's name is accepted just if it's made of the plain characters" (char: Char, at: Place) {
