@@ -77,7 +77,6 @@ fn register(caller: SignedIn<Text>, request: Request, new: NewBench) -> Response
     stamp = Stamp.of(tx)
     bench = Bench { image, revision: tx.new_id(), registered: stamp, recorded: stamp }
     state.add_bench(new.name, bench)
-    state.check_quotas(tx.user_id)
     Created(bench_view(new.name, bench)).respond()
   })
 }

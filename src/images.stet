@@ -105,7 +105,6 @@ fn compose(caller: SignedIn<Text>, request: Request, new: NewImage) -> Response 
     :agreed(made) = combined.result().agreement else return ImageReceipt.conflicting.to_saved()
     if state.images.has(new.name) { fail wire.name_taken() }
     _ = state.add_image(new.name, made, Stamp.of(tx))
-    state.check_quotas(tx.user_id)
     ImageReceipt.stored.to_saved()
   })
 

@@ -113,7 +113,6 @@ fn save(caller: SignedIn<Text>, request: Request, name: Name, contents: Contents
   database.write(request, caller, (state, tx) => {
     if state.pieces.has(name) { fail wire.name_taken() }
     piece = state.add_piece(name, contents, Stamp.of(tx))
-    state.check_quotas(tx.user_id)
     Created(piece_view(name, piece)).respond()
   })
 }

@@ -30,30 +30,41 @@ pub fn State.contents_of(self, piece: Str) -> Contents {
 }
 
 pub fn State.add_piece(edit self, name: Str, take contents: Contents, supplied: Stamp) -> Piece {
-  claim @contents.row(name) == old contents and @pieces.row(name) == result
-  claim result.kind == (old contents).kind
-    and result.size == (old contents).segments.sum(segment => segment.bytes.size)
+  claim succeeds == @is_within_quotas(supplied.team_id)
+  claim if succeeds {
+    @contents.row(name) == old contents and @pieces.row(name) == result
+  }
+
+  claim if succeeds {
+    result.kind == (old contents).kind
+      and result.size == (old contents).segments.sum(segment => segment.bytes.size)
+  }
 
   piece = Piece { kind: contents.kind, size: contents.size(), supplied }
   @pieces.insert(name, piece)
   @contents.insert(name, contents)
+  @check_quotas(supplied.team_id)
   piece
 }
 
 // This is the only way to store an image.
 pub fn State.add_image(edit self, name: Str, made: Composition, composed: Stamp) -> Image {
-  claim @images.row(name) == result and result.pieces == made.pieces
-  claim if (old self).keeps_all_of(made.source) { @can_combine(result.pieces) }
+  claim succeeds == @is_within_quotas(composed.team_id)
+  claim if succeeds { @images.row(name) == result and result.pieces == made.pieces }
+  claim if succeeds and (old self).keeps_all_of(made.source) { @can_combine(result.pieces) }
 
   image = Image { pieces: made.pieces, sha256: made.sha256, composed }
   @images.insert(name, image)
+  @check_quotas(composed.team_id)
   image
 }
 
-pub fn State.add_bench(edit self, name: Str, take bench: Bench) {
+pub fn State.add_bench(edit self, name: Str, bench: Bench) {
+  claim succeeds == @is_within_quotas(bench.registered.team_id)
   claim (old @benches).row(name) is none and @benches.row(name) == bench
 
   @benches.insert(name, bench)
+  @check_quotas(bench.registered.team_id)
 }
 
 pub fn State.remove_bench(edit self, name: Str) { @benches.remove(name) }

@@ -202,3 +202,24 @@ test "a team may store 100,000 pieces, images and benches" {
 
   expect not state.is_within_quotas("lab") and state.is_within_quotas("abs")
 }
+
+test "adding any row is refused with 409 if its own team is then over a quota" {
+  row = each(Row.all)
+  var state = State {}
+  add_piece(edit state, "boot", "abs")
+  state.pieces.insert("huge", piece_from(stamp("lab"), size: (16 << 30) + 1))
+  expect add_row(edit state, row, "abs") succeeds
+  expect add_row(edit state, row, "lab") fails error.Error { status: 409, .. }
+}
+
+// Adds a row that's named after its team, as a route would.
+fn add_row(edit state: State, row: Row, team: Str) {
+  match row {
+    :piece => _ = state.add_piece(team, one_byte(1), stamp(team))
+    :image => {
+      :agreed(made) = composition.combine(state, ["boot"]).agreement else panic("one piece agrees")
+      _ = state.add_image(team, made, stamp(team))
+    }
+    :bench => state.add_bench(team, bench_of(team))
+  }
+}

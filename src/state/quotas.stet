@@ -11,8 +11,9 @@ fn State.is_within_quotas(self, team_id: Str) -> Bool {
     and @benches.count_by(it => it.team, team_id) <= max_rows_per_team
 }
 
-// A write calls this once it has added a row.
-pub fn State.check_quotas(self, team_id: Str) {
+// Each method that adds a row calls this once it has. Let the failure end the write, which discards
+// the row and remembers the 409 for a retry.
+fn State.check_quotas(self, team_id: Str) {
   if not @is_within_quotas(team_id) {
     fail error.conflict("Your team has stored as much as it may.")
   }
