@@ -10,10 +10,6 @@ pub type Refusal =
   | not_served
   | no_flash
 
-fn Bench.was_served(self, team_id: Str, image: Str) -> Bool {
-  @flashing is some(flash) and flash.started.team_id == team_id and flash.image == image
-}
-
 // This is the only way to open a flash. It replaces any that's open.
 pub fn State.start_flash(edit self, planned: Change, take_over: Bool, edit tx: Tx) -> Bench {
   spec before = (old @benches).row(planned.bench)
@@ -54,7 +50,7 @@ pub fn State.start_flash(edit self, planned: Change, take_over: Bool, edit tx: T
   claim @benches.differs_only_at(old @benches, planned.bench)
 
   bench = @benches.get(planned.bench) else fail Refusal.no_bench
-  if bench.flashing is some(open) and open.started.team_id != tx.user_id and not take_over {
+  if bench.flashing is some(open) and bench.flash_of(tx.user_id) is none and not take_over {
     fail Refusal.busy(open.started.team)
   }
 
@@ -117,7 +113,7 @@ pub fn State.record_change(edit self, change: Change, revision: Str, edit tx: Tx
   bench = @benches.get(change.bench) else fail Refusal.no_bench
   if bench.revision != revision or bench != change.record { fail Refusal.stale }
   if change.outcome is :refused(refusal) { fail Refusal.protected(refusal) }
-  if not bench.was_served(tx.user_id, change.to) { fail Refusal.not_served }
+  if bench.flash_of(tx.user_id)?.image != change.to { fail Refusal.not_served }
   if not @images.has(change.to) { panic("an image is never removed") }
 
   changed = Bench {

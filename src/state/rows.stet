@@ -38,5 +38,9 @@ pub fn Bench.unsure(self) -> [ErasableSector] {
 
 // Returns the open flash, if it's this team's.
 pub fn Bench.flash_of(self, team_id: Str) -> read Flash? {
+  // The rules use this as well as the code that they check, so it has a claim of its own.
+  claim (result is not none) == (@flashing?.started.team_id == team_id)
+  claim if result is some(flash) { @flashing == flash }
+
   if @flashing is some(flash) and flash.started.team_id == team_id { flash } else { none }
 }

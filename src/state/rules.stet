@@ -3,8 +3,8 @@ part of state
 
 // Whether this edit records the open flash's image and closes it, and is made by that flash's team.
 fn is_confirmation(was: Bench, now: Bench, team_id: Str) -> Bool {
-  flash = was.flashing else return false
-  flash.started.team_id == team_id and now.image == flash.image and now.flashing is none
+  flash = was.flash_of(team_id) else return false
+  now.image == flash.image and now.flashing is none
 }
 
 pub State is saved_state.Stored {
