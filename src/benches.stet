@@ -42,7 +42,7 @@ pub fn bench_view(name: Str, bench: Bench) -> BenchView {
       image: flash.image,
       started_at: flash.started.at,
     }),
-    unsure: bench.unsure().map(start => hex(start)),
+    unsure: bench.unsure.map(start => hex(start)),
   }
 }
 

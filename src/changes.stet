@@ -55,7 +55,7 @@ fn reply_with(change: Change) -> Response {
       revision: change.record.revision,
       from: change.record.image,
       to: change.to,
-      sectors: reflash.with_unsure(differing, change.record.unsure())
+      sectors: reflash.with_unsure(differing, change.record.unsure)
         .map(start => ListedSector { address: hex(start), size: sector_at(start).end - start }),
     })
   }
@@ -65,7 +65,7 @@ fn reply_with(change: Change) -> Response {
 // from.
 spec fn is_preview_of(view: ChangeView<ListedSector>, change: Change) -> Bool {
   :allowed(differing) = change.outcome else return false
-  sectors = reflash.with_unsure(differing, change.record.unsure())
+  sectors = reflash.with_unsure(differing, change.record.unsure)
   view.bench == change.bench
     and view.revision == change.record.revision
     and view.from == change.record.image
@@ -97,7 +97,7 @@ fn FlashReceipt.of(name: Str, bench: Bench) -> FlashReceipt {
     revision: bench.revision,
     from: bench.image,
     to: opened.image,
-    sectors: opened.sectors,
+    sectors: bench.unsure,
   }
 }
 
@@ -189,15 +189,15 @@ fn file_for(state: State, name: Str, team_id: Str, wanted: WantedFile) -> Text {
       and record.flashing is some(flash)
       and flash.started.team_id == team_id
       and state.images.row(flash.image) is not none)
-  claim if succeeds and state.benches.row(name)?.flashing is some(flash) {
-    is_file_of(result, flash.sectors, state.pieces_of(flash.image))
+  claim if succeeds and state.benches.row(name) is some(record) and record.flashing is some(flash) {
+    is_file_of(result, record.unsure, state.pieces_of(flash.image))
   }
 
   bench = error.found(state.benches.get(name))
   if bench.revision != wanted.revision { fail stale_revision() }
   open = bench.flash_of(team_id) else fail no_flash()
   memory = composition.memory_of(state, open.image)
-  flash_file.write(wanted.format, reflash.replacements_for(memory, open.sectors))
+  flash_file.write(wanted.format, reflash.replacements_for(memory, bench.unsure))
 }
 
 // `revision` is the one that the sectors were served with.

@@ -1,5 +1,5 @@
 // The stored data. Only this module edits the tables, and this file adds and removes their rows.
-part state/rows, state/flashes, state/quotas, state/rules, proofs/state
+part state/rows, state/old_rows, state/flashes, state/quotas, state/rules, proofs/state
 
 import error
 import server/saved_state { Tx }

@@ -32,13 +32,14 @@ fn bench_of(team: Str, image: Text? = none) -> Bench {
 fn busy_bench() -> Bench {
   Bench {
     ..bench_of("lab"),
-    flashing: Flash { image: "v1", sectors: [0x4000], started: stamp("abs") },
+    flashing: Flash { image: "v1", started: stamp("abs") },
+    unsure: [0x4000],
   }
 }
 
 // The same, once abs has cancelled that flash.
 fn freed_bench() -> Bench {
-  Bench { ..bench_of("lab"), revision: "r2", cancelled_sectors: [0x4000] }
+  Bench { ..bench_of("lab"), revision: "r2", unsure: [0x4000] }
 }
 
 // Returns whether the rules let `team` make this edit, to a State that has a piece, an image, and
@@ -134,29 +135,29 @@ test "a bench's image only changes when its flash is confirmed" {
 
 test "a served sector is unsure until a confirmation" {
   team = each("abs", "lab")
-  edited = Bench { ..busy_bench(), revision: "r2" }
-  more = Flash { image: "v1", sectors: [0x4000, 0x8000], started: stamp(team) }
-  others = Flash { ..more, sectors: [0x8000] }
-  expect is_allowed(team, state => state.benches.put("busy", Bench { ..edited, flashing: more }))
-  expect not is_allowed(team, state => state.benches.put("busy", Bench {
-    ..edited,
-    flashing: others,
-  }))
+  replaced = Bench {
+    ..busy_bench(),
+    revision: "r2",
+    flashing: Flash { image: "v1", started: stamp(team) },
+  }
 
-  expect not is_allowed(team, state => state.benches.put("busy", Bench {
-    ..edited,
-    flashing: none,
-  }))
+  wider = Bench { ..replaced, unsure: [0x4000, 0x8000] }
+  expect is_allowed(team, state => state.benches.put("busy", wider))
+  for forgetful in [
+    Bench { ..replaced, unsure: [0x8000] },
+    Bench { ..replaced, flashing: none, unsure: [] },
+  ] {
+    expect not is_allowed(team, state => state.benches.put("busy", forgetful))
+  }
 }
 
 test "a cancelled flash's sector is still unsure" {
-  edited = Bench { ..freed_bench(), revision: "r3" }
-  more = Flash { image: "v1", sectors: [0x4000, 0x8000], started: stamp("abs") }
-  others = Flash { ..more, sectors: [0x8000] }
-  expect is_allowed("abs", state => state.benches.put("freed", Bench { ..edited, flashing: more }))
+  reopened = Bench { ..busy_bench(), revision: "r3" }
+  wider = Bench { ..reopened, unsure: [0x4000, 0x8000] }
+  expect is_allowed("abs", state => state.benches.put("freed", wider))
   for forgetful in [
-    Bench { ..edited, flashing: others },
-    Bench { ..edited, cancelled_sectors: [] },
+    Bench { ..reopened, unsure: [0x8000] },
+    Bench { ..reopened, flashing: none, unsure: [] },
   ] {
     expect not is_allowed("abs", state => state.benches.put("freed", forgetful))
   }
@@ -221,5 +222,31 @@ fn add_row(edit state: State, row: Row, team: Str) {
       _ = state.add_image(team, made, stamp(team))
     }
     :bench => state.add_bench(team, bench_of(team))
+  }
+}
+
+test "an old bench's unsure sectors are its open flash's, or else its cancelled one's" {
+  freed = BenchV1 {
+    image: "v1",
+    revision: "r2",
+    registered: stamp("lab"),
+    recorded: stamp("esc"),
+    cancelled_sectors: [0x4000],
+  }
+
+  upgraded = Bench {
+    ..bench_of("lab", "v1"),
+    revision: "r2",
+    recorded: stamp("esc"),
+    unsure: [0x4000],
+  }
+
+  expect freed.upgraded() == upgraded
+
+  open = FlashV1 { image: "v2", sectors: [0x4000, 0x8000], started: stamp("abs") }
+  expect BenchV1 { ..freed, flashing: open }.upgraded() == Bench {
+    ..upgraded,
+    flashing: Flash { image: "v2", started: stamp("abs") },
+    unsure: [0x4000, 0x8000],
   }
 }

@@ -37,7 +37,7 @@ pub fn State.start_flash(edit self, planned: Change, take_over: Bool, edit tx: T
   }
 
   claim if succeeds and is_current and before is some(was) {
-    is_plan_for(result.unsure(), @pieces_of(was.image), @pieces_of(planned.to), was.unsure())
+    is_plan_for(result.unsure, @pieces_of(was.image), @pieces_of(planned.to), was.unsure)
   }
 
   claim if succeeds and before is some(was) {
@@ -71,12 +71,12 @@ pub fn State.start_flash(edit self, planned: Change, take_over: Bool, edit tx: T
   }
 
   sectors = match change.outcome {
-    :allowed(differing) => reflash.with_unsure(differing, bench.unsure())
+    :allowed(differing) => reflash.with_unsure(differing, bench.unsure)
     :refused(refusal) => fail Refusal.protected(refusal)
   }
 
-  flash = Flash { image: change.to, sectors, started: Stamp.of(tx) }
-  started = Bench { ..bench, revision: tx.new_id(), flashing: flash }
+  flash = Flash { image: change.to, started: Stamp.of(tx) }
+  started = Bench { ..bench, revision: tx.new_id(), flashing: flash, unsure: sectors }
   @benches.put(change.bench, started)
   started
 }
@@ -99,7 +99,7 @@ pub fn State.record_change(edit self, change: Change, revision: Str, edit tx: Tx
     @benches.row(change.bench) == result
       and result.image == change.to
       and result.flashing is none
-      and result.unsure().is_empty()
+      and result.unsure.is_empty()
   }
 
   claim if fails { identical(self, old self) }
@@ -122,7 +122,7 @@ pub fn State.record_change(edit self, change: Change, revision: Str, edit tx: Tx
     revision: tx.new_id(),
     recorded: Stamp.of(tx),
     flashing: none,
-    cancelled_sectors: [],
+    unsure: [],
   }
 
   @benches.put(change.bench, changed)
@@ -142,9 +142,7 @@ pub fn State.cancel_flash(edit self, name: Str, revision: Str, edit tx: Tx) -> B
 
   // The record says just what it did about the bench's bytes, so the next flash mends them all.
   claim if succeeds and before is some(was) {
-    result.image == was.image
-      and result.recorded == was.recorded
-      and result.unsure() == was.unsure()
+    result.image == was.image and result.recorded == was.recorded and result.unsure == was.unsure
   }
 
   claim if fails { identical(self, old self) }
@@ -152,9 +150,9 @@ pub fn State.cancel_flash(edit self, name: Str, revision: Str, edit tx: Tx) -> B
 
   bench = @benches.get(name) else fail Refusal.no_bench
   if bench.revision != revision { fail Refusal.stale }
-  open = bench.flash_of(tx.user_id) else fail Refusal.no_flash
+  if bench.flash_of(tx.user_id) is none { fail Refusal.no_flash }
 
-  freed = Bench { ..bench, revision: tx.new_id(), flashing: none, cancelled_sectors: open.sectors }
+  freed = Bench { ..bench, revision: tx.new_id(), flashing: none }
   @benches.put(name, freed)
   freed
 }

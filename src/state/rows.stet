@@ -14,26 +14,21 @@ pub data Piece { kind: Area, size: Size, supplied: Stamp }
 // `sha256` is the hash of the whole memory, in hexadecimal.
 pub data Image { pieces: List<Text>, sha256: Text, composed: Stamp }
 
-// A change to `image` whose `sectors` have been served, and that hasn't been confirmed.
-pub data Flash { image: Text, sectors: List<ErasableSector>, started: Stamp }
+// A change to `image` that has been served, and hasn't been confirmed or cancelled. Its sectors are
+// its bench's `unsure` ones.
+pub data Flash { image: Text, started: Stamp }
 
 // `image` is what the bench is recorded to hold, and is none if it's blank. `revision` is new
 // whenever that's recorded or a flash is started or cancelled. It isn't a count, which would start
-// again if a bench's name were reused. `cancelled_sectors` are those of the last flash that was
-// cancelled since the last confirmation.
+// again if a bench's name were reused. `unsure` has every sector that was served since the last
+// confirmation, and so may not hold `image`.
 pub data Bench {
   image: Text?,
   revision: Text,
   registered: Stamp,
   recorded: Stamp,
   flashing: Flash? = none,
-  cancelled_sectors: List<ErasableSector> = [],
-}
-
-// The sectors that may not hold the recorded image. A flash serves all of those that were unsure
-// before it, so the latest one has every sector that was served since the last confirmation.
-pub fn Bench.unsure(self) -> [ErasableSector] {
-  if @flashing is some(flash) { flash.sectors } else { @cancelled_sectors }
+  unsure: List<ErasableSector> = [],
 }
 
 // Returns the open flash, if it's this team's.

@@ -84,7 +84,7 @@ inline fn bench_rules(before: State, after: State, edit tx: Tx) {
 
 inline fn flash_rules(before: State, after: State, edit tx: Tx) {
   confirmed_only = all_bench_edits(before, after, (was, now) => {
-    now.image == was.image or is_confirmation(was, now, tx.user_id)
+    now.image == was.image or closes_flash_on_its_image(was, now, tx.user_id)
   })
 
   kept_confirmed_only =
@@ -92,7 +92,8 @@ inline fn flash_rules(before: State, after: State, edit tx: Tx) {
   proved require kept_confirmed_only
 
   stay_unsure = all_bench_edits(before, after, (was, now) => {
-    was.unsure().all(sector => now.unsure().has(sector)) or is_confirmation(was, now, tx.user_id)
+    was.unsure.all(sector => now.unsure.has(sector))
+      or closes_flash_on_its_image(was, now, tx.user_id)
   })
 
   kept_stay_unsure = tx.keeps_rule("a served sector is unsure until a confirmation", stay_unsure)
@@ -119,8 +120,11 @@ inline fn all_bench_edits(
   })
 }
 
-// Whether this edit records the open flash's image and closes it, and is made by that flash's team.
-fn is_confirmation(was: Bench, now: Bench, team_id: Str) -> Bool {
+// Whether the open flash's team closes it, and leaves the bench recorded as holding its image.
+// That's true of a confirmation, and also of cancelling a flash of the image that was already
+// recorded. So it's the claim on `State.cancel_flash`, and not a rule, that keeps such a flash's
+// sectors unsure.
+fn closes_flash_on_its_image(was: Bench, now: Bench, team_id: Str) -> Bool {
   flash = was.flash_of(team_id) else return false
   now.image == flash.image and now.flashing is none
 }
