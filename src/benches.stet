@@ -4,6 +4,7 @@ import json { Json }
 import server/http { Created, Reply, Request, Response, SignedIn }
 import server/verbs { Verbs }
 import ./names { Name }
+import ./refusals
 import ./state { database, Bench, Stamp, State }
 import ./wire { hex, HexAddress, Paging }
 
@@ -71,8 +72,8 @@ fn register(caller: SignedIn<Text>, request: Request, new: NewBench) -> Response
 
   image = error.check_field("image", new.image, "is needed, and is null for a blank bench")
   database.write(request, caller, (state, tx) => {
-    if state.benches.has(new.name) { fail wire.name_taken() }
-    if image is some(name) and not state.images.has(name) { fail unknown_image() }
+    if state.benches.has(new.name) { fail refusals.name_taken() }
+    if image is some(name) and not state.images.has(name) { fail refusals.unknown_image() }
 
     stamp = Stamp.of(tx)
     bench = Bench { image, revision: tx.new_id(), registered: stamp, recorded: stamp }
@@ -84,17 +85,10 @@ fn register(caller: SignedIn<Text>, request: Request, new: NewBench) -> Response
 fn remove(caller: SignedIn<Text>, request: Request, name: Str) -> Response {
   database.write(request, caller, (state, tx) => {
     if error.found(state.benches.get(name)).registered.team_id != tx.user_id {
-      fail error.forbidden(
-        "Only the team that registered a bench can remove it.",
-        code: "not_yours",
-      )
+      fail refusals.not_yours()
     }
 
     state.remove_bench(name)
     http.empty(204)
   })
-}
-
-pub fn unknown_image() -> error.Error {
-  error.with_field(error.new(422, "No image has that name.", code: "unknown_image"), "image")
 }

@@ -13,8 +13,9 @@ import ./memory_map { ErasableSector, sector_at }
 import ./names { Name }
 import ./planning { Change }
 import ./records { Format }
-import ./reflash { ErasesProtected }
-import ./state { database, Bench, Refusal, State }
+import ./reflash
+import ./refusals
+import ./state { database, Bench, FlashRefusal, State }
 import ./wire { hex, HexAddress }
 
 pub fn add_routes(edit router: http.Router<Text>) {
@@ -49,7 +50,7 @@ fn reply_with(change: Change) -> Response {
   }
 
   match change.outcome {
-    :refused(refusal) => refuse_protected(refusal)
+    :refused(refusal) => refusals.erases_protected(refusal)
     :allowed(differing) => http.json_of(200, ChangeView {
       bench: change.bench,
       revision: change.record.revision,
@@ -124,8 +125,8 @@ fn flash(caller: SignedIn<Text>, request: Request, name: Str, new: NewFlash) -> 
 
   planned = work_ahead(request, state => planning.plan(state, name, new.image))
   saved = database.write(request, caller, (state, tx) => {
-    bench = state.start_flash(planned.result(), new.take_over, edit tx) catch Refusal(reason) {
-      return refuse(reason)
+    bench = state.start_flash(planned.result(), new.take_over, edit tx) catch FlashRefusal(reason) {
+      return refusals.of_flash(reason)
     }
 
     FlashReceipt.of(name, bench).to_saved()
@@ -194,8 +195,8 @@ fn file_for(state: State, name: Str, team_id: Str, wanted: WantedFile) -> Text {
   }
 
   bench = error.found(state.benches.get(name))
-  if bench.revision != wanted.revision { fail stale_revision() }
-  open = bench.flash_of(team_id) else fail no_flash()
+  if bench.revision != wanted.revision { fail refusals.stale_revision() }
+  open = bench.flash_of(team_id) else fail refusals.no_own_flash()
   memory = composition.memory_of(state, open.image)
   flash_file.write(wanted.format, reflash.replacements_for(memory, bench.unsure))
 }
@@ -216,8 +217,8 @@ fn confirm(caller: SignedIn<Text>, request: Request, name: Str, flashed: Flashed
       planned.result(),
       flashed.revision,
       edit tx,
-    ) catch Refusal(reason) {
-      return refuse(reason)
+    ) catch FlashRefusal(reason) {
+      return refusals.of_flash(reason)
     }
 
     http.json_of(200, benches.bench_view(name, changed))
@@ -234,51 +235,9 @@ fn cancel(caller: SignedIn<Text>, request: Request, name: Str, unwanted: Unwante
 
   database.write(request, caller, (state, tx) => {
     freed = state.cancel_flash(name, unwanted.revision, edit tx) catch reason {
-      return refuse(reason)
+      return refusals.of_flash(reason)
     }
 
     http.json_of(200, benches.bench_view(name, freed))
   })
-}
-
-fn refuse(reason: Refusal) -> Response {
-  match reason {
-    :no_bench => fail error.not_found()
-    :busy(team) => refuse_busy(team)
-    :stale => fail stale_revision()
-    :protected(refusal) => refuse_protected(refusal)
-    :not_served => fail error.conflict(
-      "Your team has no open flash of that image on this bench.",
-      code: "not_served",
-    )
-    :no_flash => fail no_flash()
-  }
-}
-
-fn stale_revision() -> error.Error {
-  error.conflict("The bench's record has changed since that revision.", code: "stale_revision")
-}
-
-fn no_flash() -> error.Error {
-  error.conflict("Your team has no open flash on this bench.", code: "not_served")
-}
-
-data BusyView is Json { error: Text, message: Text, team: Text }
-
-fn refuse_busy(team: Str) -> Response {
-  message = "Another team has an open flash on this bench. Send take_over to replace it."
-  http.json(409, json.encode(BusyView { error: "bench_busy", message, team }))
-}
-
-data ProtectedView is Json { error: Text, message: Text, sector: HexAddress, protected: Text }
-
-fn refuse_protected(refusal: ErasesProtected) -> Response {
-  (sector, protected) = (hex(refusal.sector.start), refusal.range.name)
-  message = "Erasing the sector at {sector} would destroy {protected}, which is protected."
-  http.json(409, json.encode(ProtectedView {
-    error: "erases_protected",
-    message,
-    sector,
-    protected,
-  }))
 }

@@ -8,6 +8,7 @@ import server/verbs { Verbs }
 import ./composition { Findings }
 import ./long_write { Ahead, in_place_of, work_ahead }
 import ./names { Name }
+import ./refusals
 import ./report { Report }
 import ./state { database, Image, Stamp, State }
 import ./wire { Paging }
@@ -73,8 +74,6 @@ fn download(_: SignedIn<Text>, request: Request, name: Str) -> Response {
 type PieceNames = List<Text> where 1 <= it.size <= 64, "must name 1 to 64 pieces"
 data NewImage is Json { name: Name, pieces: PieceNames }
 
-data ConflictRefusal is Json { error: Text, message: Text, report: format.Flat<Report> }
-
 // What the store keeps of a composition's response, for a retry. It leaves out the report, and is
 // saved as just its status. Data folders hold these statuses, so they can't change.
 table ImageReceipt | status: u16 {
@@ -103,7 +102,7 @@ fn compose(caller: SignedIn<Text>, request: Request, new: NewImage) -> Response 
 
   saved = database.write(request, caller, (state, tx) => {
     :agreed(made) = combined.result().agreement else return ImageReceipt.conflicting.to_saved()
-    if state.images.has(new.name) { fail wire.name_taken() }
+    if state.images.has(new.name) { fail refusals.name_taken() }
     _ = state.add_image(new.name, made, Stamp.of(tx))
     ImageReceipt.stored.to_saved()
   })
@@ -111,7 +110,7 @@ fn compose(caller: SignedIn<Text>, request: Request, new: NewImage) -> Response 
   report = report_for(request, new.pieces, combined)
   full = match ImageReceipt.from_saved(saved) {
     :stored => created(new.name, report)
-    :conflicting => refuse(report)
+    :conflicting => refusals.conflicting_pieces(report)
   }
 
   in_place_of(saved, full)
@@ -135,27 +134,7 @@ fn created(name: Str, take report: Report) -> Response {
 
 fn check_names(state: State, names: [Text]) {
   for i, name in names {
-    if not state.pieces.has(name) {
-      fail error.with_field(
-        error.new(422, "No piece has that name.", code: "unknown_piece"),
-        "pieces[{i}]",
-      )
-    }
-
-    if names[..i].has(name) {
-      fail error.with_field(
-        error.new(422, "That piece is named twice.", code: "repeated_piece"),
-        "pieces[{i}]",
-      )
-    }
+    if not state.pieces.has(name) { fail refusals.unknown_piece(i) }
+    if names[..i].has(name) { fail refusals.repeated_piece(i) }
   }
-}
-
-fn refuse(take report: Report) -> Response {
-  message = "The pieces put different bytes at one address. See the overlaps that have a conflict."
-  http.json(409, json.encode(ConflictRefusal {
-    error: "conflicting_pieces",
-    message,
-    report: format.Flat(report),
-  }))
 }

@@ -15,7 +15,7 @@ pub type Misplaced = after_end | wrong_count | past_segment_end | two_bases
 pub type Fault = flawed(Flaw) | misplaced(Misplaced) | misfit(Misfit)
 
 // `line` is the first faulty one, and counts from 1.
-pub type Refusal = faulty(line: Int, fault: Fault) | incomplete | no_data | too_many_segments
+pub type FileRefusal = faulty(line: Int, fault: Fault) | incomplete | no_data | too_many_segments
 
 // Whether the file is whole, and the piece has exactly its bytes, at their addresses.
 spec fn is_piece_of(piece: Contents, file: [u8]) -> Bool {
@@ -43,7 +43,7 @@ pub fn read(kind: Area, file: [u8]) -> Contents {
     rest = after
     number += 1
     reader.read_line(line) catch e {
-      fail Refusal.faulty(number, match e {
+      fail FileRefusal.faulty(number, match e {
         Flaw(flaw) => :flawed(flaw)
         Misplaced(how) => :misplaced(how)
         Misfit(misfit) => :misfit(misfit)
@@ -51,9 +51,9 @@ pub fn read(kind: Area, file: [u8]) -> Contents {
     }
   }
 
-  if reader.stage is :open { fail Refusal.incomplete }
-  segments = reader.draft.runs(max_segments) else fail Refusal.too_many_segments
-  if segments.is_empty() { fail Refusal.no_data }
+  if reader.stage is :open { fail FileRefusal.incomplete }
+  segments = reader.draft.runs(max_segments) else fail FileRefusal.too_many_segments
+  if segments.is_empty() { fail FileRefusal.no_data }
   Contents.check(kind, segments) catch _ { panic("a draft's runs fit, and are apart") }
 }
 

@@ -1,10 +1,10 @@
 // Plans the change from a bench's recorded image to another stored one.
 import error
-import ./benches
 import ./composition
 import ./memory
 import ./memory_map { ErasableSector }
 import ./reflash { ErasesProtected, is_plan_for, must_erase_protected }
+import ./refusals
 import ./state { Bench, State }
 
 pub type Outcome = allowed(differing: List<ErasableSector>) | refused(ErasesProtected)
@@ -36,7 +36,7 @@ pub fn plan(state: State, bench: Str, image: Str) -> Change {
   }
 
   record = error.found(state.benches.get(bench))
-  if not state.images.has(image) { fail benches.unknown_image() }
+  if not state.images.has(image) { fail refusals.unknown_image() }
   recorded = if record.image is some(held) {
     composition.memory_of(state, held)
   } else {

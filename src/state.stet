@@ -1,7 +1,6 @@
 // The stored data. Only this module edits the tables, and this file adds and removes their rows.
 part state/rows, state/old_rows, state/flashes, state/quotas, state/rules, proofs/state
 
-import error
 import server/saved_state { Tx }
 import server/store
 import ./composition { Composition }
@@ -10,6 +9,7 @@ import ./memory { disagree }
 import ./memory_map { Area, ErasableSector }
 import ./planning { Change }
 import ./reflash { ErasesProtected, is_plan_for, must_erase_protected }
+import ./refusals
 
 // Each table's key is a name. A piece's bytes are kept apart from it, on disk, since they may
 // outgrow memory.

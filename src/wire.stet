@@ -1,5 +1,4 @@
 // What several routes' requests and responses have in common.
-import error
 import server/http
 
 // An address as people write it, such as "0x1e0000". It needn't be in the controller's flash.
@@ -24,5 +23,3 @@ type PageSize = Int where 1 <= it <= 200
 
 // Which part of a list to send. `from` is the `next` of the page before.
 pub data Paging is http.Query { from: Text = "", limit: PageSize = 50 }
-
-pub fn name_taken() -> error.Error { error.conflict("That name is in use.", code: "name_taken") }

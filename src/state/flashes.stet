@@ -1,14 +1,15 @@
 // The three edits to a registered bench: a flash is started, and then confirmed or cancelled.
 part of state
 
-// Why a flash wasn't started, confirmed or cancelled.
-pub type Refusal =
+// Why a flash wasn't started, confirmed or cancelled. A confirmation names an image, so it gets
+// `no_own_flash_of_image` where a cancellation gets `no_own_flash`.
+pub type FlashRefusal =
   | no_bench
   | busy(team: Text)
   | stale
   | protected(ErasesProtected)
-  | not_served
-  | no_flash
+  | no_own_flash_of_image
+  | no_own_flash
 
 // This is the only way to open a flash. It replaces any that's open.
 pub fn State.start_flash(edit self, planned: Change, take_over: Bool, edit tx: Tx) -> Bench {
@@ -49,9 +50,9 @@ pub fn State.start_flash(edit self, planned: Change, take_over: Bool, edit tx: T
   claim if fails { identical(self, old self) }
   claim @benches.differs_only_at(old @benches, planned.bench)
 
-  bench = @benches.get(planned.bench) else fail Refusal.no_bench
+  bench = @benches.get(planned.bench) else fail FlashRefusal.no_bench
   if bench.flashing is some(open) and bench.flash_of(tx.user_id) is none and not take_over {
-    fail Refusal.busy(open.started.team)
+    fail FlashRefusal.busy(open.started.team)
   }
 
   // Planning here holds up other writers, so it's only done again if another request has changed
@@ -72,7 +73,7 @@ pub fn State.start_flash(edit self, planned: Change, take_over: Bool, edit tx: T
 
   sectors = match change.outcome {
     :allowed(differing) => reflash.with_unsure(differing, bench.unsure)
-    :refused(refusal) => fail Refusal.protected(refusal)
+    :refused(refusal) => fail FlashRefusal.protected(refusal)
   }
 
   flash = Flash { image: change.to, started: Stamp.of(tx) }
@@ -110,10 +111,10 @@ pub fn State.record_change(edit self, change: Change, revision: Str, edit tx: Tx
     not must_erase_protected(@pieces_of(was.image), @pieces_of(result.image))
   }
 
-  bench = @benches.get(change.bench) else fail Refusal.no_bench
-  if bench.revision != revision or bench != change.record { fail Refusal.stale }
-  if change.outcome is :refused(refusal) { fail Refusal.protected(refusal) }
-  if bench.flash_of(tx.user_id)?.image != change.to { fail Refusal.not_served }
+  bench = @benches.get(change.bench) else fail FlashRefusal.no_bench
+  if bench.revision != revision or bench != change.record { fail FlashRefusal.stale }
+  if change.outcome is :refused(refusal) { fail FlashRefusal.protected(refusal) }
+  if bench.flash_of(tx.user_id)?.image != change.to { fail FlashRefusal.no_own_flash_of_image }
   if not @images.has(change.to) { panic("an image is never removed") }
 
   changed = Bench {
@@ -148,9 +149,9 @@ pub fn State.cancel_flash(edit self, name: Str, revision: Str, edit tx: Tx) -> B
   claim if fails { identical(self, old self) }
   claim @benches.differs_only_at(old @benches, name)
 
-  bench = @benches.get(name) else fail Refusal.no_bench
-  if bench.revision != revision { fail Refusal.stale }
-  if bench.flash_of(tx.user_id) is none { fail Refusal.no_flash }
+  bench = @benches.get(name) else fail FlashRefusal.no_bench
+  if bench.revision != revision { fail FlashRefusal.stale }
+  if bench.flash_of(tx.user_id) is none { fail FlashRefusal.no_own_flash }
 
   freed = Bench { ..bench, revision: tx.new_id(), flashing: none }
   @benches.put(name, freed)

@@ -14,9 +14,7 @@ fn State.is_within_quotas(self, team_id: Str) -> Bool {
 // Each method that adds a row calls this once it has. Let the failure end the write, which discards
 // the row and remembers the 409 for a retry.
 fn State.check_quotas(self, team_id: Str) {
-  if not @is_within_quotas(team_id) {
-    fail error.conflict("Your team has stored as much as it may.")
-  }
+  if not @is_within_quotas(team_id) { fail refusals.over_quota() }
 }
 
 // These find what each team has stored, for its quotas.
