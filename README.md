@@ -282,7 +282,7 @@ Every route, including any that's added later:
   These proofs suppose that the write still sees the pieces and images that the read saw. It's
   proved that no change alters those, but not that the store runs the write on later data.
 - The claims on storing an image, and on opening, confirming and cancelling a flash, are on
-  `State.add_image`, `State.start_flash`, `State.record_change` and `State.cancel_flash`, which
+  `State.add_image`, `State.start_flash`, `State.confirm_flash` and `State.cancel_flash`, which
   today's routes use. A new route could go round them, by a new method in src/state.stet or by
   removing a bench and adding it back in one write. Only the rules for every route would then hold.
 - The proofs cover each step of a request, but not the handing of one step's result to the next

@@ -202,42 +202,42 @@ fn file_for(state: State, name: Str, team_id: Str, wanted: WantedFile) -> Text {
 }
 
 // `revision` is the one that the sectors were served with.
-data Flashed is Json { image: Name, revision: Text }
+data Confirmation is Json { image: Name, revision: Text }
 
-fn confirm(caller: SignedIn<Text>, request: Request, name: Str, flashed: Flashed) -> Response {
-  claim before planning.plan(_, bench, image) { bench == name and image == flashed.image }
-  claim before State.record_change(_, _, revision, _) { revision == flashed.revision }
+fn confirm(caller: SignedIn<Text>, request: Request, name: Str, sent: Confirmation) -> Response {
+  claim before planning.plan(_, bench, image) { bench == name and image == sent.image }
+  claim before State.confirm_flash(_, _, revision, _) { revision == sent.revision }
 
   // It's never refused before the write, which is what remembers a refusal for a retry.
   claim saved_state.Database.write called
 
-  planned = work_ahead(request, state => planning.plan(state, name, flashed.image))
+  planned = work_ahead(request, state => planning.plan(state, name, sent.image))
   database.write(request, caller, (state, tx) => {
-    changed = state.record_change(
+    bench = state.confirm_flash(
       planned.result(),
-      flashed.revision,
+      sent.revision,
       edit tx,
     ) catch FlashRefusal(reason) {
       return refusals.of_flash(reason)
     }
 
-    http.json_of(200, benches.bench_view(name, changed))
+    http.json_of(200, benches.bench_view(name, bench))
   })
 }
 
 // `revision` is the one that the flash was served with.
-data Unwanted is Json { revision: Text }
+data Cancellation is Json { revision: Text }
 
-fn cancel(caller: SignedIn<Text>, request: Request, name: Str, unwanted: Unwanted) -> Response {
+fn cancel(caller: SignedIn<Text>, request: Request, name: Str, sent: Cancellation) -> Response {
   claim before State.cancel_flash(_, bench, revision, _) {
-    bench == name and revision == unwanted.revision
+    bench == name and revision == sent.revision
   }
 
   database.write(request, caller, (state, tx) => {
-    freed = state.cancel_flash(name, unwanted.revision, edit tx) catch reason {
+    bench = state.cancel_flash(name, sent.revision, edit tx) catch reason {
       return refusals.of_flash(reason)
     }
 
-    http.json_of(200, benches.bench_view(name, freed))
+    http.json_of(200, benches.bench_view(name, bench))
   })
 }

@@ -1,5 +1,5 @@
-// A slow reader of Intel HEX and S-record files, written from the ticket's words. It shares no code
-// with the service.
+// A slow reader of Intel HEX and S-record files, written from the rules for them in README.md and
+// NOTES.md. It shares no code with the service.
 
 pub data Given { line: Int, address: Int, bytes: List<u8> }
 

@@ -56,8 +56,8 @@ fn set_up_team(name: Str) -> Customer {
     == 200
   revision = team.post("/benches/{name}/flash", wanted).text_at("revision")
   expect team.get("/benches/{name}/flash/file?revision={revision}&format=hex").status() == 200
-  flashed = json.object().put("image", "{name}-b").put("revision", revision).finish()
-  expect team.post("/benches/{name}/confirm", flashed).status() == 200
+  confirmation = json.object().put("image", "{name}-b").put("revision", revision).finish()
+  expect team.post("/benches/{name}/confirm", confirmation).status() == 200
   Customer { people: [team] }
 }
 

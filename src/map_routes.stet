@@ -8,13 +8,13 @@ import ./wire { hex, HexAddress }
 pub fn add_routes(edit router: http.Router<Text>) { router.read("GET /map", show) }
 
 data AreaView { kind: Text, address: HexAddress, size: Int, sector_size: Int }
-data ProtectedView { name: Text, address: HexAddress, size: Int }
+data ProtectedRangeView { name: Text, address: HexAddress, size: Int }
 
 data MapView is Json {
   size: Int,
   erased_byte: u8,
   areas: List<AreaView>,
-  protected: List<ProtectedView>,
+  protected: List<ProtectedRangeView>,
 }
 
 fn show(_: SignedIn<Text>) -> MapView {
@@ -27,7 +27,7 @@ fn show(_: SignedIn<Text>) -> MapView {
       size: area.end - area.start,
       sector_size: area.sector_size,
     }),
-    protected: Protected.all.map(range => ProtectedView {
+    protected: Protected.all.map(range => ProtectedRangeView {
       name: range.name,
       address: hex(range.start),
       size: range.end - range.start,

@@ -84,7 +84,7 @@ pub fn State.start_flash(edit self, planned: Change, take_over: Bool, edit tx: T
 
 // This is the only way to change a bench's recorded image. `revision` is the one that the sectors
 // were served with.
-pub fn State.record_change(edit self, change: Change, revision: Str, edit tx: Tx) -> Bench {
+pub fn State.confirm_flash(edit self, change: Change, revision: Str, edit tx: Tx) -> Bench {
   spec before = (old @benches).row(change.bench)
 
   // It's recorded just if the record is still the one that was served and planned from, the
@@ -117,7 +117,7 @@ pub fn State.record_change(edit self, change: Change, revision: Str, edit tx: Tx
   if bench.flash_of(tx.user_id)?.image != change.to { fail FlashRefusal.no_own_flash_of_image }
   if not @images.has(change.to) { panic("an image is never removed") }
 
-  changed = Bench {
+  confirmed = Bench {
     ..bench,
     image: change.to,
     revision: tx.new_id(),
@@ -126,8 +126,8 @@ pub fn State.record_change(edit self, change: Change, revision: Str, edit tx: Tx
     unsure: [],
   }
 
-  @benches.put(change.bench, changed)
-  changed
+  @benches.put(change.bench, confirmed)
+  confirmed
 }
 
 // Closes the caller's open flash. Its sectors stay unsure, since any of them may have been written.
