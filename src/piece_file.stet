@@ -7,7 +7,7 @@ import ./file_meaning {
 }
 import ./memory { piece_puts }
 import ./memory_map { Area }
-import ./records { Base, Flaw, Format, Record }
+import ./records { Flaw, Format, Record }
 
 // Why a record can't come where it does, though it's well formed and has the right checksum.
 pub type Misplaced = after_end | wrong_count | past_segment_end | two_bases
@@ -69,24 +69,25 @@ fn first_line(text: [u8]) -> ([u8], [u8]) {
 // A file may stop once it's `counted`, by an S5 or an S6, and has to once it has `ended`.
 type Stage = open | counted | ended
 
-// `other_base` is the latest of the type that `base` isn't.
+// Intel HEX sets `segment_base` by a type 02 record, and `linear_base` by a type 04.
 type Reader {
   draft: Draft,
   format: Format? = none,
-  base: Base = Base { address: 0, is_segment: false },
-  other_base: u32 = 0,
+  segment_base: u32 = 0,
+  linear_base: u32 = 0,
+  is_segment_latest: Bool = false,
   data_records: Int = 0,
   stage: Stage = :open,
 }
 
-spec fn Reader.base_of_type(self, code: u8) -> Int {
-  if @base.is_segment == (code == 2) { @base.address } else { @other_base }
+fn Reader.latest_base(self) -> u32 {
+  if @is_segment_latest { @segment_base } else { @linear_base }
 }
 
 spec fn Reader.has_read(self, lines: [List<u8>]) -> Bool {
-  @base.address == base_after(lines)
-    and @base_of_type(2) == base_of_type(lines, 2)
-    and @base_of_type(4) == base_of_type(lines, 4)
+  @latest_base() == base_after(lines)
+    and @segment_base == base_of_type(lines, 2)
+    and @linear_base == base_of_type(lines, 4)
     and is_unambiguous(lines)
     and every line in lines { line.is_empty() or is_intact(line) }
     and (if @stage is :open {
@@ -101,11 +102,18 @@ spec fn Reader.has_read(self, lines: [List<u8>]) -> Bool {
     }
 }
 
+// Returns none unless the line is a base of type `code`.
+spec fn base_set_by(line: [u8], code: u8) -> Int? {
+  if base_in(line) is some(base) and fields_of(line)[3] == code { base } else { none }
+}
+
 fn Reader.read_line(edit self, line: [u8]) {
+  spec base_before = (old self).latest_base()
+
   claim @draft.kind == old @draft.kind
   claim if succeeds {
     (line.is_empty() or is_intact(line))
-      and @base.address == (base_in(line) else Int(old @base.address))
+      and @latest_base() == (base_in(line) else Int(base_before))
       and (@stage is :open) == (old @stage is :open and not is_ending(line))
       and (old @stage is :open or data_in(line) is none)
   }
@@ -114,24 +122,18 @@ fn Reader.read_line(edit self, line: [u8]) {
     every address: Int {
       every byte: u8 {
         @draft.puts(address, byte)
-          == ((old @draft).puts(address, byte) or line_puts(line, old @base.address, address, byte))
+          == ((old @draft).puts(address, byte) or line_puts(line, base_before, address, byte))
       }
     }
   }
 
   claim if succeeds {
-    every code in [u8(2), 4] {
-      @base_of_type(code)
-        == if base_in(line) is some(base) and fields_of(line)[3] == code {
-          base
-        } else {
-          (old self).base_of_type(code)
-        }
-    }
+    @segment_base == (base_set_by(line, 2) else Int(old @segment_base))
+      and @linear_base == (base_set_by(line, 4) else Int(old @linear_base))
   }
 
   claim if succeeds and data_in(line) is some(found) and not found.bytes.is_empty() {
-    old @other_base == 0
+    base_before == old @segment_base + old @linear_base
   }
 
   if line.is_empty() { return }
@@ -142,8 +144,8 @@ fn Reader.read_line(edit self, line: [u8]) {
   match record {
     :data(offset, bytes) => @add_data(offset, bytes)
     :base(base) => {
-      if base.is_segment != @base.is_segment { @other_base = @base.address }
-      @base = base
+      if base.is_segment { @segment_base = base.address } else { @linear_base = base.address }
+      @is_segment_latest = base.is_segment
     }
     :count(count) => {
       if count != @data_records { fail Misplaced.wrong_count }
@@ -161,10 +163,11 @@ table may_follow(stage: Stage, record: Record) -> Bool {
 }
 
 fn Reader.add_data(edit self, offset: u32, bytes: [u8]) {
-  if @base.is_segment and Int(offset) + bytes.size > 0x1_0000 { fail Misplaced.past_segment_end }
+  if @is_segment_latest and Int(offset) + bytes.size > 0x1_0000 { fail Misplaced.past_segment_end }
   @data_records += 1
   if not bytes.is_empty() {
-    if @other_base != 0 { fail Misplaced.two_bases }
-    @draft.add(Segment { address: @base.address + offset, bytes })
+    // Some tools add the two bases, and others use only the latest.
+    if Int(@segment_base) + @linear_base != @latest_base() { fail Misplaced.two_bases }
+    @draft.add(Segment { address: @latest_base() + offset, bytes })
   }
 }
