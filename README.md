@@ -1,49 +1,24 @@
 # Composing controller memory images
 
-An HTTP artifact store for the BC-20, an invented brake controller. Teams upload **pieces** of
-startup code, program and tuning values. The service combines chosen pieces into an **image**, and
-serves just the whole sectors that take a test **bench** from its recorded image to a new one.
+This is an HTTP service that stores software for the BC-20, an invented brake controller, and helps
+teams put it on test benches. Teams upload **pieces** of startup code, program and tuning values,
+each of which is bytes for particular addresses. The service combines chosen pieces into an
+**image**, unless they disagree. It records which image each **bench** holds, and serves just the
+whole sectors that take a bench to a new one. Writing those sectors is called a **flash**.
+
+To build and start it, run:
 
     stet build
     PORT=8080 DATA=data tmp/main
 
 It listens on 127.0.0.1 unless `HOST` says otherwise, and keeps its data in the folder `DATA`.
 Anyone who can reach it can make an account and read everything, so keep it on a private network.
-If you limit its memory with `STET_MEMORY`, give it at least 512M, and 0.4 to 6 KB more for each
-stored image, depending on how many pieces that names.
-
-**Allow disk for three times the pieces' bytes, plus 1 GB, plus 20 KB for each piece and image.**
-That's about 55 GB for a team that stores its full 16 GiB as whole programs. Nothing but benches can
-be removed, so the need only grows. The folder is largest during a bulk upload, while the store's
-log holds a second copy. It was measured at up to twice the pieces' bytes plus 0.5 GB, so the rest
-is a margin:
-
-| Uploaded, three at a time | The pieces' bytes | The folder at its largest | At rest |
-|-|-|-|-|
-| Whole programs, partway | 3.7 GB | 6.8 GB | |
-| 9,360 whole programs | 17.2 GB | 18.6 GB | 18.3 GB |
-| 60,000 pieces of 64 KiB | 3.9 GB | 4.4 GB | 4.2 GB |
-| 20,000 pieces of 1,024 one-byte segments | 0.02 GB | 0.4 GB | 0.3 GB |
-
-An image of 64 pieces took about 7 KB, and a bench under 1 KB. Once the disk is full, a write that
-adds data gets 507.
-
-## The memory map
-
-The flash is 2 MiB, and an erased byte is 0xFF. A piece has to lie within the area for its kind.
-
-| Kind      | Addresses            | Sectors       | Protected                                |
-|-----------|----------------------|---------------|------------------------------------------|
-| `startup` | 0x000000 to 0x01ffff | 8 of 16 KiB   | `recovery_loader`, 0x000000 to 0x000fff  |
-| `program` | 0x020000 to 0x1dffff | 14 of 128 KiB |                                          |
-| `tuning`  | 0x1e0000 to 0x1fffff | 32 of 4 KiB   | `serial_and_keys`, 0x1fff00 to 0x1fffff  |
-
-No piece may have a protected byte. Pieces may use the rest of the first and last sectors, but a
-change that would have to erase either is refused, so only the factory can put those bytes on a bench.
 
 ## An example
 
-Each step runs only if those before it worked, so keep the `&&`s in a script that you copy from this.
+With a new server running, this script uploads three pieces, combines them into two images, and
+takes a bench from one to the other. It needs curl and Python 3. Each step runs only if those before
+it worked, so keep the `&&`s in a script that you copy from this.
 
 ```sh
 url=http://127.0.0.1:8080
@@ -86,7 +61,7 @@ api '/benches/rig-1/change?image=winter' &&
 flash rig-1 winter
 ```
 
-To go on from there with a file, as a build tool writes it:
+You can go on from there with an Intel HEX file, as a build tool writes it:
 
 ```sh
 printf '%s\n' :02000004001EDC :020000000104F9 :00000001FF > ice.hex &&
@@ -118,8 +93,26 @@ recorded image and confirm that.
 
 **The service can't stop a team from writing a flash's sectors after it was replaced, confirmed or
 cancelled,** and the bench may then not hold what's recorded. So stop writing before you cancel, and
-make sure that the other team has stopped before you take over. A late retry also gets its old
-sectors, so only write them if the bench still has that `revision`.
+make sure that the other team has stopped before you take over. A late retry of a flash also gets
+its old sectors, though it doesn't open the flash again, so only write them if the bench still has
+that `revision`.
+
+**The service never sees a bench,** and takes a team's word for what it holds. Only the team that
+registered a bench may remove it, but it may do so at any time, even during a flash. That forgets the
+bench's image, its open flash and its unsure sectors.
+
+## The memory map
+
+The flash is 2 MiB, and an erased byte is 0xFF. A piece has to lie within the area for its kind.
+
+| Kind      | Addresses            | Sectors       | Protected                                |
+|-----------|----------------------|---------------|------------------------------------------|
+| `startup` | 0x000000 to 0x01ffff | 8 of 16 KiB   | `recovery_loader`, 0x000000 to 0x000fff  |
+| `program` | 0x020000 to 0x1dffff | 14 of 128 KiB |                                          |
+| `tuning`  | 0x1e0000 to 0x1fffff | 32 of 4 KiB   | `serial_and_keys`, 0x1fff00 to 0x1fffff  |
+
+No piece may have a protected byte. Pieces may use the rest of the first and last sectors, but a
+change that would have to erase either is refused, so only the factory can put those bytes on a bench.
 
 ## Intel HEX and S-record files
 
@@ -133,7 +126,7 @@ addresses and empty data records are checked, and supply nothing.
 - If a file has bases of both type 02 and type 04, some tools use the latest, and others, such as GNU
   binutils, add the two. The file can't settle which is meant. So a data record that has bytes is
   `bad_record` unless the other type of base than the latest is zero, as both are at the start. Zero
-  one base before you set the other. Pieces that were stored before this check are unchanged.
+  one base before you set the other.
 - S1, S2 and S3 may be mixed, and the file ends with one of S5 to S9. An S5 or S6 has to count the
   data records, and only an S7, S8 or S9 may follow it.
 
@@ -163,8 +156,10 @@ data records have 32 bytes each, and rise by address.
 | `GET /pieces`, `/images`, `/benches` | Lists up to `limit` (50, at most 200) by name. Pass a page's `next` as `from` |
 | `GET /healthz` | Says whether the server is ready, and needs no token |
 
-An overlap names two `sources`. Its `conflict` is null if they agree, and is otherwise the first
-`address` at which they differ, with the two `bytes`.
+A report has one range for each segment, by address. An overlap names two `sources`. Its `conflict` is
+null if they agree, and is otherwise the first `address` at which they differ, with the two `bytes`.
+
+## Refusals
 
 A refusal has an `error` and a `message`. A malformed request gets 400, and these have more to say:
 
@@ -175,6 +170,7 @@ A refusal has an `error` and a `message`. A malformed request gets 400, and thes
 | 422 | For a file, `outside_area`, `protected_address` or `overlapping_segments`, with that `line` and its record's `address` |
 | 422 | For a file with no faulty line, `incomplete_file`, `no_data` or `too_many_segments` (over 1,024 runs) |
 | 422 | `unknown_piece`, `repeated_piece` or `unknown_image`, with the `field` |
+| 403 | `not_yours`, for removing another team's bench |
 | 409 | `conflicting_pieces`, with the `ranges` and `overlaps` |
 | 409 | `erases_protected`, with the `sector` and the `protected` range |
 | 409 | `bench_busy`, with the `team` that has the open flash |
@@ -211,115 +207,71 @@ the same name and password. If the account was made, joining again only gets 409
 - **It was 422 `over_cpu`,** which says that the server stopped the write for taking too long. Treat
   that as a 5xx.
 
-## What's proved, and what isn't
+## Disk and memory
 
-### Proved, for every input
+**Allow disk for three times the pieces' bytes, plus 1 GB, plus 20 KB for each piece and image.**
+That's about 55 GB for a team that stores its full 16 GiB as whole programs. The most that was
+measured was twice the pieces' bytes plus 0.5 GB, during a bulk upload, so the rest is a margin.
+Nothing but benches can be removed, so the need only grows. Once the disk is full, a write that adds
+data gets 507.
 
-Pieces:
-- A piece passes the check against the map if and only if its segments lie in its area, and none is
-  empty, has a protected byte or overlaps another. What's stored from JSON is the segments that were
-  sent.
-- A piece that's read from a file has exactly that file's bytes, at their addresses, in 1 to 1,024
-  segments that pass that check. A file is only accepted if each record has the right length and
-  checksum, and it has an ending with no data after it. So one that's cut short before its last
-  data is refused. That a sound file is accepted is only tested.
-- A file is only accepted if each of its bytes has the same address, whether its two types of base
-  are added or just the latest is used.
+**If you limit its memory with `STET_MEMORY`, give it at least 512M,** and 0.4 to 6 KB more for each
+stored image, depending on how many pieces that names. The largest image has 64 pieces that each fill
+the program area. Its report is 36 MB, and a request for it takes 0.2 to 0.3 s and about 200 MB. If
+such requests at once would pass the limit, some or all of them get a 5xx.
 
-Images:
-- Pieces are combined if and only if no two put different bytes at one address. The result holds
-  every byte of every piece, and 0xFF everywhere else.
-- An image is only stored if its pieces agree, and they go on agreeing. (\*)
-- A report's ranges are exactly the stored pieces' segments, by address, each with its own piece's
-  name and recorded supplier.
-- Each overlap in a report is real, and its `conflict` is its first difference. Every piece that
-  shares an address is named in an overlap there. Some overlap has a conflict if and only if the
-  pieces can't be combined.
+Back up the data folder before you start a newer build on it, since an older build may not open it
+afterwards.
 
-Flashes:
-- A flash has just the sectors that are unsure, or that differ between the named bench's recorded
-  image and the one that was asked for, once each and by address. (\*) A preview lists the same.
-- Sectors are only served once the store has accepted the write. Each is whole, has the new image's
-  bytes, and has no protected address.
-- If a bench holds its recorded image outside its unsure sectors, erasing and writing such a flash
-  leaves it holding exactly the new image. If the flash is written in part or not at all, the bench
-  still holds its recorded image outside the sectors that are then unsure. So that goes for any
-  number of flashes in a row.
-- A flash's file is made if and only if the bench is at the revision that was sent, and the caller's
-  team has its open flash, of a stored image. Its text has that image's every byte in that flash's
-  sectors and no others, with right checksums and an ending. Erasing the sectors that it touches and
-  writing it erases nothing protected, and leaves a bench as above holding exactly the new image.
-- Given a stored bench and image, a flash is opened if and only if no sector with a protected
-  address differs, and no other team has one open or `take_over` was sent. (\*)
-- A confirmation is accepted if and only if the bench is at the revision that was sent, the caller's
-  team has its open flash of that image, the change erases nothing protected (\*), and the bench's
-  record doesn't change during the request. It records that image, and leaves no flash open and
-  nothing unsure.
-- A cancellation is accepted if and only if the bench is at the revision that was sent, and the
-  caller's team has its open flash. It leaves no flash open, so there's none to confirm or to fetch
-  as a file. The recorded image, who recorded it and when, and the unsure sectors all stay as they
-  were.
+## What's proved, and what's only tested
 
-Teams:
-- `POST /join` makes an account only under a name that passes the check on names. That the check
-  allows just a-z, 0-9, `.`, `_` and `-`, so that no letter from another alphabet can pass for one in
-  a supplier's name, is only tested.
+`stet prove` proves these for every input, and `stet prove --list-claims` gives their exact wording:
 
-Every route, including any that's added later:
-- None changes or removes a stored piece or image, credits a piece to another account or name than
-  the caller's, removes another team's bench, or records an image that isn't stored.
-- None changes a bench's recorded image, or makes one of its sectors sure again, except as the team
-  that has its open flash, by recording that flash's image and closing it.
-- None ends another team's flash, except by replacing it.
-- The last two hold only while the bench stays registered. Its team may remove it at any time, which
-  forgets its image, its open flash and its unsure sectors.
+- **Pieces.** A piece passes the check against the memory map if and only if it fits. What's stored
+  from JSON is what was sent. A piece that's read from a file has exactly that file's bytes, at the
+  same addresses whether or not its two types of base are added. A file is refused if a record has
+  the wrong length or checksum, or if it's cut short before its last data.
+- **Images.** Pieces are combined if and only if no two put different bytes at one address. The image
+  has all of their bytes, and 0xFF everywhere else. Its report has the true ranges and suppliers, and
+  real overlaps that name every piece which shares an address.
+- **Sectors.** A flash has just the sectors that differ or are unsure, each whole, and none with a
+  protected address. They're only served once the store has accepted the write. Writing them, or the
+  flash's file, leaves the bench holding exactly the new image, however earlier flashes ended.
+- **Flashes.** A flash of a stored bench and image is opened if and only if it erases nothing
+  protected, and no other team has one open or `take_over` was sent. Only its own team can confirm
+  it, cancel it or fetch its file, and only at the bench's current revision. A confirmation records
+  its image and leaves nothing unsure. A cancellation leaves the recorded image and the unsure
+  sectors as they were.
+- **Every route, including any that's added later.** None changes a stored piece or image, credits a
+  piece to another team, removes another team's bench, or records an image that isn't stored. While a
+  bench stays registered, none closes another team's flash except by replacing it. Nor does one change
+  its recorded image or make a sector sure again, except by closing the caller's own flash with that
+  flash's image recorded.
 
-### Where the proofs stop
+The proofs have these limits:
 
-- They trust the store's and the server's libraries, and say nothing of a request that panics. The
-  store may still refuse to save a write that they accept, as when the disk is full.
-- (\*) Combining and planning are done in a read before the write, so as not to hold up other writers.
-  These proofs suppose that the write still sees the pieces and images that the read saw. It's
-  proved that no change alters those, but not that the store runs the write on later data.
-- The claims on storing an image, and on opening, confirming and cancelling a flash, are on
-  `State.add_image`, `State.start_flash`, `State.confirm_flash` and `State.cancel_flash`, which
-  today's routes use. A new route could go round them, by a new method in src/state.stet or by
-  removing a bench and adding it back in one write. Only the rules for every route would then hold.
-- The proofs cover each step of a request, but not the handing of one step's result to the next
-  through `database.read`, `database.write` or `request.compute`. So it's only tested that the
-  sectors, file and revision which are sent are those of the flash that was saved, and that the piece
-  which is stored is the one that was read from the file.
-- What a file's lines mean is defined in src/file_meaning.stet. A checksum can't catch all damage:
-  an S-record's doesn't cover its type. A lost line goes unnoticed in any Intel HEX file, and in an
+- They trust the store's and the server's libraries and the memory map's numbers, and say nothing of
+  a request that panics. They suppose that a write still sees the pieces and images that a read
+  before it saw. The store may still refuse a write that they accept, as when the disk is full.
+- They suppose that a bench held the image that it was registered with, that a confirmed flash was
+  written in full, and that only the open flash is ever written.
+- Apart from those on every route, they cover the functions that today's routes call, one step at a
+  time. That one step's result reaches the next is only tested, as when the flash that was saved is
+  the one that's sent.
+- They take what a file means from src/file_meaning.stet, and a checksum can't catch all damage. An
+  S-record's doesn't cover its type. A lost line goes unnoticed in any Intel HEX file, and in an
   S-record file with no S5 or S6.
-- The memory map's own numbers are taken as given.
-- The service never sees a bench. The proofs suppose that it held the image that it was registered
-  with, that a confirmed flash was written in full, and that only the open flash is ever written.
 
-### Checked as it runs
+Some rules are checked as the server runs instead. Every write checks that an image's pieces are
+stored, that an edited bench gets a later revision, and that the team keeps within its quotas.
 
-- On every write: an image's pieces are stored, each edit gives a bench a later revision, and a team
-  keeps within its quotas.
-- Whenever an image's memory is worked out: its pieces agree.
+The rest is only tested, by `stet test --thorough --scripts`:
 
-### Only tested
-
-- Reading and writing JSON, including its addresses and base64, and that the routes pass on what the
-  proved functions return. Bytes at the edges of every area, and generated histories of a bench, are
-  sent through them and compared with a plain model. Generated flashes are also written to a
-  simulated bench, in part, in whole or not at all, and some are then cancelled.
-- Which files are accepted, and the `error`, `line` and `address` for the others. Generated and
-  damaged files are compared with a plain model.
-- That a flash's file is in the format that was asked for, and the size, order and case of its records.
-- An image's `sha256`, the order and details of refusals, the lists, and the limits on names and sizes.
-- That a bench which is registered again never gets one of its old revisions.
-- That a retry of a write to a piece, an image or a bench gets the first response and changes nothing,
-  whether that was a success or a refusal. Every write in generated histories is sent again after
-  each later one, and so is a registration that was over its team's quota.
-  The limits on remembering a refusal are the store's, and have no tests here.
-- That the examples above write and confirm a flash only if every step before has worked. Each of
-  their requests is made to fail in turn, and so is the flasher.
-- Races, and that acknowledged writes survive crashes and disk faults.
-- The largest image, of 64 overlapping pieces that each fill the program area. Its report is 36 MB,
-  and a request for it takes 0.2 to 0.3 s and about 200 MB. If such requests at once would pass the
-  server's memory limit, some or all get a 5xx (see [Retrying](#retrying)).
+- Generated files, pieces and histories of a bench are compared with plain models. That covers reading
+  and writing JSON, that a sound file is accepted, and the form of a flash's file.
+- Other tests cover the order and details of refusals, the lists, an image's `sha256`, which names are
+  allowed, the limits on sizes, and that a bench never gets one of its old revisions back.
+- Retries, races, crashes and disk faults are tried on a simulated server. Of the limits on
+  remembering a refusal, only the reused key has a test.
+- The largest requests are sent to the built server. So are the examples above, with each of their
+  requests, and the flasher, made to fail in turn.
